@@ -1,0 +1,27 @@
+// Who is calling, and what they may do. Mailers and reviewers work for the platform, and serve
+// every sender.
+import server/auth
+import server/config
+import server/http
+
+pub const mailer_role = 1
+pub const reviewer_role = 2
+
+pub type StaffTokens { mailers: config.Tokens, reviewers: config.Tokens }
+
+pub fn read_staff_tokens() -> StaffTokens {
+  StaffTokens {
+    mailers: config.tokens_from_env("MAILER_TOKENS"),
+    reviewers: config.tokens_from_env("REVIEWER_TOKENS"),
+  }
+}
+
+// Each kind of caller has a prefix, so that a mailer and a reviewer may have the same name.
+pub fn sign_in(tokens: StaffTokens, request: http.SignInRequest) -> auth.SignIn<Text> {
+  if auth.verify_token(request.bearer(), tokens.mailers) is some(proof) {
+    return auth.by_proof_lookup(proof, mailer => :found("mailer:{mailer.id}", mailer_role))
+  }
+
+  proof = auth.verify_token(request.bearer(), tokens.reviewers)
+  auth.by_proof_lookup(proof, reviewer => :found("reviewer:{reviewer.id}", reviewer_role))
+}

@@ -1,0 +1,27 @@
+// Helpers for the tests that run the real server on a simulated network, disk and clock. A scene
+// begins on 2027-03-01, just after 09:00 UTC.
+import json
+import server/scenarios { Reply, TestClient, as_user }
+import ./main
+
+const mailer_token = "mailer-token-for-tests"
+const reviewer_token = "reviewer-token-for-tests"
+
+pub fn with_server(scene: fn()) {
+  scenarios.run(
+    main.main,
+    settings: ["MAILER_TOKENS=mta:{mailer_token}", "REVIEWER_TOKENS=rita:{reviewer_token}"],
+    scene,
+  )
+}
+
+pub fn with_token(name: Str, token: Str) -> TestClient {
+  as_user(name).with_header("authorization", "Bearer {token}")
+}
+
+pub fn mailer() -> TestClient { with_token("mta", mailer_token) }
+pub fn reviewer() -> TestClient { with_token("rita", reviewer_token) }
+
+pub fn register(name: Str) -> Reply {
+  mailer().post("/senders", json.object().put("name", name).finish())
+}
