@@ -1,8 +1,10 @@
 // Who is calling, and what they may do. Mailers and reviewers work for the platform, and serve
 // every sender.
+import error
 import server/auth
 import server/config
-import server/http
+import server/http { SignedIn }
+import server/verbs { NoDatabase }
 
 pub const mailer_role = 1
 pub const reviewer_role = 2
@@ -24,4 +26,15 @@ pub fn sign_in(tokens: StaffTokens, request: http.SignInRequest) -> auth.SignIn<
 
   proof = auth.verify_token(request.bearer(), tokens.reviewers)
   auth.by_proof_lookup(proof, reviewer => :found("reviewer:{reviewer.id}", reviewer_role))
+}
+
+pub check Mailer { pub readonly caller: SignedIn<Text> }
+
+pub Mailer is verbs.Caller<Text> {
+  checks = ["mailer"]
+
+  fn admit(take by: SignedIn<Text>, _given: (), edit _tx: NoDatabase) -> Mailer {
+    if by.role != mailer_role { fail error.forbidden("Only a mailer may do that.") }
+    Mailer { caller: by }
+  }
 }

@@ -43,6 +43,20 @@ pub data Tally {
   verdict: Verdict = :pending,
 }
 
+// Counts `messages` more from a batch that had already sent `earlier` on this day.
+pub fn Tally.add_sent(edit self, messages: DayCount, earlier: DayCount) {
+  claim @sent == old @sent + messages
+  claim if earlier + messages < 25 { @sampled == old @sampled }
+  claim @sampled <= old @sampled + earlier + messages
+
+  @sent += messages
+  @sampled += sample(earlier + messages) - sample(earlier)
+}
+
+fn sample(sent_by_batch: Int) -> Int {
+  if sent_by_batch >= min_sample { sent_by_batch } else { 0 }
+}
+
 pub fn allowance(rung: Rung, is_on_probation: Bool) -> Allowance {
   claim if is_on_probation { result == 50 }
 

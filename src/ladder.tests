@@ -57,3 +57,14 @@ test "a bad day is paid for once, gives back its rise, and stops at the bottom" 
   expect rung_after(Tally { ..bad, verdict: :raised }) == 2
   expect rung_after(bad, Standing { rung: 0 }) == 0
 }
+
+test "a batch is sampled once it has sent 25 in a day, and each message only once" {
+  var tally = Tally {}
+  tally.add_sent(24, earlier: 0)
+  expect tally == Tally { sent: 24 }
+  tally.add_sent(1, earlier: 24)
+  expect tally == Tally { sent: 25, sampled: 25 }
+  tally.add_sent(5, earlier: 25)
+  tally.add_sent(7, earlier: 0)
+  expect tally == Tally { sent: 37, sampled: 30 }
+}

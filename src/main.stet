@@ -6,12 +6,15 @@ import system
 import server/config
 import server/http
 import server/saved_state
+import server/saved_state_disk
 import ./access
+import ./batch_routes
 import ./sender_routes
 import ./state { database }
 
 fn add_routes(edit router: http.Router<Text>) {
   sender_routes.add_routes(edit router)
+  batch_routes.add_routes(edit router)
   router.health("/healthz", () => true)
 }
 
@@ -24,7 +27,7 @@ pub fn main() {
 
   // Check the settings first, since opening the data may upgrade it, and that can't be undone.
   http_config.validate(host)
-  with saved_state.Store = database.open() {
+  with saved_state.Store = saved_state_disk.open(database) {
     cores.each(config.core_count(port), _ => {
       http.serve(
         host,

@@ -1,7 +1,7 @@
 // The names that callers choose.
 
-// A sender's or a provider's name. Capitals are refused, so that "Gmail" can't get an allowance of
-// its own beside "gmail".
+// The name of a sender, a batch or a provider. Capitals are refused, so that "Gmail" can't get an
+// allowance of its own beside "gmail".
 pub type Name = Text
   where is_name(it),
     "must be 1 to 64 of a-z, 0-9, '.', '_' and '-', and begin with a letter or a digit"

@@ -1,6 +1,7 @@
 // A portion is the messages of one batch that are for one provider. They're numbered from 1 and go
 // in that order, so a message's number says which day it was sent.
 import time { Date }
+import server/store
 
 pub const max_messages = 10_000_000
 
@@ -20,7 +21,7 @@ pub type Portion {
   claim @permitted + @deferred == @whole
   claim @permitted == @releases.sum(release => release.messages)
 
-pub Portion is Equal
+pub Portion is Equal, store.Row
 
 pub fn Portion.new(whole: Messages) -> Portion {
   claim result.whole == whole and result.deferred == whole

@@ -25,3 +25,23 @@ pub fn reviewer() -> TestClient { with_token("rita", reviewer_token) }
 pub fn register(name: Str) -> Reply {
   mailer().post("/senders", json.object().put("name", name).finish())
 }
+
+// Runs a scene on a server that has one sender, acme, which the helpers below are about.
+pub fn with_acme(scene: fn()) {
+  with_server(() => {
+    expect register("acme").status() == 201
+    scene()
+  })
+}
+
+pub fn ask(batch: Str, messages: Int, provider: Str = "gmail") -> Reply {
+  body = json.object().put("name", batch).object("messages", json.object().put(provider, messages))
+  mailer().post("/senders/acme/batches", body.finish())
+}
+
+pub fn show_batch(batch: Str) -> Reply { mailer().get("/senders/acme/batches/{batch}") }
+
+// How many of a batch's messages for gmail are permitted, and how many deferred.
+pub fn split(reply: Reply) -> (Int, Int) {
+  (reply.int_at("providers.gmail.permitted"), reply.int_at("providers.gmail.deferred"))
+}

@@ -1,0 +1,102 @@
+// The routes by which a mailer asks how much of a batch may go.
+import error
+import json { Json }
+import time { Date }
+import server/http { Request, Response, Staff }
+import server/verbs { Verbs }
+import ./access { Mailer }
+import ./names { Name }
+import ./portion { Messages, Portion }
+import ./schedule { Room, Run }
+import ./sending
+import ./state { database, Part, State }
+
+pub fn add_routes(edit router: http.Router<Text>) {
+  router.write("POST /senders/:sender/batches", create)
+  router.read("GET /senders/:sender/batches/:batch", show)
+}
+
+type Sizes = Map<Name, Messages> where 1 <= it.size <= 50, "must have 1 to 50 providers"
+data NewBatch is Json { name: Name, messages: Sizes }
+
+// A batch that's asked for again uses no more of the allowance, so a mailer can always retry.
+fn create(mailer: Mailer, request: Request, sender: Name, new: NewBatch) -> Response {
+  database.write(request, mailer.caller, (state, tx) => {
+    _ = error.found(state.senders.get(sender))
+    today = time.date(tx.now)
+    known = sending.parts_of(state, sender, new.name)
+    is_same = known.size == new.messages.size
+      and new.messages.all((provider, size) => known.get(provider)?.portion.whole == size)
+
+    if known.is_empty() {
+      sending.add_batch(edit state, sender, new.name, new.messages, tx.new_id(), today)
+    } else if not is_same {
+      fail error.conflict("A different batch already has that name.", code: "batch_exists")
+    }
+
+    http.json_of(if is_same { 200 } else { 201 }, describe(state, sender, new.name, today))
+  })
+}
+
+fn show(_: Staff<Text>, request: Request, sender: Name, batch: Name) -> BatchReply {
+  today = time.date(Clock.now())
+  database.read(request, state => describe(state, sender, batch, today))
+}
+
+data BatchReply is Json { name: Text, providers: Map<Text, PartReply> }
+
+data PartReply {
+  messages: Int,
+  permitted: Int,
+  deferred: Int,
+  releases: List<ReleaseReply>,
+  schedule: List<RunReply>,
+}
+
+data ReleaseReply { day: Date, first: Int, last: Int }
+data RunReply { from: Date, through: Date, per_day: Int }
+
+fn describe(state: State, sender: Str, batch: Str, today: Date) -> BatchReply {
+  var providers = Map<Text, PartReply>()
+  for provider, part in sending.parts_of(state, sender, batch) {
+    providers[provider] =
+      describe_part(part, sending.room(state, sender, provider, part.place, today), today)
+  }
+
+  if providers.is_empty() { fail error.not_found() }
+  BatchReply { name: batch, providers }
+}
+
+fn describe_part(part: Part, room: Room, today: Date) -> PartReply {
+  claim result.permitted + result.deferred == result.messages == part.portion.whole
+
+  PartReply {
+    messages: part.portion.whole,
+    permitted: part.portion.permitted,
+    deferred: part.portion.deferred,
+    releases: describe_releases(part.portion),
+    schedule: room.plan(part.waiting()).map(run => describe_run(run, today)),
+  }
+}
+
+fn describe_releases(portion: Portion) -> List<ReleaseReply> {
+  var replies = List<ReleaseReply>(), done = 0
+  for release in portion.releases {
+    replies.push(ReleaseReply { day: release.day, first: done + 1, last: done + release.messages })
+    done += release.messages
+  }
+
+  replies
+}
+
+fn describe_run(run: Run, today: Date) -> RunReply {
+  RunReply {
+    from: days_after(today, run.start),
+    through: days_after(today, run.start + run.days - 1),
+    per_day: run.per_day,
+  }
+}
+
+fn days_after(today: Date, days: Int) -> Date {
+  today.plus_days(days) else panic("the longest queue ends before the year 9999")
+}

@@ -1,0 +1,88 @@
+import tasks
+import server/scenarios { day, move_clock }
+import ./scenes { ask, mailer, reviewer, show_batch, split, with_acme }
+
+with scenarios
+
+test "a batch is split at each provider, with a schedule for the rest" {
+  with_acme(() => {
+    reply = mailer()
+      .post("/senders/acme/batches", `{"name":"spring","messages":{"gmail":330,"yahoo":40}}`)
+    expect reply.status() == 201 and split(reply) == (100, 230)
+    expect reply.json_at("providers.gmail.releases")
+      == `[{"day":"2027-03-01","first":1,"last":100}]`
+    expect reply.json_at("providers.gmail.schedule.0")
+      == `{"from":"2027-03-02","through":"2027-03-03","per_day":100}`
+    expect reply.json_at("providers.gmail.schedule.1")
+      == `{"from":"2027-03-04","through":"2027-03-04","per_day":30}`
+    expect reply.int_at("providers.yahoo.permitted") == 40
+    expect reply.json_at("providers.yahoo.schedule") == "[]"
+    expect show_batch("spring").body == reply.body
+  })
+}
+
+test "a day's batches share the allowance, and what's unused isn't carried over" {
+  with_acme(() => {
+    expect split(ask("a", 10)) == (10, 0)
+    move_clock(day)
+    expect split(ask("b", 60)) == (60, 0)
+    expect split(ask("c", 60)) == (40, 20)
+  })
+}
+
+test "a new batch doesn't take the room that an earlier one is waiting for" {
+  with_acme(() => {
+    expect split(ask("a", 170)) == (100, 70)
+    move_clock(day)
+    expect split(ask("b", 50)) == (30, 20)
+    expect show_batch("a").text_at("providers.gmail.schedule.0.from") == "2027-03-02"
+    expect show_batch("b").text_at("providers.gmail.schedule.0.from") == "2027-03-03"
+  })
+}
+
+test "asking again uses no more allowance, and a name can't be used for another batch" {
+  with_acme(() => {
+    first = ask("a", 60)
+    again = ask("a", 60)
+    expect again.status() == 200 and again.body == first.body
+    expect ask("a", 61).text_at("error") == "batch_exists"
+    expect ask("a", 60, "yahoo").text_at("error") == "batch_exists"
+    expect split(ask("b", 60)) == (40, 20)
+  })
+}
+
+test "mailers that ask at the same time get one allowance between them" {
+  with_acme(() => {
+    replies = simulate(only: [], () => tasks.map_index(3, i => ask("batch-{i}", 70)))
+    expect replies.map(reply => split(reply)).sorted() == [(0, 70), (30, 40), (70, 0)]
+  })
+}
+
+test "bad batches are refused" {
+  with_acme(() => {
+    for size in [0, -1, 10_000_001] { expect ask("a", size).status() == 400 }
+    expect ask("a", 1, "Gmail").status() == 400
+    for messages in [`{}`, `{"gmail":1,"gmail":2}`] {
+      expect mailer()
+          .post("/senders/acme/batches", `{"name":"a","messages":` + messages + `}`)
+          .status()
+        == 400
+    }
+
+    body = `{"name":"a","messages":{"gmail":1}}`
+    expect mailer().post("/senders/nobody/batches", body).status() == 404
+    expect reviewer().post("/senders/acme/batches", body).status() == 403
+    expect show_batch("a").status() == 404
+  })
+}
+
+test "a batch that overfills one queue is refused whole" {
+  with_acme(() => {
+    for i in 0..10 { expect ask("batch-{i}", 10_000_000).status() == 201 }
+    reply =
+      mailer().post("/senders/acme/batches", `{"name":"a","messages":{"aol":100,"gmail":101}}`)
+    expect reply.text_at("error") == "queue_full"
+    expect ask("a", 100, "aol").int_at("providers.aol.permitted") == 100
+    expect split(ask("b", 100)) == (0, 100)
+  })
+}

@@ -1,0 +1,75 @@
+// Takes batches in, and lets their mail go as the allowances permit.
+import error
+import time { Date }
+import ./ladder
+import ./names { Name }
+import ./portion { Count, Messages, Portion }
+import ./schedule { Backlog, Room }
+import ./state { Part, State }
+
+// Each request reads its providers' whole queues, so their length is limited.
+const max_waiting_batches = 1_000
+
+// Stores a new batch, and permits as much of it as may go today.
+pub fn add_batch(
+  edit state: State,
+  sender: Str,
+  batch: Str,
+  sizes: Map<Name, Messages>,
+  place: Str,
+  today: Date,
+) {
+  for provider, size in sizes {
+    state.parts.insert((sender, batch, provider), Part { place, portion: Portion(size) })
+    check_queue(state, sender, provider)
+    release(edit state, sender, batch, provider, today)
+  }
+}
+
+fn check_queue(state: State, sender: Str, provider: Str) {
+  waiting = queue(state, sender, provider)
+  if waiting.size > max_waiting_batches
+      or waiting.sum(entry => entry.messages) > schedule.max_waiting_messages {
+    fail error.conflict("Too much of this sender's mail is already waiting.", code: "queue_full")
+  }
+}
+
+pub data Waiting { batch: Text, messages: Count }
+
+// The sender's batches that have mail waiting at a provider, with the next to go first.
+pub fn queue(state: State, sender: Str, provider: Str) -> List<Waiting> {
+  rows = state.parts.all_by(it => it.queue).under((sender, provider))
+  rows.map(row => Waiting { batch: row.key().1, messages: row.value().waiting() })
+}
+
+// A batch's parts, by provider. It's empty if there's no such batch.
+pub fn parts_of(state: State, sender: Str, batch: Str) -> Map<Text, Part> {
+  Map.of(state.parts.all().under((sender, batch)).to_list(), ((key, part)) => (key.2, part))
+}
+
+// What the batch at `place` finds at a provider today.
+pub fn room(state: State, sender: Str, provider: Str, place: Str, today: Date) -> Room {
+  Room {
+    allowance: state.allowance(sender, provider),
+    sent: state.tally(sender, provider, today).sent,
+    ahead: waiting_before(state, sender, provider, place),
+  }
+}
+
+fn waiting_before(state: State, sender: Str, provider: Str, place: Str) -> Backlog {
+  rows = state.parts.all_by(it => it.queue).under((sender, provider))
+  rows.before((sender, provider, place)).map(row => row.value().waiting()).sum()
+}
+
+// Permits as much of one part's waiting mail as may go today.
+fn release(edit state: State, sender: Str, batch: Str, provider: Str, today: Date) {
+  var part = state.parts.get((sender, batch, provider)) else panic("the caller has found this part")
+  messages = room(state, sender, provider, part.place, today).permits(part.waiting())
+  if messages == 0 { return }
+
+  var tally = state.tally(sender, provider, today)
+  tally.add_sent(messages, earlier: part.portion.sent_on(today))
+  part.portion.release(today, messages)
+  state.tallies.put((sender, provider, today), tally)
+  state.parts.put((sender, batch, provider), part)
+}
