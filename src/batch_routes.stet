@@ -6,7 +6,7 @@ import server/http { Request, Response, Staff }
 import server/verbs { Verbs }
 import ./access { Mailer }
 import ./names { Name }
-import ./portion { Messages, Portion }
+import ./portion { Messages, Portion, Release }
 import ./schedule { Room, Run }
 import ./sending
 import ./state { database, Part, State }
@@ -14,6 +14,8 @@ import ./state { database, Part, State }
 pub fn add_routes(edit router: http.Router<Text>) {
   router.write("POST /senders/:sender/batches", create)
   router.read("GET /senders/:sender/batches/:batch", show)
+  router.write("POST /senders/:sender/batches/:batch/release", release)
+  router.write("POST /senders/:sender/batches/:batch/cancel", cancel)
 }
 
 type Sizes = Map<Name, Messages> where 1 <= it.size <= 50, "must have 1 to 50 providers"
@@ -43,12 +45,28 @@ fn show(_: Staff<Text>, request: Request, sender: Name, batch: Name) -> BatchRep
   database.read(request, state => describe(state, sender, batch, today))
 }
 
+fn release(mailer: Mailer, request: Request, sender: Name, batch: Name) -> Response {
+  database.write(request, mailer.caller, (state, tx) => {
+    today = time.date(tx.now)
+    sending.release_batch(edit state, sender, batch, today)
+    http.json_of(200, describe(state, sender, batch, today))
+  })
+}
+
+fn cancel(caller: Staff<Text>, request: Request, sender: Name, batch: Name) -> Response {
+  database.write(request, caller, (state, tx) => {
+    sending.cancel_batch(edit state, sender, batch)
+    http.json_of(200, describe(state, sender, batch, time.date(tx.now)))
+  })
+}
+
 data BatchReply is Json { name: Text, providers: Map<Text, PartReply> }
 
 data PartReply {
   messages: Int,
   permitted: Int,
   deferred: Int,
+  canceled: Bool,
   releases: List<ReleaseReply>,
   schedule: List<RunReply>,
 }
@@ -56,6 +74,7 @@ data PartReply {
 data ReleaseReply { day: Date, first: Int, last: Int }
 data RunReply { from: Date, through: Date, per_day: Int }
 
+// Fails with 404 if there's no such batch.
 fn describe(state: State, sender: Str, batch: Str, today: Date) -> BatchReply {
   var providers = Map<Text, PartReply>()
   for provider, part in sending.parts_of(state, sender, batch) {
@@ -74,6 +93,7 @@ fn describe_part(part: Part, room: Room, today: Date) -> PartReply {
     messages: part.portion.whole,
     permitted: part.portion.permitted,
     deferred: part.portion.deferred,
+    canceled: part.is_canceled,
     releases: describe_releases(part.portion),
     schedule: room.plan(part.waiting()).map(run => describe_run(run, today)),
   }
@@ -81,9 +101,9 @@ fn describe_part(part: Part, room: Room, today: Date) -> PartReply {
 
 fn describe_releases(portion: Portion) -> List<ReleaseReply> {
   var replies = List<ReleaseReply>(), done = 0
-  for release in portion.releases {
-    replies.push(ReleaseReply { day: release.day, first: done + 1, last: done + release.messages })
-    done += release.messages
+  for Release { day, messages } in portion.releases {
+    replies.push(ReleaseReply { day, first: done + 1, last: done + messages })
+    done += messages
   }
 
   replies

@@ -1,6 +1,6 @@
 import tasks
 import server/scenarios { day, move_clock }
-import ./scenes { ask, mailer, reviewer, show_batch, split, with_acme }
+import ./scenes { ask, cancel_batch, mailer, release_batch, reviewer, show_batch, split, with_acme }
 
 with scenarios
 
@@ -84,5 +84,53 @@ test "a batch that overfills one queue is refused whole" {
     expect reply.text_at("error") == "queue_full"
     expect ask("a", 100, "aol").int_at("providers.aol.permitted") == 100
     expect split(ask("b", 100)) == (0, 100)
+  })
+}
+
+test "the remainder is released as scheduled, and a repeat releases no more" {
+  with_acme(() => {
+    expect split(ask("a", 230)) == (100, 130)
+    for expected in [(100, 130), (200, 30), (230, 0), (230, 0)] {
+      for _ in 0..2 { expect split(release_batch("a")) == expected }
+      move_clock(day)
+    }
+
+    expect show_batch("a").json_at("providers.gmail.releases.2")
+      == `{"day":"2027-03-03","first":201,"last":230}`
+    expect release_batch("missing").status() == 404
+  })
+}
+
+test "a later batch that's released first can't jump the queue" {
+  with_acme(() => {
+    expect split(ask("b", 180)) == (100, 80) and split(ask("a", 50)) == (0, 50)
+    move_clock(day)
+    expect split(release_batch("a")) == (20, 30)
+    expect split(release_batch("b")) == (180, 0)
+  })
+}
+
+test "a batch goes to the back of the queue even if the clock was set back" {
+  with_acme(() => {
+    expect split(ask("a", 200)) == (100, 100)
+    scenarios.kill()
+    move_clock(-2h)
+    scenarios.start([])
+    expect ask("b", 50).text_at("providers.gmail.schedule.0.from") == "2027-03-03"
+  })
+}
+
+test "canceling gives up a batch's place, but not what it was permitted" {
+  with_acme(() => {
+    expect split(ask("a", 1000)) == (100, 900)
+    expect ask("b", 50).text_at("providers.gmail.schedule.0.from") == "2027-03-11"
+
+    canceled = cancel_batch("a")
+    expect split(canceled) == (100, 900) and canceled.json_at("providers.gmail.schedule") == "[]"
+    expect release_batch("b").text_at("providers.gmail.schedule.0.from") == "2027-03-02"
+
+    move_clock(day)
+    expect split(release_batch("a")) == (100, 900) and split(release_batch("b")) == (50, 0)
+    expect cancel_batch("missing").status() == 404
   })
 }

@@ -39,6 +39,14 @@ pub fn ask(batch: Str, messages: Int, provider: Str = "gmail") -> Reply {
   mailer().post("/senders/acme/batches", body.finish())
 }
 
+pub fn release_batch(batch: Str) -> Reply {
+  mailer().post("/senders/acme/batches/{batch}/release", "")
+}
+
+pub fn cancel_batch(batch: Str) -> Reply {
+  mailer().post("/senders/acme/batches/{batch}/cancel", "")
+}
+
 pub fn show_batch(batch: Str) -> Reply { mailer().get("/senders/acme/batches/{batch}") }
 
 // How many of a batch's messages for gmail are permitted, and how many deferred.

@@ -26,6 +26,20 @@ pub fn add_batch(
   }
 }
 
+// Permits as much of a batch's waiting mail as may go today.
+pub fn release_batch(edit state: State, sender: Str, batch: Str, today: Date) {
+  for (_, _, provider) in state.parts.keys_in(:under((sender, batch))) {
+    release(edit state, sender, batch, provider, today)
+  }
+}
+
+// Takes a batch's waiting mail out of line.
+pub fn cancel_batch(edit state: State, sender: Str, batch: Str) {
+  for key in state.parts.keys_in(:under((sender, batch))) {
+    _ = state.parts.update(key, part => { part.is_canceled = true })
+  }
+}
+
 fn check_queue(state: State, sender: Str, provider: Str) {
   waiting = queue(state, sender, provider)
   if waiting.size > max_waiting_batches

@@ -8,10 +8,12 @@ import ./portion { Count, Portion }
 pub data Sender { joined_at: Moment }
 
 // A batch has a part for each of its providers. `place` orders it among the sender's other batches.
-pub data Part { place: Text, portion: Portion }
+pub data Part { place: Text, portion: Portion, is_canceled: Bool = false }
 
-// How many of its messages are in line to be sent.
-pub fn Part.waiting(self) -> Count { @portion.deferred }
+// How many of its messages are in line to be sent. A canceled batch's stay deferred for good.
+pub fn Part.waiting(self) -> Count {
+  if @is_canceled { 0 } else { @portion.deferred }
+}
 
 pub type PartKey = (Text, Text, Text)  // sender, batch and provider
 pub type DayKey = (Text, Text, Date)   // sender, provider and the day that the mail was sent
