@@ -9,12 +9,14 @@ import server/saved_state
 import server/saved_state_disk
 import ./access
 import ./batch_routes
+import ./feedback_routes
 import ./sender_routes
 import ./state { database }
 
 fn add_routes(edit router: http.Router<Text>) {
   sender_routes.add_routes(edit router)
   batch_routes.add_routes(edit router)
+  feedback_routes.add_routes(edit router)
   router.health("/healthz", () => true)
 }
 

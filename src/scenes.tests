@@ -53,3 +53,15 @@ pub fn show_batch(batch: Str) -> Reply { mailer().get("/senders/acme/batches/{ba
 pub fn split(reply: Reply) -> (Int, Int) {
   (reply.int_at("providers.gmail.permitted"), reply.int_at("providers.gmail.deferred"))
 }
+
+data SentEvent is json.Json { provider: Text, message: Int, kind: Text }
+
+// Reports a bounce or a complaint for each of these messages.
+pub fn send_feedback(batch: Str, kind: Str, messages: [Int], provider: Str = "gmail") -> Reply {
+  events = messages.map(message => SentEvent { provider, message, kind })
+  mailer()
+    .post("/senders/acme/batches/{batch}/feedback", json.object().put("events", events).finish())
+}
+
+// The days on which mail went to gmail, with the latest first.
+pub fn gmail_days() -> Reply { reviewer().get("/senders/acme/providers/gmail/days") }

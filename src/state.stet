@@ -1,9 +1,10 @@
 // The stored data, and the rules that every change to it has to follow.
+import json { Json }
 import time { Date }
 import server/saved_state { Tx }
 import server/store
 import ./ladder { Allowance, Standing, Tally }
-import ./portion { Count, Portion }
+import ./portion { Count, Messages, Portion }
 
 pub data Sender { joined_at: Moment }
 
@@ -18,6 +19,15 @@ pub fn Part.waiting(self) -> Count {
 pub type PartKey = (Text, Text, Text)  // sender, batch and provider
 pub type DayKey = (Text, Text, Date)   // sender, provider and the day that the mail was sent
 
+// The sender, the batch, the provider, the message's number and the kind's name.
+pub type ReportKey = (Text, Text, Text, Messages, Text)
+
+pub type Kind = bounce | complaint
+pub Kind is Json
+
+// A bounce or a complaint that has been counted.
+pub data Report { kind: Kind, counted_in: DayKey }
+
 pub data PartIndexes { queue: store.Index<(Text, Text, Text)> }
 
 pub PartIndexes is store.Indexes<PartKey, Part> {
@@ -31,6 +41,7 @@ pub type State {
   pub senders: store.Table<Text, Sender> = store.Table(),
   pub parts: store.Table<PartKey, Part, store.OnDisk, PartIndexes> = store.Table(),
   pub tallies: store.Table<DayKey, Tally, store.OnDisk> = store.Table(),
+  pub reports: store.Table<ReportKey, Report, store.OnDisk> = store.Table(),
 }
 
 pub State is store.Tables
@@ -48,7 +59,7 @@ pub fn State.allowance(self, _sender: Str, _provider: Str) -> Allowance {
 pub State is saved_state.Stored {
   fn rules(before: State, after: State, edit tx: Tx) {
     // A new table won't compile until it's listed here.
-    State { senders, parts, tallies } = after
+    State { senders, parts, tallies, reports } = after
     today = time.date(tx.now)
 
     senders_stay = senders.all_changes(before.senders, (_, _, sender) => sender is not none)
@@ -83,5 +94,39 @@ pub State is saved_state.Stored {
       },
     )
     tx.guard_rule("a day's mail stays within the allowance", within_allowance)
+
+    // A report's key has room for only one of each kind for a message.
+    is_tied = reports.all_changes(
+      before.reports,
+      ((sender, batch, provider, message, kind), old_report, new_report) => {
+        report = new_report else return false
+        part = parts.get((sender, batch, provider)) else return false
+        day = part.portion.day_of(message) else return false
+        old_report is none
+          and report.kind.name == kind
+          and report.counted_in == (sender, provider, day)
+      },
+    )
+    tx.guard_rule("a report is saved once, for the day its message was sent", is_tied)
+
+    bounces_add_up = reports.totals_match(
+      before.reports,
+      key: report => report.counted_in,
+      amount: report => if report.kind == :bounce { 1 } else { 0 },
+      totals: tallies,
+      totals_before: before.tallies,
+      total: tally => tally.bounces,
+    )
+    tx.guard_rule("a day's bounces are those that were reported", bounces_add_up)
+
+    complaints_add_up = reports.totals_match(
+      before.reports,
+      key: report => report.counted_in,
+      amount: report => if report.kind == :complaint { 1 } else { 0 },
+      totals: tallies,
+      totals_before: before.tallies,
+      total: tally => tally.complaints,
+    )
+    tx.guard_rule("a day's complaints are those that were reported", complaints_add_up)
   }
 }

@@ -1,0 +1,71 @@
+// The routes that take bounces and complaints, and show how each day's mail has fared.
+import error
+import json { Json }
+import time { Date }
+import server/http { Request, Response, Staff }
+import server/verbs { Verbs }
+import ./access { Mailer }
+import ./feedback { Event, Outcome }
+import ./ladder { Tally, Verdict }
+import ./names { Name }
+import ./paging { Listing, Wanted }
+import ./state { database }
+
+pub fn add_routes(edit router: http.Router<Text>) {
+  router.read("GET /senders/:sender/providers/:provider/days", list_days)
+  router.with(http.Options { max_body: 256 << 10 }, group => {
+    group.write("POST /senders/:sender/batches/:batch/feedback", report)
+  })
+}
+
+type Events = List<Event> where 1 <= it.size <= 1_000
+data NewFeedback is Json { events: Events }
+data FeedbackReply is Json { outcomes: List<Outcome> }
+
+// Each event has its own outcome, so that one stray event doesn't lose the rest.
+fn report(
+  mailer: Mailer,
+  request: Request,
+  sender: Name,
+  batch: Name,
+  new: NewFeedback,
+) -> Response {
+  database.write(request, mailer.caller, (state, _) => {
+    if state.parts.count_under((sender, batch)) == 0 { fail error.not_found() }
+
+    var outcomes = List<Outcome>()
+    for event in new.events {
+      outcomes.push(feedback.record(edit state, sender, batch, event))
+    }
+
+    http.json_of(200, FeedbackReply { outcomes })
+  })
+}
+
+data DayReply is Json {
+  day: Date,
+  sent: Int,
+  sampled: Int,
+  bounces: Int,
+  complaints: Int,
+  verdict: Verdict,
+}
+
+fn list_days(
+  _: Staff<Text>,
+  request: Request,
+  sender: Name,
+  provider: Name,
+  wanted: Wanted,
+) -> Listing<DayReply> {
+  database.read(request, state => {
+    _ = error.found(state.senders.get(sender))
+    rows = state.tallies.all().under((sender, provider)).reversed()
+    page = rows.page(wanted.from, wanted.limit, ((_, _, day), tally) => {
+      Tally { sent, sampled, bounces, complaints, verdict } = tally
+      DayReply { day, sent, sampled, bounces, complaints, verdict }
+    })
+
+    Listing { items: page.items, next: page.next }
+  })
+}
