@@ -30,12 +30,12 @@ fn report(
   batch: Name,
   new: NewFeedback,
 ) -> Response {
-  database.write(request, mailer.caller, (state, _) => {
+  database.write(request, mailer.caller, (state, tx) => {
     if state.parts.count_under((sender, batch)) == 0 { fail error.not_found() }
 
     var outcomes = List<Outcome>()
     for event in new.events {
-      outcomes.push(feedback.record(edit state, sender, batch, event))
+      outcomes.push(feedback.record(edit state, edit tx, sender, batch, event))
     }
 
     http.json_of(200, FeedbackReply { outcomes })

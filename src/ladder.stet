@@ -24,8 +24,8 @@ const feedback_wait = 72h
 // Where a sender is on one provider's ladder. A new one starts on rung 1, so that it can fall.
 pub data Standing {
   rung: Rung = 1,
-  since: Date? = none,  // Mail from before this day was sent on another rung, and earns nothing.
-  earned_on: Date? = none,  // The day whose mail earned this rung, if it was reached by a rise.
+  since: Date? = none,     // Mail from before this day was sent on another rung, and earns nothing.
+  moved_by: Date? = none,  // The day whose mail caused the latest move.
 }
 
 // What a day's mail has done to the standing. Late feedback can turn any other into `lowered`.
@@ -100,7 +100,7 @@ pub fn rise(
 ) -> Standing? {
   claim (result is not none) == (deserves_rise(standing, day, tally, now) and not is_on_probation)
   claim if result is some(higher) {
-    higher.rung == standing.rung + 1 and higher.earned_on == some(day)
+    higher.rung == standing.rung + 1 and higher.moved_by == some(day)
   }
 
   // Neither a handful of messages nor a day that would cost a rung ever earns one.
@@ -111,7 +111,7 @@ pub fn rise(
   if tally.verdict != :pending or now < judged_at(day) { return none }
   if standing.since is some(since) and day < since { return none }
   if tally.sampled * 2 < allowances[standing.rung] or not tally.is_clean() { return none }
-  Standing { rung: standing.rung + 1, since: time.date(now), earned_on: day }
+  Standing { rung: standing.rung + 1, since: time.date(now), moved_by: day }
 }
 
 // README.md's conditions for a fall, with its numbers written out.
@@ -124,11 +124,11 @@ spec fn deserves_fall(tally: Tally) -> Bool {
 // Returns the standing that a bad day leaves, or none if the day isn't bad or was already paid for.
 // A day that had earned a rise gives that back too, so that slow complaints cost as much as quick
 // ones.
-pub fn fall(standing: Standing, tally: Tally, now: Moment) -> Standing? {
+pub fn fall(standing: Standing, day: Date, tally: Tally, now: Moment) -> Standing? {
   claim (result is not none) == deserves_fall(tally)
   claim if result is some(lower) { standing.rung - 2 <= lower.rung <= max(standing.rung - 1, 0) }
 
   if tally.verdict == :lowered or not tally.is_bad() { return none }
   rungs = if tally.verdict == :raised { 2 } else { 1 }
-  Standing { rung: max(standing.rung - rungs, 0), since: time.date(now + 24h) }
+  Standing { rung: max(standing.rung - rungs, 0), since: time.date(now + 24h), moved_by: day }
 }

@@ -9,14 +9,14 @@ fn rises(tally: Tally, standing: Standing = at_1000) -> Bool {
 }
 
 fn rung_after(tally: Tally, standing: Standing = at_1000) -> Rung? {
-  fall(standing, tally, march(5).start_of_day())?.rung
+  fall(standing, march(1), tally, march(5).start_of_day())?.rung
 }
 
 test "a day is old enough three days after it ends" {
   due = march(5).start_of_day()
   expect rise(at_1000, march(1), clean, false, due - 1ms) is none
   expect rise(at_1000, march(1), clean, false, due)
-    == Standing { rung: 5, since: march(5), earned_on: march(1) }
+    == Standing { rung: 5, since: march(5), moved_by: march(1) }
   expect rise(at_1000, Date { year: 9999, month: 12, day: 31 }, clean, false, due) is none
 }
 

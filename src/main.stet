@@ -11,12 +11,14 @@ import ./access
 import ./batch_routes
 import ./feedback_routes
 import ./sender_routes
+import ./standing_routes
 import ./state { database }
 
 fn add_routes(edit router: http.Router<Text>) {
   sender_routes.add_routes(edit router)
   batch_routes.add_routes(edit router)
   feedback_routes.add_routes(edit router)
+  standing_routes.add_routes(edit router)
   router.health("/healthz", () => true)
 }
 

@@ -65,3 +65,7 @@ pub fn send_feedback(batch: Str, kind: Str, messages: [Int], provider: Str = "gm
 
 // The days on which mail went to gmail, with the latest first.
 pub fn gmail_days() -> Reply { reviewer().get("/senders/acme/providers/gmail/days") }
+
+pub fn allowance_at(provider: Str) -> Int {
+  reviewer().get("/senders/acme/providers/{provider}").int_at("allowance")
+}

@@ -1,7 +1,7 @@
 // Takes batches in, and lets their mail go as the allowances permit.
 import error
 import time { Date }
-import ./ladder
+import ./ladder { Standing }
 import ./names { Name }
 import ./portion { Count, Messages, Portion }
 import ./schedule { Backlog, Room }
@@ -22,6 +22,10 @@ pub fn add_batch(
   for provider, size in sizes {
     state.parts.insert((sender, batch, provider), Part { place, portion: Portion(size) })
     check_queue(state, sender, provider)
+    if not state.standings.has((sender, provider)) {
+      state.standings.insert((sender, provider), Standing {})
+    }
+
     release(edit state, sender, batch, provider, today)
   }
 }

@@ -39,6 +39,7 @@ pub PartIndexes is store.Indexes<PartKey, Part> {
 
 pub type State {
   pub senders: store.Table<Text, Sender> = store.Table(),
+  pub standings: store.Table<(Text, Text), Standing> = store.Table(),  // by sender and provider
   pub parts: store.Table<PartKey, Part, store.OnDisk, PartIndexes> = store.Table(),
   pub tallies: store.Table<DayKey, Tally, store.OnDisk> = store.Table(),
   pub reports: store.Table<ReportKey, Report, store.OnDisk> = store.Table(),
@@ -52,14 +53,18 @@ pub fn State.tally(self, sender: Str, provider: Str, day: Date) -> Tally {
   @tallies.get((sender, provider, day)) else Tally {}
 }
 
-pub fn State.allowance(self, _sender: Str, _provider: Str) -> Allowance {
-  ladder.allowance(Standing {}.rung, false)
+pub fn State.standing(self, sender: Str, provider: Str) -> Standing {
+  @standings.get((sender, provider)) else Standing {}
+}
+
+pub fn State.allowance(self, sender: Str, provider: Str) -> Allowance {
+  ladder.allowance(@standing(sender, provider).rung, false)
 }
 
 pub State is saved_state.Stored {
   fn rules(before: State, after: State, edit tx: Tx) {
     // A new table won't compile until it's listed here.
-    State { senders, parts, tallies, reports } = after
+    State { senders, standings, parts, tallies, reports } = after
     today = time.date(tx.now)
 
     senders_stay = senders.all_changes(before.senders, (_, _, sender) => sender is not none)
@@ -128,5 +133,24 @@ pub State is saved_state.Stored {
       total: tally => tally.complaints,
     )
     tx.guard_rule("a day's complaints are those that were reported", complaints_add_up)
+
+    // `ladder.fall` passes over a day that's marked as lowered, and `ladder.rise` any that's
+    // marked.
+    verdicts_stand = tallies.all_changes(before.tallies, (_, old_tally, new_tally) => {
+      (was, verdict) = (old_tally?.verdict else :pending, new_tally?.verdict else :pending)
+      verdict == was or was == :pending or verdict == :lowered
+    })
+
+    tx.guard_rule("a day's verdict can only be changed to lowered", verdicts_stand)
+
+    falls_are_owed = standings.all_changes(before.standings, ((sender, provider), _, _) => {
+      standing = after.standing(sender, provider)
+      if standing.rung >= before.standing(sender, provider).rung { return true }
+      day = standing.moved_by else return false
+      before.tally(sender, provider, day).verdict != :lowered
+        and after.tally(sender, provider, day).verdict == :lowered
+    })
+
+    tx.guard_rule("each fall is for a new bad day at that provider", falls_are_owed)
   }
 }
