@@ -1,5 +1,7 @@
-import server/scenarios { move_clock }
-import ./scenes { allowance_at, ask, gmail_days, send_feedback, show_batch, split, with_acme }
+import server/scenarios { day, kill, move_clock, start }
+import ./scenes {
+  allowance_at, ask, gmail_days, pass, release_batch, send_feedback, show_batch, split, with_acme,
+}
 
 with scenarios
 
@@ -15,5 +17,64 @@ test "a bad day lowers the allowance at once, at that provider alone" {
     expect split(show_batch("a")) == (100, 200)
     expect show_batch("a").json_at("providers.gmail.schedule")
       == `[{"from":"2027-03-02","through":"2027-03-05","per_day":50}]`
+  })
+}
+
+test "a clean day raises the allowance three days after it ends" {
+  with_acme(() => {
+    expect ask("a", 1000).status() == 201
+    pass(day * 3 + 14h + 59m)
+    expect allowance_at("gmail") == 100
+    pass(1m)
+    expect allowance_at("gmail") == 250 and allowance_at("yahoo") == 100
+    expect split(release_batch("a")) == (350, 650)
+  })
+}
+
+test "small batches earn nothing, however many there are" {
+  with_acme(() => {
+    for i in 0..4 { expect ask("batch-{i}", 24).status() == 201 }
+    pass(day * 4)
+    expect allowance_at("gmail") == 100 and gmail_days().text_at("items.0.verdict") == "held"
+  })
+}
+
+test "a complaint that trickles in before the day is judged stops the rise" {
+  with_acme(() => {
+    expect ask("a", 100).status() == 201
+    pass(day * 3)
+    expect send_feedback("a", "complaint", [1]).status() == 200
+    pass(day)
+    expect allowance_at("gmail") == 100
+  })
+}
+
+test "days sent on one rung earn one rise, even if they're judged together after an outage" {
+  with_acme(() => {
+    for i in 0..3 {
+      expect ask("batch-{i}", 100).status() == 201
+      pass(day)
+    }
+
+    kill()
+    move_clock(day * 30)
+    start([])
+    pass(1m)
+    expect allowance_at("gmail") == 250 and not gmail_days().contains("pending")
+  })
+}
+
+test "late complaints take back a day's rise and cost a rung, but only once" {
+  with_acme(() => {
+    for i, size in [100, 250, 500] {
+      expect ask("batch-{i}", size).status() == 201
+      pass(day * 4)
+    }
+
+    expect allowance_at("gmail") == 1000
+    expect send_feedback("batch-0", "complaint", [1, 2]).status() == 200
+    expect allowance_at("gmail") == 250
+    expect send_feedback("batch-0", "bounce", [1, 2, 3, 4, 5, 6]).status() == 200
+    expect allowance_at("gmail") == 250
   })
 }

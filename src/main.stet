@@ -10,6 +10,7 @@ import server/saved_state_disk
 import ./access
 import ./batch_routes
 import ./feedback_routes
+import ./judging
 import ./sender_routes
 import ./standing_routes
 import ./state { database }
@@ -19,6 +20,7 @@ fn add_routes(edit router: http.Router<Text>) {
   batch_routes.add_routes(edit router)
   feedback_routes.add_routes(edit router)
   standing_routes.add_routes(edit router)
+  judging.add_job(edit router)
   router.health("/healthz", () => true)
 }
 

@@ -69,3 +69,9 @@ pub fn gmail_days() -> Reply { reviewer().get("/senders/acme/providers/gmail/day
 pub fn allowance_at(provider: Str) -> Int {
   reviewer().get("/senders/acme/providers/{provider}").int_at("allowance")
 }
+
+// Moves the clock on, and gives the server a few seconds to judge the days that are due.
+pub fn pass(time: Duration) {
+  scenarios.move_clock(time)
+  scenarios.wait(3s)
+}

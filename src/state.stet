@@ -37,11 +37,20 @@ pub PartIndexes is store.Indexes<PartKey, Part> {
   }
 }
 
+pub data TallyIndexes { to_judge: store.Due }
+
+pub TallyIndexes is store.Indexes<DayKey, Tally> {
+  fn add_keys(edit self, key: DayKey, tally: Tally) {
+    (_, _, day) = key
+    if tally.verdict == :pending { @to_judge.add(ladder.judged_at(day)) }
+  }
+}
+
 pub type State {
   pub senders: store.Table<Text, Sender> = store.Table(),
   pub standings: store.Table<(Text, Text), Standing> = store.Table(),  // by sender and provider
   pub parts: store.Table<PartKey, Part, store.OnDisk, PartIndexes> = store.Table(),
-  pub tallies: store.Table<DayKey, Tally, store.OnDisk> = store.Table(),
+  pub tallies: store.Table<DayKey, Tally, store.OnDisk, TallyIndexes> = store.Table(),
   pub reports: store.Table<ReportKey, Report, store.OnDisk> = store.Table(),
 }
 
@@ -152,5 +161,22 @@ pub State is saved_state.Stored {
     })
 
     tx.guard_rule("each fall is for a new bad day at that provider", falls_are_owed)
+
+    // This is written apart from `ladder.rise`, so that a slip there can't pass it.
+    rises_are_earned = standings.all_changes(before.standings, ((sender, provider), _, _) => {
+      (was, standing) = (before.standing(sender, provider), after.standing(sender, provider))
+      if standing.rung <= was.rung { return true }
+      day = standing.moved_by else return false
+      tally = before.tally(sender, provider, day)
+      standing.rung == was.rung + 1
+        and tx.now - day.start_of_day() >= 96h
+        and tally.sampled * 2 >= before.allowance(sender, provider)
+        and tally.bounces * 50 <= tally.sampled
+        and tally.complaints * 1000 <= tally.sampled
+        and tally.verdict == :pending
+        and after.tally(sender, provider, day).verdict == :raised
+    })
+
+    tx.guard_rule("each rise is for a day of large, old and clean batches", rises_are_earned)
   }
 }
