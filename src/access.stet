@@ -38,3 +38,14 @@ pub Mailer is verbs.Caller<Text> {
     Mailer { caller: by }
   }
 }
+
+pub check Reviewer { pub readonly caller: SignedIn<Text> }
+
+pub Reviewer is verbs.Caller<Text> {
+  checks = ["reviewer"]
+
+  fn admit(take by: SignedIn<Text>, _given: (), edit _tx: NoDatabase) -> Reviewer {
+    if by.role != reviewer_role { fail error.forbidden("Only a reviewer may do that.") }
+    Reviewer { caller: by }
+  }
+}

@@ -11,6 +11,7 @@ import ./access
 import ./batch_routes
 import ./feedback_routes
 import ./judging
+import ./probation_routes
 import ./sender_routes
 import ./standing_routes
 import ./state { database }
@@ -20,6 +21,7 @@ fn add_routes(edit router: http.Router<Text>) {
   batch_routes.add_routes(edit router)
   feedback_routes.add_routes(edit router)
   standing_routes.add_routes(edit router)
+  probation_routes.add_routes(edit router)
   judging.add_job(edit router)
   router.health("/healthz", () => true)
 }

@@ -75,3 +75,8 @@ pub fn pass(time: Duration) {
   scenarios.move_clock(time)
   scenarios.wait(3s)
 }
+
+// `action` is "impose" or "lift".
+pub fn probation(action: Str) -> Reply {
+  reviewer().post("/senders/acme/probation/{action}", `{"reason":"reviewed"}`)
+}

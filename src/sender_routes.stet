@@ -4,12 +4,23 @@ import json { Json }
 import server/http { Request, Response, Staff }
 import server/verbs { Verbs }
 import ./names { Name }
-import ./state { database, Sender }
+import ./paging { Listing, Wanted }
+import ./state { database, Decision, Sender }
 
-pub fn add_routes(edit router: http.Router<Text>) { router.write("POST /senders", register) }
+pub fn add_routes(edit router: http.Router<Text>) {
+  router.write("POST /senders", register)
+  router.read("GET /senders", list)
+  router.read("GET /senders/:sender", show)
+}
 
 data NewSender is Json { name: Name }
-data SenderReply is Json { name: Text, joined_at: Moment }
+
+data SenderReply { name: Text, joined_at: Moment, probation: Decision? }
+SenderReply is Json { writes_null = true }
+
+fn describe(name: Str, sender: Sender) -> SenderReply {
+  SenderReply { name, joined_at: sender.joined_at, probation: sender.probation }
+}
 
 fn register(caller: Staff<Text>, request: Request, new: NewSender) -> Response {
   database.write(request, caller, (state, tx) => {
@@ -17,7 +28,19 @@ fn register(caller: Staff<Text>, request: Request, new: NewSender) -> Response {
       fail error.conflict("There's already a sender with that name.", code: "sender_exists")
     }
 
-    state.senders.insert(new.name, Sender { joined_at: tx.now })
-    http.json_of(201, SenderReply { name: new.name, joined_at: tx.now })
+    sender = Sender { joined_at: tx.now }
+    state.senders.insert(new.name, sender)
+    http.json_of(201, describe(new.name, sender))
   })
+}
+
+fn list(_: Staff<Text>, request: Request, wanted: Wanted) -> Listing<SenderReply> {
+  database.read(request, state => {
+    page = state.senders.all().page(wanted.from, wanted.limit, (name, row) => describe(name, row))
+    Listing { items: page.items, next: page.next }
+  })
+}
+
+fn show(_: Staff<Text>, request: Request, sender: Name) -> SenderReply {
+  database.read(request, state => describe(sender, error.found(state.senders.get(sender))))
 }

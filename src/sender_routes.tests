@@ -21,3 +21,15 @@ test "only the platform's staff register senders" {
     expect reviewer().post("/senders", body).status() == 201
   })
 }
+
+test "the list of senders shows who is on probation" {
+  with_server(() => {
+    for name in ["zeta", "acme"] { expect scenes.register(name).status() == 201 }
+    expect scenes.probation("impose").status() == 200
+
+    listed = reviewer().get("/senders")
+    expect listed.text_at("items.0.probation.reason") == "reviewed"
+    expect listed.text_at("items.1.name") == "zeta"
+      and listed.json_at("items.1.probation") == "null"
+  })
+}

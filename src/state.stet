@@ -3,10 +3,18 @@ import json { Json }
 import time { Date }
 import server/saved_state { Tx }
 import server/store
+import ./access
 import ./ladder { Allowance, Standing, Tally }
 import ./portion { Count, Messages, Portion }
 
-pub data Sender { joined_at: Moment }
+pub type Reason = Text
+  where not it.is_blank() and it.size <= 1_000, "must be some text of up to 1,000 bytes"
+
+// A reviewer's decision to impose or lift probation.
+pub data Decision { by: Text, at: Moment, reason: Reason }
+pub Decision is Json
+
+pub data Sender { joined_at: Moment, probation: Decision? = none }
 
 // A batch has a part for each of its providers. `place` orders it among the sender's other batches.
 pub data Part { place: Text, portion: Portion, is_canceled: Bool = false }
@@ -66,8 +74,12 @@ pub fn State.standing(self, sender: Str, provider: Str) -> Standing {
   @standings.get((sender, provider)) else Standing {}
 }
 
+pub fn State.is_on_probation(self, sender: Str) -> Bool {
+  @senders.get(sender) is some(row) and row.probation is not none
+}
+
 pub fn State.allowance(self, sender: Str, provider: Str) -> Allowance {
-  ladder.allowance(@standing(sender, provider).rung, false)
+  ladder.allowance(@standing(sender, provider).rung, @is_on_probation(sender))
 }
 
 pub State is saved_state.Stored {
@@ -178,5 +190,18 @@ pub State is saved_state.Stored {
     })
 
     tx.guard_rule("each rise is for a day of large, old and clean batches", rises_are_earned)
+
+    none_climb = standings.all_changes(before.standings, ((sender, provider), _, _) => {
+      not before.is_on_probation(sender)
+        or after.standing(sender, provider).rung <= before.standing(sender, provider).rung
+    })
+
+    tx.guard_rule("nobody climbs while on probation", none_climb)
+
+    by_reviewer = senders.all_changes(before.senders, (_, was, sender) => {
+      was?.probation == sender?.probation or tx.role == access.reviewer_role
+    })
+
+    tx.guard_rule("only a reviewer imposes or lifts probation", by_reviewer)
   }
 }

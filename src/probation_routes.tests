@@ -1,0 +1,45 @@
+import server/scenarios { day }
+import ./scenes { allowance_at, ask, mailer, pass, probation, send_feedback, split, with_acme }
+
+with scenarios
+
+test "probation holds every provider to 50 a day, and lifting it gives back what was earned" {
+  with_acme(() => {
+    expect ask("a", 100).status() == 201
+    pass(day * 4)
+    expect probation("impose").status() == 200
+    expect allowance_at("gmail") == 50 and allowance_at("yahoo") == 50
+    expect split(ask("b", 300)) == (50, 250)
+    expect mailer().get("/senders/acme").text_at("probation.by") == "reviewer:rita"
+
+    expect probation("lift").status() == 200
+    expect allowance_at("gmail") == 250 and allowance_at("yahoo") == 100
+    expect split(scenes.release_batch("b")) == (250, 50)
+    expect mailer().get("/senders/acme").json_at("probation") == "null"
+  })
+}
+
+test "on probation a sender can fall but can't rise" {
+  with_acme(() => {
+    expect ask("a", 100).status() == 201 and ask("b", 100, "yahoo").status() == 201
+    expect probation("impose").status() == 200
+    expect send_feedback("b", "complaint", [1, 2], "yahoo").status() == 200
+    pass(day * 4)
+    expect probation("lift").status() == 200
+    pass(day)
+    expect allowance_at("gmail") == 100 and allowance_at("yahoo") == 50
+  })
+}
+
+test "probation takes a reviewer and a reason, and has to change something" {
+  with_acme(() => {
+    expect probation("lift").text_at("error") == "not_on_probation"
+    for action in ["impose", "lift"] {
+      path = "/senders/acme/probation/{action}"
+      expect mailer().post(path, `{"reason":"why not"}`).status() == 403
+      expect scenes.reviewer().post(path, `{"reason":" "}`).status() == 400
+      expect probation(action).status() == 200
+      expect probation(action).status() == 409
+    }
+  })
+}
