@@ -5,7 +5,7 @@ import server/http { Request, Response }
 import server/verbs { Verbs }
 import ./access { Reviewer }
 import ./names { Name }
-import ./state { database, Decision, Reason }
+import ./state { database, Decision, Entry, Reason }
 
 pub fn add_routes(edit router: http.Router<Text>) {
   router.write("POST /senders/:sender/probation/impose", impose)
@@ -42,6 +42,8 @@ fn decide(
     decision = Decision { by: tx.user_id, at: tx.now, reason: grounds.reason }
     sender.probation = if imposes { decision } else { none }
     state.senders.put(name, sender)
+    entry: Entry = if imposes { :probation_imposed(decision) } else { :probation_lifted(decision) }
+    state.history.insert((name, tx.new_id()), entry)
     http.json_of(200, decision)
   })
 }

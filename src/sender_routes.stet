@@ -5,12 +5,13 @@ import server/http { Request, Response, Staff }
 import server/verbs { Verbs }
 import ./names { Name }
 import ./paging { Listing, Wanted }
-import ./state { database, Decision, Sender }
+import ./state { database, Decision, Entry, Sender }
 
 pub fn add_routes(edit router: http.Router<Text>) {
   router.write("POST /senders", register)
   router.read("GET /senders", list)
   router.read("GET /senders/:sender", show)
+  router.read("GET /senders/:sender/history", list_history)
 }
 
 data NewSender is Json { name: Name }
@@ -43,4 +44,13 @@ fn list(_: Staff<Text>, request: Request, wanted: Wanted) -> Listing<SenderReply
 
 fn show(_: Staff<Text>, request: Request, sender: Name) -> SenderReply {
   database.read(request, state => describe(sender, error.found(state.senders.get(sender))))
+}
+
+fn list_history(_: Staff<Text>, request: Request, sender: Name, wanted: Wanted) -> Listing<Entry> {
+  database.read(request, state => {
+    _ = error.found(state.senders.get(sender))
+    rows = state.history.all().under(sender).reversed()
+    page = rows.page(wanted.from, wanted.limit, (_, entry) => entry)
+    Listing { items: page.items, next: page.next }
+  })
 }

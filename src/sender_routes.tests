@@ -33,3 +33,22 @@ test "the list of senders shows who is on probation" {
       and listed.json_at("items.1.probation") == "null"
   })
 }
+
+test "the history explains each change of allowance, with the latest first" {
+  scenes.with_acme(() => {
+    expect scenes.ask("a", 100).status() == 201
+    scenes.pass(96h)
+    expect scenes.send_feedback("a", "complaint", [1, 2, 3]).status() == 200
+    for action in ["impose", "lift"] { expect scenes.probation(action).status() == 200 }
+
+    history = reviewer().get("/senders/acme/history")
+    expect history.int_at("items.size") == 4
+    for at, kind in ["probation_lifted", "probation_imposed", "lowered", "raised"] {
+      expect history.text_at("items.{at}.type") == kind
+    }
+
+    expect history.text_at("items.0.reason") == "reviewed"
+    expect history.text_at("items.2.day") == "2027-03-01"
+    expect history.int_at("items.2.from") == 250 and history.int_at("items.2.to") == 50
+  })
+}

@@ -16,6 +16,19 @@ pub Decision is Json
 
 pub data Sender { joined_at: Moment, probation: Decision? = none }
 
+// A move on a ladder, from one allowance to another, because of the mail that was sent on `day`.
+pub data Move { at: Moment, provider: Text, day: Date, from: Allowance, to: Allowance }
+pub Move is Json
+
+// An entry in a sender's history.
+pub type Entry =
+  | raised(Move)
+  | lowered(Move)
+  | probation_imposed(Decision)
+  | probation_lifted(Decision)
+
+pub Entry is Json { tag = :member("type") }
+
 // A batch has a part for each of its providers. `place` orders it among the sender's other batches.
 pub data Part { place: Text, portion: Portion, is_canceled: Bool = false }
 
@@ -60,6 +73,7 @@ pub type State {
   pub parts: store.Table<PartKey, Part, store.OnDisk, PartIndexes> = store.Table(),
   pub tallies: store.Table<DayKey, Tally, store.OnDisk, TallyIndexes> = store.Table(),
   pub reports: store.Table<ReportKey, Report, store.OnDisk> = store.Table(),
+  pub history: store.Table<(Text, Text), Entry, store.OnDisk> = store.Table(),  // by sender and id
 }
 
 pub State is store.Tables
@@ -85,7 +99,7 @@ pub fn State.allowance(self, sender: Str, provider: Str) -> Allowance {
 pub State is saved_state.Stored {
   fn rules(before: State, after: State, edit tx: Tx) {
     // A new table won't compile until it's listed here.
-    State { senders, standings, parts, tallies, reports } = after
+    State { senders, standings, parts, tallies, reports, history } = after
     today = time.date(tx.now)
 
     senders_stay = senders.all_changes(before.senders, (_, _, sender) => sender is not none)
@@ -203,5 +217,8 @@ pub State is saved_state.Stored {
     })
 
     tx.guard_rule("only a reviewer imposes or lifts probation", by_reviewer)
+
+    history_is_fixed = history.all_old_rows(before.history, _ => false)
+    tx.guard_rule("history is never rewritten", history_is_fixed)
   }
 }
