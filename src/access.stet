@@ -1,11 +1,15 @@
 // Who is calling, and what they may do. Mailers and reviewers work for the platform, and serve
-// every sender.
+// every sender. A sender has a key, with which it can read about itself and change nothing.
+import codec
 import error
 import server/auth
 import server/config
 import server/http { SignedIn }
 import server/verbs { NoDatabase }
+import ./names { Name }
+import ./state { database }
 
+const sender_role = 0
 pub const mailer_role = 1
 pub const reviewer_role = 2
 
@@ -24,8 +28,15 @@ pub fn sign_in(tokens: StaffTokens, request: http.SignInRequest) -> auth.SignIn<
     return auth.by_proof_lookup(proof, mailer => :found("mailer:{mailer.id}", mailer_role))
   }
 
-  proof = auth.verify_token(request.bearer(), tokens.reviewers)
-  auth.by_proof_lookup(proof, reviewer => :found("reviewer:{reviewer.id}", reviewer_role))
+  if auth.verify_token(request.bearer(), tokens.reviewers) is some(proof) {
+    return auth.by_proof_lookup(proof, reviewer => :found("reviewer:{reviewer.id}", reviewer_role))
+  }
+
+  auth.by_hash(request.bearer(), hash => {
+    (name, _) =
+      database.state().senders.find(it => it.key_hash, codec.hex(hash)) else return :unknown
+    :found("sender:{name}", sender_role)
+  })
 }
 
 pub check Mailer { pub readonly caller: SignedIn<Text> }
@@ -47,5 +58,21 @@ pub Reviewer is verbs.Caller<Text> {
   fn admit(take by: SignedIn<Text>, _given: (), edit _tx: NoDatabase) -> Reviewer {
     if by.role != reviewer_role { fail error.forbidden("Only a reviewer may do that.") }
     Reviewer { caller: by }
+  }
+}
+
+// Someone who may read about the sender in the path: its own key's holder, or the platform's staff.
+pub check Viewer { pub readonly sender: Name }
+
+data InPath { sender: Name }
+
+pub Viewer is verbs.Caller<Text> {
+  checks = ["the sender or staff"]
+
+  // Another sender gets 404, as if this one didn't exist.
+  fn admit(take by: SignedIn<Text>, given: InPath, edit _tx: NoDatabase) -> Viewer {
+    may_see = by.role >= mailer_role or by.id == "sender:{given.sender}"
+    if not may_see or not database.state().senders.has(given.sender) { fail error.not_found() }
+    Viewer { sender: given.sender }
   }
 }

@@ -4,7 +4,7 @@ import json { Json }
 import time { Date }
 import server/http { Request, Response, Staff }
 import server/verbs { Verbs }
-import ./access { Mailer }
+import ./access { Mailer, Viewer }
 import ./names { Name }
 import ./portion { Messages, Portion, Release }
 import ./schedule { Room, Run }
@@ -40,9 +40,9 @@ fn create(mailer: Mailer, request: Request, sender: Name, new: NewBatch) -> Resp
   })
 }
 
-fn show(_: Staff<Text>, request: Request, sender: Name, batch: Name) -> BatchReply {
+fn show(viewer: Viewer, request: Request, batch: Name) -> BatchReply {
   today = time.date(Clock.now())
-  database.read(request, state => describe(state, sender, batch, today))
+  database.read(request, state => describe(state, viewer.sender, batch, today))
 }
 
 fn release(mailer: Mailer, request: Request, sender: Name, batch: Name) -> Response {

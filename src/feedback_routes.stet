@@ -2,9 +2,9 @@
 import error
 import json { Json }
 import time { Date }
-import server/http { Request, Response, Staff }
+import server/http { Request, Response }
 import server/verbs { Verbs }
-import ./access { Mailer }
+import ./access { Mailer, Viewer }
 import ./feedback { Event, Outcome }
 import ./ladder { Tally, Verdict }
 import ./names { Name }
@@ -52,15 +52,13 @@ data DayReply is Json {
 }
 
 fn list_days(
-  _: Staff<Text>,
+  viewer: Viewer,
   request: Request,
-  sender: Name,
   provider: Name,
   wanted: Wanted,
 ) -> Listing<DayReply> {
   database.read(request, state => {
-    _ = error.found(state.senders.get(sender))
-    rows = state.tallies.all().under((sender, provider)).reversed()
+    rows = state.tallies.all().under((viewer.sender, provider)).reversed()
     page = rows.page(wanted.from, wanted.limit, ((_, _, day), tally) => {
       Tally { sent, sampled, bounces, complaints, verdict } = tally
       DayReply { day, sent, sampled, bounces, complaints, verdict }

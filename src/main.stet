@@ -31,7 +31,11 @@ pub fn main() {
   host = settings.host("HOST") else "127.0.0.1"
   port = settings.port("PORT") else 8080
   tokens = access.read_staff_tokens()
-  http_config = http.Config { max_body: 65_536, staff_role: access.mailer_role }
+  http_config = http.Config {
+    max_body: 65_536,
+    staff_role: access.mailer_role,
+    logged_params: ["sender", "batch"],
+  }
 
   // Check the settings first, since opening the data may upgrade it, and that can't be undone.
   http_config.validate(host)

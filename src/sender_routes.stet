@@ -1,14 +1,18 @@
 // The routes that register and show senders.
+import codec
 import error
 import json { Json }
+import server/auth
 import server/http { Request, Response, Staff }
 import server/verbs { Verbs }
+import ./access { Viewer }
 import ./names { Name }
 import ./paging { Listing, Wanted }
 import ./state { database, Decision, Entry, Sender }
 
 pub fn add_routes(edit router: http.Router<Text>) {
   router.write("POST /senders", register)
+  router.write("POST /senders/:sender/key", issue_key)
   router.read("GET /senders", list)
   router.read("GET /senders/:sender", show)
   router.read("GET /senders/:sender/history", list_history)
@@ -35,6 +39,17 @@ fn register(caller: Staff<Text>, request: Request, new: NewSender) -> Response {
   })
 }
 
+// The new key replaces any that the sender had.
+fn issue_key(caller: Staff<Text>, request: Request, sender: Name) -> Response {
+  token = auth.new_token()
+  database.write(request, caller, (state, _) => {
+    var row = error.found(state.senders.get(sender))
+    row.key_hash = codec.hex(token.hash)
+    state.senders.put(sender, row)
+    http.json(201, json.object().put("sender", sender).finish()).with_token("key", token)
+  })
+}
+
 fn list(_: Staff<Text>, request: Request, wanted: Wanted) -> Listing<SenderReply> {
   database.read(request, state => {
     page = state.senders.all().page(wanted.from, wanted.limit, (name, row) => describe(name, row))
@@ -42,14 +57,16 @@ fn list(_: Staff<Text>, request: Request, wanted: Wanted) -> Listing<SenderReply
   })
 }
 
-fn show(_: Staff<Text>, request: Request, sender: Name) -> SenderReply {
-  database.read(request, state => describe(sender, error.found(state.senders.get(sender))))
+fn show(viewer: Viewer, request: Request) -> SenderReply {
+  database.read(
+    request,
+    state => describe(viewer.sender, error.found(state.senders.get(viewer.sender))),
+  )
 }
 
-fn list_history(_: Staff<Text>, request: Request, sender: Name, wanted: Wanted) -> Listing<Entry> {
+fn list_history(viewer: Viewer, request: Request, wanted: Wanted) -> Listing<Entry> {
   database.read(request, state => {
-    _ = error.found(state.senders.get(sender))
-    rows = state.history.all().under(sender).reversed()
+    rows = state.history.all().under(viewer.sender).reversed()
     page = rows.page(wanted.from, wanted.limit, (_, entry) => entry)
     Listing { items: page.items, next: page.next }
   })

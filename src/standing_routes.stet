@@ -1,9 +1,9 @@
 // The routes that show where a sender stands at each provider.
-import error
 import json { Json }
 import time { Date }
-import server/http { Request, Staff }
+import server/http { Request }
 import server/verbs { Verbs }
+import ./access { Viewer }
 import ./names { Name }
 import ./paging { Listing, Wanted }
 import ./sending { Waiting }
@@ -26,33 +26,28 @@ fn describe(state: State, sender: Str, provider: Str, today: Date) -> StandingRe
   }
 }
 
-fn list(_: Staff<Text>, request: Request, sender: Name, wanted: Wanted) -> Listing<StandingReply> {
+fn list(viewer: Viewer, request: Request, wanted: Wanted) -> Listing<StandingReply> {
   today = time.date(Clock.now())
   database.read(request, state => {
-    _ = error.found(state.senders.get(sender))
     page = state.standings.all()
-      .under(sender)
+      .under(viewer.sender)
       .page(wanted.from, wanted.limit, ((_, provider), _) => {
-        describe(state, sender, provider, today)
+        describe(state, viewer.sender, provider, today)
       })
 
     Listing { items: page.items, next: page.next }
   })
 }
 
-fn show(_: Staff<Text>, request: Request, sender: Name, provider: Name) -> StandingReply {
+fn show(viewer: Viewer, request: Request, provider: Name) -> StandingReply {
   today = time.date(Clock.now())
-  database.read(request, state => {
-    _ = error.found(state.senders.get(sender))
-    describe(state, sender, provider, today)
-  })
+  database.read(request, state => { describe(state, viewer.sender, provider, today) })
 }
 
 data QueueReply is Json { batches: List<Waiting> }
 
-fn show_queue(_: Staff<Text>, request: Request, sender: Name, provider: Name) -> QueueReply {
+fn show_queue(viewer: Viewer, request: Request, provider: Name) -> QueueReply {
   database.read(request, state => {
-    _ = error.found(state.senders.get(sender))
-    QueueReply { batches: sending.queue(state, sender, provider) }
+    QueueReply { batches: sending.queue(state, viewer.sender, provider) }
   })
 }

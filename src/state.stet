@@ -1,4 +1,5 @@
 // The stored data, and the rules that every change to it has to follow.
+import error
 import json { Json }
 import time { Date }
 import server/saved_state { Tx }
@@ -14,7 +15,15 @@ pub type Reason = Text
 pub data Decision { by: Text, at: Moment, reason: Reason }
 pub Decision is Json
 
-pub data Sender { joined_at: Moment, probation: Decision? = none }
+pub data Sender { joined_at: Moment, probation: Decision? = none, key_hash: Text? = none }
+
+pub data SenderIndexes { key_hash: store.Index<Text> }
+
+pub SenderIndexes is store.Indexes<Text, Sender> {
+  fn add_keys(edit self, _name: Text, sender: Sender) {
+    if sender.key_hash is some(hash) { @key_hash.add_unique(hash) }
+  }
+}
 
 // A move on a ladder, from one allowance to another, because of the mail that was sent on `day`.
 pub data Move { at: Moment, provider: Text, day: Date, from: Allowance, to: Allowance }
@@ -68,7 +77,7 @@ pub TallyIndexes is store.Indexes<DayKey, Tally> {
 }
 
 pub type State {
-  pub senders: store.Table<Text, Sender> = store.Table(),
+  pub senders: store.Table<Text, Sender, store.InMemory, SenderIndexes> = store.Table(),
   pub standings: store.Table<(Text, Text), Standing> = store.Table(),  // by sender and provider
   pub parts: store.Table<PartKey, Part, store.OnDisk, PartIndexes> = store.Table(),
   pub tallies: store.Table<DayKey, Tally, store.OnDisk, TallyIndexes> = store.Table(),
@@ -97,6 +106,10 @@ pub fn State.allowance(self, sender: Str, provider: Str) -> Allowance {
 }
 
 pub State is saved_state.Stored {
+  fn check_caller(self, user: saved_state.AppUser, _now: Moment) {
+    if user.key_hash is not none { fail error.forbidden("A sender's key can only read.") }
+  }
+
   fn rules(before: State, after: State, edit tx: Tx) {
     // A new table won't compile until it's listed here.
     State { senders, standings, parts, tallies, reports, history } = after
