@@ -50,13 +50,17 @@ pub Mailer is verbs.Caller<Text> {
   }
 }
 
+pub fn check_reviewer(role: Int) {
+  if role != reviewer_role { fail error.forbidden("Only a reviewer may do that.") }
+}
+
 pub check Reviewer { pub readonly caller: SignedIn<Text> }
 
 pub Reviewer is verbs.Caller<Text> {
   checks = ["reviewer"]
 
   fn admit(take by: SignedIn<Text>, _given: (), edit _tx: NoDatabase) -> Reviewer {
-    if by.role != reviewer_role { fail error.forbidden("Only a reviewer may do that.") }
+    check_reviewer(by.role)
     Reviewer { caller: by }
   }
 }

@@ -33,11 +33,7 @@ fn report(
   database.write(request, mailer.caller, (state, tx) => {
     if state.parts.count_under((sender, batch)) == 0 { fail error.not_found() }
 
-    var outcomes = List<Outcome>()
-    for event in new.events {
-      outcomes.push(feedback.record(edit state, edit tx, sender, batch, event))
-    }
-
+    outcomes = feedback.record_all(edit state, edit tx, sender, batch, new.events)
     http.json_of(200, FeedbackReply { outcomes })
   })
 }

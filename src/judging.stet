@@ -17,6 +17,8 @@ fn judge(edit state: State, edit tx: Tx, key: DayKey) {
   if tx.now < ladder.judged_at(day) { return }  // The clock was just set back.
 
   tally = state.tally(sender, provider, day)
+  if tally.verdict != :pending { panic("only a pending day is due") }
+
   is_on_probation = state.is_on_probation(sender)
   higher = ladder.rise(state.standing(sender, provider), day, tally, is_on_probation, tx.now)
     else return state.tallies.put(key, Tally { ..tally, verdict: :held })

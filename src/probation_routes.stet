@@ -30,6 +30,7 @@ fn decide(
   imposes: Bool,
 ) -> Response {
   database.write(request, reviewer.caller, (state, tx) => {
+    access.check_reviewer(tx.role)  // A proof of the rules knows the role only from `tx`.
     var sender = error.found(state.senders.get(name))
     if imposes and sender.probation is not none {
       fail error.conflict("That sender is already on probation.", code: "on_probation")

@@ -5,10 +5,24 @@ import ./ladder { Standing }
 import ./names { Name }
 import ./portion { Count, Messages, Portion }
 import ./schedule { Backlog, Room }
-import ./state { Part, State }
+import ./state { DayKey, Part, State }
 
 // Each request reads its providers' whole queues, so their length is limited.
 const max_waiting_batches = 1_000
+
+// No tally has changed, except by more mail today within the allowance.
+spec fn has_only_sent(before: State, after: State, today: Date) -> Bool {
+  every key: DayKey {
+    (sender, provider, day) = key
+    (was, tally) = (before.tally_at(key), after.tally_at(key))
+    allowance = before.allowance(sender, provider)
+    tally.bounces == was.bounces
+      and tally.complaints == was.complaints
+      and tally.verdict == was.verdict
+      and after.allowance(sender, provider) == allowance
+      and (tally.sent == was.sent or (day == today and was.sent < tally.sent <= allowance))
+  }
+}
 
 // Stores a new batch, and permits as much of it as may go today.
 pub fn add_batch(
@@ -20,6 +34,8 @@ pub fn add_batch(
   today: Date,
 ) {
   for provider, size in sizes {
+    invariant has_only_sent(old state, state, today)
+
     state.parts.insert((sender, batch, provider), Part { place, portion: Portion(size) })
     check_queue(state, sender, provider)
     if not state.standings.has((sender, provider)) {
@@ -33,6 +49,8 @@ pub fn add_batch(
 // Permits as much of a batch's waiting mail as may go today.
 pub fn release_batch(edit state: State, sender: Str, batch: Str, today: Date) {
   for (_, _, provider) in state.parts.keys_in(:under((sender, batch))) {
+    invariant has_only_sent(old state, state, today)
+
     release(edit state, sender, batch, provider, today)
   }
 }
@@ -81,6 +99,8 @@ fn waiting_before(state: State, sender: Str, provider: Str, place: Str) -> Backl
 
 // Permits as much of one part's waiting mail as may go today.
 fn release(edit state: State, sender: Str, batch: Str, provider: Str, today: Date) {
+  claim has_only_sent(old state, state, today)
+
   var part = state.parts.get((sender, batch, provider)) else panic("the caller has found this part")
   messages = room(state, sender, provider, part.place, today).permits(part.waiting())
   if messages == 0 { return }

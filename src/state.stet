@@ -93,6 +93,9 @@ pub fn State.tally(self, sender: Str, provider: Str, day: Date) -> Tally {
   @tallies.get((sender, provider, day)) else Tally {}
 }
 
+// The same as `tally`, for a claim, which can't read the disk.
+pub spec fn State.tally_at(self, key: DayKey) -> Tally { @tallies.row(key) else Tally {} }
+
 pub fn State.standing(self, sender: Str, provider: Str) -> Standing {
   @standings.get((sender, provider)) else Standing {}
 }
@@ -146,7 +149,9 @@ pub State is saved_state.Stored {
         sent == was or (day == today and was < sent <= before.allowance(sender, provider))
       },
     )
-    tx.guard_rule("a day's mail stays within the allowance", within_allowance)
+    kept_within_allowance =
+      tx.keeps_rule("a day's mail stays within the allowance", within_allowance)
+    proved require kept_within_allowance
 
     // A report's key has room for only one of each kind for a message.
     is_tied = reports.all_changes(
@@ -189,7 +194,9 @@ pub State is saved_state.Stored {
       verdict == was or was == :pending or verdict == :lowered
     })
 
-    tx.guard_rule("a day's verdict can only be changed to lowered", verdicts_stand)
+    kept_verdicts_stand =
+      tx.keeps_rule("a day's verdict can only be changed to lowered", verdicts_stand)
+    proved require kept_verdicts_stand
 
     falls_are_owed = standings.all_changes(before.standings, ((sender, provider), _, _) => {
       standing = after.standing(sender, provider)
@@ -199,7 +206,9 @@ pub State is saved_state.Stored {
         and after.tally(sender, provider, day).verdict == :lowered
     })
 
-    tx.guard_rule("each fall is for a new bad day at that provider", falls_are_owed)
+    kept_falls_are_owed =
+      tx.keeps_rule("each fall is for a new bad day at that provider", falls_are_owed)
+    proved require kept_falls_are_owed
 
     // This is written apart from `ladder.rise`, so that a slip there can't pass it.
     rises_are_earned = standings.all_changes(before.standings, ((sender, provider), _, _) => {
@@ -216,22 +225,27 @@ pub State is saved_state.Stored {
         and after.tally(sender, provider, day).verdict == :raised
     })
 
-    tx.guard_rule("each rise is for a day of large, old and clean batches", rises_are_earned)
+    kept_rises_are_earned =
+      tx.keeps_rule("each rise is for a day of large, old and clean batches", rises_are_earned)
+    proved require kept_rises_are_earned
 
     none_climb = standings.all_changes(before.standings, ((sender, provider), _, _) => {
       not before.is_on_probation(sender)
         or after.standing(sender, provider).rung <= before.standing(sender, provider).rung
     })
 
-    tx.guard_rule("nobody climbs while on probation", none_climb)
+    kept_none_climb = tx.keeps_rule("nobody climbs while on probation", none_climb)
+    proved require kept_none_climb
 
     by_reviewer = senders.all_changes(before.senders, (_, was, sender) => {
       was?.probation == sender?.probation or tx.role == access.reviewer_role
     })
 
-    tx.guard_rule("only a reviewer imposes or lifts probation", by_reviewer)
+    kept_by_reviewer = tx.keeps_rule("only a reviewer imposes or lifts probation", by_reviewer)
+    proved require kept_by_reviewer
 
     history_is_fixed = history.all_old_rows(before.history, _ => false)
-    tx.guard_rule("history is never rewritten", history_is_fixed)
+    kept_history_is_fixed = tx.keeps_rule("history is never rewritten", history_is_fixed)
+    proved require kept_history_is_fixed
   }
 }
