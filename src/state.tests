@@ -1,0 +1,132 @@
+// These tests break each rule in `State.rules` on purpose. The routes never do, so nothing else
+// would notice if a rule were weakened or removed.
+import ./sending
+
+const sent_on = Date { year: 2027, month: 3, day: 1 }
+const day_key: DayKey = ("acme", "gmail", sent_on)
+const part_key: PartKey = ("acme", "a", "gmail")
+
+// A sender that has sent 60 messages, in one batch.
+fn sample_state() -> State {
+  var state = State {}
+  state.senders.insert("acme", Sender { joined_at: Moment.epoch() })
+  sending.add_batch(edit state, "acme", "a", Map.of_pairs([("gmail", 60)]), "1", sent_on)
+  state
+}
+
+// The name of the first rule that a mailer's edit breaks, or "" if it breaks none. `age` is the
+// time since `sent_on` began.
+fn broken_by(before: State, age: Duration, make_edit: fn(edit State)) -> Text {
+  var after = copy before
+  var tx = saved_state.fake_tx("mailer:mta", sent_on.start_of_day() + age, access.mailer_role)
+  make_edit(edit after)
+  saved_state.run_rules(before, after, edit tx)
+  tx.broken_rule?.text() else ""
+}
+
+fn broken(make_edit: fn(edit State)) -> Text { broken_by(sample_state(), 1h, make_edit) }
+
+fn State.edit_tally(edit self, change: fn(edit Tally)) { expect @tallies.update(day_key, change) }
+
+fn State.move_to(edit self, rung: ladder.Rung, verdict: ladder.Verdict) {
+  @standings.put(("acme", "gmail"), Standing { rung, moved_by: sent_on })
+  @edit_tally(tally => { tally.verdict = verdict })
+}
+
+fn State.add_report(edit self, kind: Kind, day: Date) {
+  @reports.put(("acme", "a", "gmail", 1, kind.name), Report {
+    kind,
+    counted_in: ("acme", "gmail", day),
+  })
+}
+
+fn State.impose_probation(edit self) {
+  probation = Decision { by: "reviewer:rita", at: Moment.epoch(), reason: "spam" }
+  @senders.put("acme", Sender { joined_at: Moment.epoch(), probation })
+}
+
+test "senders, batches and history can't be removed or rewritten" {
+  expect broken(state => state.senders.remove("acme")).contains("never removed")
+  expect broken(state => state.parts.remove(part_key)).contains("keeps its size")
+  unsent = Part { place: "1", portion: Portion(60) }
+  expect broken(state => state.parts.put(part_key, unsent)).contains("keeps its size")
+
+  var before = sample_state()
+  before.history.put(("acme", "1"), :probation_lifted(Decision {
+    by: "",
+    at: Moment.epoch(),
+    reason: "a",
+  }))
+
+  expect broken_by(before, 1h, state => state.history.remove(("acme", "1"))).contains("history")
+}
+
+test "what's permitted is counted, today and within the allowance" {
+  var portion = Portion(10)
+  portion.release(sent_on, 10)
+  uncounted = Part { place: "2", portion }
+  expect broken(state => state.parts.put(("acme", "b", "gmail"), uncounted)).contains("is counted")
+
+  for (sent, age, is_allowed) in [
+    (100, 1h, true),
+    (101, 1h, false),
+    (59, 1h, false),
+    (61, 24h, false),
+  ] {
+    rule = broken_by(sample_state(), age, state => state.edit_tally(tally => { tally.sent = sent }))
+    expect rule == if is_allowed { "" } else { "a day's mail stays within the allowance" }
+  }
+}
+
+test "feedback is counted once, on the day it was sent" {
+  next_day = Date { ..sent_on, day: 2 }
+  expect broken(state => state.add_report(:complaint, next_day)).contains("the day its message")
+  expect broken(state => state.add_report(:complaint, sent_on)).contains("a day's complaints")
+  expect broken(state => state.add_report(:bounce, sent_on)).contains("a day's bounces")
+
+  for complaints in [1, 2] {
+    rule = broken(state => {
+      state.add_report(:complaint, sent_on)
+      state.edit_tally(tally => { tally.complaints = complaints })
+    })
+
+    expect rule.is_empty() == (complaints == 1)
+  }
+}
+
+test "a rise takes a day that's old, large, clean and unused" {
+  expect broken_by(sample_state(), 96h, state => state.move_to(2, :raised)) == ""
+  expect broken_by(sample_state(), 96h - 1ms, state => state.move_to(2, :raised))
+    .contains("each rise")
+  expect broken_by(sample_state(), 96h, state => state.move_to(3, :raised)).contains("each rise")
+  expect broken_by(sample_state(), 96h, state => state.move_to(2, :pending)).contains("each rise")
+
+  good = Tally { sent: 60, sampled: 60 }
+  for spoiled in [
+    Tally { ..good, sampled: 49 },
+    Tally { ..good, bounces: 2 },
+    Tally { ..good, complaints: 1 },
+    Tally { ..good, verdict: :raised },
+  ] {
+    var before = sample_state()
+    before.tallies.put(day_key, spoiled)
+    expect broken_by(before, 96h, state => state.move_to(2, :raised)).contains("each rise")
+  }
+}
+
+test "a day lowers an allowance only once" {
+  expect broken(state => state.move_to(0, :lowered)) == ""
+
+  var before = sample_state()
+  before.edit_tally(tally => { tally.verdict = :lowered })
+  expect broken_by(before, 1h, state => state.move_to(0, :lowered)).contains("each fall")
+  expect broken_by(before, 1h, state => state.move_to(1, :held)).contains("verdict")
+}
+
+test "a mailer can't impose probation, and nobody climbs while on it" {
+  expect broken(state => state.impose_probation()).contains("only a reviewer")
+
+  var before = sample_state()
+  before.impose_probation()
+  expect broken_by(before, 96h, state => state.move_to(2, :raised)).contains("nobody climbs")
+}
