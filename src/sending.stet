@@ -37,12 +37,12 @@ pub fn add_batch(
     invariant has_only_sent(old state, state, today)
 
     state.parts.insert((sender, batch, provider), Part { place, portion: Portion(size) })
-    check_queue(state, sender, provider)
     if not state.standings.has((sender, provider)) {
       state.standings.insert((sender, provider), Standing {})
     }
 
     release(edit state, sender, batch, provider, today)
+    check_queue(state, sender, provider)
   }
 }
 
