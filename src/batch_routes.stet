@@ -18,7 +18,8 @@ pub fn add_routes(edit router: http.Router<Text>) {
   router.write("POST /senders/:sender/batches/:batch/cancel", cancel)
 }
 
-type Sizes = Map<Name, Messages> where 1 <= it.size <= 50, "must have 1 to 50 providers"
+// Other writers wait while a batch reads the queue of each of its providers.
+type Sizes = Map<Name, Messages> where 1 <= it.size <= 20, "must have 1 to 20 providers"
 data NewBatch is Json { name: Name, messages: Sizes }
 
 // A batch that's asked for again uses no more of the allowance, so a mailer can always retry.

@@ -1,0 +1,74 @@
+#!/usr/bin/env python3
+"""Sends the built server its largest requests, fills a queue, and checks what survives a kill."""
+import http.client
+import json
+import os
+import secrets
+import subprocess
+
+TOKEN = secrets.token_hex(16)
+SENDER = "s" * 64
+PROVIDERS = [f"p{number}".ljust(64, "x") for number in range(20)]
+BATCHES = f"/senders/{SENDER}/batches"
+
+
+def start():
+    tokens = {"MAILER_TOKENS": f"mta:{TOKEN}", "REVIEWER_TOKENS": f"rita:{secrets.token_hex(16)}"}
+    server = subprocess.Popen([os.environ["PROGRAM"]], env=os.environ | tokens, stdout=subprocess.PIPE)
+    assert server.stdout.readline(), "the server didn't start"
+    return server
+
+
+def call(method, path, status, body=None):
+    connection = http.client.HTTPConnection("127.0.0.1", int(os.environ["PORT"]), timeout=60)
+    headers = {"authorization": f"Bearer {TOKEN}", "content-type": "application/json"}
+    connection.request(method, path, json.dumps(body) if body else None, headers)
+    response = connection.getresponse()
+    reply = json.load(response)
+    connection.close()
+    assert response.status == status, (path, response.status, reply)
+    return reply
+
+
+def ask(name, providers, size, status=201):
+    return call("POST", BATCHES, status, {"name": name, "messages": dict.fromkeys(providers, size)})
+
+
+def complain():
+    events = [
+        {"provider": provider, "message": message, "kind": "complaint"}
+        for provider in PROVIDERS
+        for message in range(1, 51)
+    ]
+    return call("POST", f"{BATCHES}/widest/feedback", 200, {"events": events})["outcomes"]
+
+
+server = start()
+try:
+    call("POST", "/senders", 201, {"name": SENDER})
+    ask("too-wide", PROVIDERS + ["another"], 1, status=400)
+    widest = ask("widest", PROVIDERS, 10_000_000)["providers"]
+    assert [(part["permitted"], part["deferred"]) for part in widest.values()] == [(100, 9_999_900)] * 20
+    assert complain() == ["counted"] * 1000
+
+    # This leaves 1,000 batches and 100 million messages waiting, at the lowest allowance.
+    for number in range(998):
+        ask(f"batch-{number}", PROVIDERS[:1], 90_000)
+    last = ask("last", PROVIDERS, 180_100)
+    assert last["providers"][PROVIDERS[0]]["schedule"][-1]["through"] > "7500"
+    assert ask("one-more", PROVIDERS[:1], 1, status=409)["error"] == "queue_full"
+
+    server.kill()
+    server.wait()
+    server = start()
+    assert complain() == ["duplicate"] * 1000
+    queue = call("GET", f"/senders/{SENDER}/providers/{PROVIDERS[0]}/queue", 200)["batches"]
+    assert len(queue) == 1000 and sum(batch["messages"] for batch in queue) == 100_000_000
+    call("POST", f"{BATCHES}/last/release", 200)
+    call("POST", f"{BATCHES}/last/cancel", 200)
+    ask("one-more", PROVIDERS[:1], 1)
+
+    server.terminate()
+    assert server.wait(30) == 0, "the server didn't stop cleanly"
+finally:
+    server.kill()
