@@ -20,3 +20,14 @@ SPEC.md is a brief, so these were decided without the owner.
 7. No other sender sees my batches or my standing.
 
 ## Other rules
+- Names are 1 to 64 of a-z, 0-9, `.`, `_` and `-`, and begin with a letter or a digit. Mailers decide which provider an address belongs to, and each provider's name has its own allowance.
+- A batch's name is its sender's for good. Asking again with the same counts gets 200 and the batch as it stands, and with others, 409 `batch_exists`.
+- A batch that would overfill any provider's queue is refused whole, with 409 `queue_full`.
+- Unused allowance isn't carried over, and mail that was permitted before a fall isn't taken out of the next day's.
+- A canceled batch's remainder stays `deferred`, with no schedule. What it was permitted still counts, and still takes feedback.
+- A message can have one bounce and one complaint. Every reported bounce counts, so mailers should report only hard ones.
+- A fall is judged on the mail that has been sent so far that day, and clean mail later in the day doesn't undo it.
+- After a fall, even at the lowest rung, only mail from the next day on can earn a rise. After a rise, that day's can.
+- A day has one chance of a rise, just after midnight UTC or when the server is next running. One that's judged during probation earns nothing.
+- History shows the allowances of the rungs, even during probation. A sender sees its reviewers' names and reasons.
+- Imposing probation twice, or lifting it when there's none, gets 409.
