@@ -10,7 +10,7 @@ import ./state { DayKey, Part, State }
 // Each request reads its providers' whole queues, so their length is limited.
 const max_waiting_batches = 1_000
 
-// No tally has changed, except by more mail today within the allowance.
+// No standing has changed, and no tally except by more mail today within the allowance.
 spec fn has_only_sent(before: State, after: State, today: Date) -> Bool {
   every key: DayKey {
     (sender, provider, day) = key
@@ -19,6 +19,7 @@ spec fn has_only_sent(before: State, after: State, today: Date) -> Bool {
     tally.bounces == was.bounces
       and tally.complaints == was.complaints
       and tally.verdict == was.verdict
+      and after.standing(sender, provider) == before.standing(sender, provider)
       and after.allowance(sender, provider) == allowance
       and (tally.sent == was.sent or (day == today and was.sent < tally.sent <= allowance))
   }
