@@ -71,4 +71,4 @@ The allowances are 50, 100, 250, 500, 1,000, 2,500 and so on, up to 1,000,000 fo
 
 **Checked on every change,** which is refused if it fails: that what's permitted is added to today's count, that a report is kept for good and names the day its message was sent, and that each day's bounces and complaints match its reports.
 
-**Only tested:** sign-in and keeping senders apart, the queue's order, a schedule's dates, adding up a batch's mail for the sample, that every rise or fall that's due is made and recorded, and behavior under races and crashes. The server is also compared with a plain model that keeps every message.
+**Only tested:** sign-in and keeping senders apart, the ladder's values and looking up a sender's allowance and probation, the queue's order, a schedule's dates, adding up a batch's mail for the sample, how far a fall goes, that a move sets earlier days aside, that every rise or fall that's due is made and recorded, and behavior under races and crashes. The server is also compared with a plain model that keeps every message.

@@ -78,3 +78,18 @@ test "late complaints take back a day's rise and cost a rung, but only once" {
     expect allowance_at("gmail") == 250
   })
 }
+
+test "clean days from before a fall don't undo it, but later ones do" {
+  with_acme(() => {
+    expect ask("bad", 100).status() == 201
+    pass(day)
+    expect ask("before", 100).status() == 201
+    expect send_feedback("bad", "complaint", [1, 2]).status() == 200
+    pass(day)
+    expect ask("after", 50).status() == 201
+    pass(day * 3)
+    expect allowance_at("gmail") == 50
+    pass(day)
+    expect allowance_at("gmail") == 100
+  })
+}

@@ -68,3 +68,16 @@ test "a batch is sampled once it has sent 25 in a day, and each message only onc
   tally.add_sent(7, earlier: 0)
   expect tally == Tally { sent: 37, sampled: 30 }
 }
+
+test "a sender that fills each allowance cleanly climbs the whole ladder" {
+  var standing = Standing {}, day = march(1)
+  for expected in [
+    250, 500, 1_000, 2_500, 5_000, 10_000, 25_000, 50_000, 100_000, 250_000, 500_000, 1_000_000,
+  ] {
+    sent = allowance(standing.rung, false)
+    standing = rise(standing, day, Tally { sent, sampled: sent }, false, judged_at(day))
+      else panic("it didn't rise")
+    expect allowance(standing.rung, false) == expected
+    day = time.date(judged_at(day))
+  }
+}
