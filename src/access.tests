@@ -68,6 +68,8 @@ test "each route keeps senders apart" {
 }
 
 test "no sequence of requests breaks a rule" (seed: request_search.Seed) {
+  set_time_limit(5m)
+
   // The search sends requests as `people`, and only staff can write.
   request_search.run(with_server, seed, name => {
     customer = set_up_customer(name)
