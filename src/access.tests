@@ -1,14 +1,10 @@
 import json
 import server/access_test { Customer }
 import server/request_search
-import server/scenarios { TestClient }
-import ./scenes { mailer, reviewer, with_acme, with_server }
+import server/scenarios
+import ./scenes { mailer, reviewer, with_acme, with_new_key, with_server }
 
 with scenarios
-
-fn with_new_key(sender: Str) -> TestClient {
-  scenes.with_token(sender, mailer().post("/senders/{sender}/key", "").text_at("key"))
-}
 
 test "a sender's key shows its own schedule, and nothing of another's" {
   with_acme(() => {
@@ -61,7 +57,7 @@ fn set_up_customer(name: Str) -> Customer {
   }
 }
 
-// The list of days has only numbers, so this can't tell whose it is. The first test covers it.
+// The list of days has only numbers, so this can't tell whose it is. privacy.tests covers it.
 test "each route keeps senders apart" {
   set_time_limit(5m)
   access_test.run(with_server, set_up_customer)

@@ -1,6 +1,5 @@
 // Ties each bounce and complaint to the message that caused it.
 import json { Json }
-import server/saved_state { Tx }
 import ./judging
 import ./names { Name }
 import ./portion { Messages }
@@ -30,23 +29,23 @@ spec fn has_only_lowered(before: State, after: State) -> Bool {
 
 pub fn record_all(
   edit state: State,
-  edit tx: Tx,
   sender: Str,
   batch: Str,
   events: [Event],
+  now: Moment,
 ) -> List<Outcome> {
   var outcomes = List<Outcome>()
   for event in events {
     invariant has_only_lowered(old state, state)
 
-    outcomes.push(record(edit state, edit tx, sender, batch, event))
+    outcomes.push(record(edit state, sender, batch, event, now))
   }
 
   outcomes
 }
 
 // Counts an event against the day that its message was sent, unless it's been counted already.
-fn record(edit state: State, edit tx: Tx, sender: Str, batch: Str, event: Event) -> Outcome {
+fn record(edit state: State, sender: Str, batch: Str, event: Event, now: Moment) -> Outcome {
   spec id = (sender, batch, event.provider, event.message, event.kind.name)
   claim if result == :counted {
     (old state).reports.row(id) is none and state.reports.row(id) is not none
@@ -77,6 +76,6 @@ fn record(edit state: State, edit tx: Tx, sender: Str, batch: Str, event: Event)
 
   state.reports.insert(key, Report { kind, counted_in: (sender, provider, day) })
   state.tallies.put((sender, provider, day), tally)
-  judging.lower_if_bad(edit state, edit tx, (sender, provider, day))
+  judging.lower_if_bad(edit state, (sender, provider, day), now)
   :counted
 }

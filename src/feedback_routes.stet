@@ -33,7 +33,7 @@ fn report(
   database.write(request, mailer.caller, (state, tx) => {
     if state.parts.count_under((sender, batch)) == 0 { fail error.not_found() }
 
-    outcomes = feedback.record_all(edit state, edit tx, sender, batch, new.events)
+    outcomes = feedback.record_all(edit state, sender, batch, new.events, tx.now)
     http.json_of(200, FeedbackReply { outcomes })
   })
 }

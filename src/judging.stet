@@ -1,49 +1,52 @@
 // Applies the ladder's rules to the stored tallies and standings.
 import server/http
 import server/jobs
-import server/saved_state { Tx }
 import ./ladder { Standing, Tally }
 import ./state { database, DayKey, Entry, Move, State }
 
 pub fn add_job(edit router: http.Router<Text>) {
   router.background(
-    () => jobs.when_due(database, state => state.tallies.times(it => it.to_judge), judge)
+    () => jobs.when_due(
+      database,
+      state => state.tallies.times(it => it.to_judge),
+      (state, tx, key) => judge(edit state, key, tx.now),
+    )
   )
 }
 
 // Gives a day its one chance of a rise, once it's old enough.
-fn judge(edit state: State, edit tx: Tx, key: DayKey) {
+fn judge(edit state: State, key: DayKey, now: Moment) {
   (sender, provider, day) = key
-  if tx.now < ladder.judged_at(day) { return }  // The clock was just set back.
+  if now < ladder.judged_at(day) { return }  // The clock was just set back.
 
   tally = state.tally(sender, provider, day)
   if tally.verdict != :pending { panic("only a pending day is due") }
 
   is_on_probation = state.is_on_probation(sender)
-  higher = ladder.rise(state.standing(sender, provider), day, tally, is_on_probation, tx.now)
+  higher = ladder.rise(state.standing(sender, provider), day, tally, is_on_probation, now)
     else return state.tallies.put(key, Tally { ..tally, verdict: :held })
 
-  move_to(edit state, edit tx, key, higher)
+  move_to(edit state, key, higher, now)
   state.tallies.put(key, Tally { ..tally, verdict: :raised })
 }
 
 // A fall doesn't wait for the day to be old enough, since more feedback could only make it worse.
-pub fn lower_if_bad(edit state: State, edit tx: Tx, key: DayKey) {
+pub fn lower_if_bad(edit state: State, key: DayKey, now: Moment) {
   (sender, provider, day) = key
   tally = state.tally(sender, provider, day)
-  lower = ladder.fall(state.standing(sender, provider), day, tally, tx.now) else return
-  move_to(edit state, edit tx, key, lower)
+  lower = ladder.fall(state.standing(sender, provider), day, tally, now) else return
+  move_to(edit state, key, lower, now)
   state.tallies.put(key, Tally { ..tally, verdict: :lowered })
 }
 
 // Saves the standing that a day has led to, and records why. A fall from the lowest rung is
 // recorded too, though it goes nowhere.
-fn move_to(edit state: State, edit tx: Tx, key: DayKey, standing: Standing) {
+fn move_to(edit state: State, key: DayKey, standing: Standing, now: Moment) {
   (sender, provider, day) = key
   from = ladder.allowance(state.standing(sender, provider).rung, is_on_probation: false)
   to = ladder.allowance(standing.rung, is_on_probation: false)
-  move = Move { at: tx.now, provider, day, from, to }
+  move = Move { at: now, provider, day, from, to }
   entry: Entry = if to > from { :raised(move) } else { :lowered(move) }
-  state.history.insert((sender, tx.new_id()), entry)
+  state.add_to_history(sender, entry)
   state.standings.put((sender, provider), standing)
 }

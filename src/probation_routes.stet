@@ -44,7 +44,7 @@ fn decide(
     sender.probation = if imposes { decision } else { none }
     state.senders.put(name, sender)
     entry: Entry = if imposes { :probation_imposed(decision) } else { :probation_lifted(decision) }
-    state.history.insert((name, tx.new_id()), entry)
+    state.add_to_history(name, entry)
     http.json_of(200, decision)
   })
 }

@@ -26,6 +26,10 @@ pub fn register(name: Str) -> Reply {
   mailer().post("/senders", json.object().put("name", name).finish())
 }
 
+pub fn with_new_key(sender: Str) -> TestClient {
+  with_token(sender, mailer().post("/senders/{sender}/key", "").text_at("key"))
+}
+
 // Runs a scene on a server that has one sender, acme, which the helpers below are about.
 pub fn with_acme(scene: fn()) {
   with_server(() => {
@@ -54,7 +58,8 @@ pub fn split(reply: Reply) -> (Int, Int) {
   (reply.int_at("providers.gmail.permitted"), reply.int_at("providers.gmail.deferred"))
 }
 
-data SentEvent is json.Json { provider: Text, message: Int, kind: Text }
+pub data SentEvent { provider: Text, message: Int, kind: Text }
+pub SentEvent is json.Json
 
 // Reports a bounce or a complaint for each of these messages.
 pub fn send_feedback(batch: Str, kind: Str, messages: [Int], provider: Str = "gmail") -> Reply {

@@ -108,6 +108,13 @@ pub fn State.allowance(self, sender: Str, provider: Str) -> Allowance {
   ladder.allowance(@standing(sender, provider).rung, @is_on_probation(sender))
 }
 
+// A page's cursor shows an entry's id, so each sender's entries are numbered on their own. An id
+// from `tx.new_id()` can tell when another sender was last active. The oldest entries have those,
+// which are in hex, so the "n" sorts the numbered ones after them.
+pub fn State.add_to_history(edit self, sender: Str, take entry: Entry) {
+  @history.insert((sender, "n{@history.count_under(sender).zero_pad(19)}"), entry)
+}
+
 pub State is saved_state.Stored {
   fn check_caller(self, user: saved_state.AppUser, _now: Moment) {
     if user.key_hash is not none { fail error.forbidden("A sender's key can only read.") }

@@ -130,3 +130,12 @@ test "a mailer can't impose probation, and nobody climbs while on it" {
   before.impose_probation()
   expect broken_by(before, 96h, state => state.move_to(2, :raised)).contains("nobody climbs")
 }
+
+test "new history follows the entries that were saved under the store's ids" {
+  var state = State {}
+  decisions = List.filled_by(12, i => Decision { by: "{i}", at: Moment.epoch(), reason: "a" })
+  entries = decisions.map(decision => Entry.probation_lifted(decision))
+  state.history.insert(("acme", "f".repeat(32)), entries[0])
+  for entry in entries[1..] { state.add_to_history("acme", entry) }
+  expect state.history.all().values() == entries
+}
