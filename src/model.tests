@@ -1,10 +1,43 @@
-// A slow, plain version of README.md's rules for one sender at one provider. It keeps every
-// message, works out each total afresh, and calls none of the server's code. Days count from 0.
+// A slow, plain version of README.md's rules for one sender. It keeps every message, works out each
+// total afresh, and calls none of the server's code. Days count from 0.
+import json { Json }
+import time { Date }
 
 const ladder: List<Int> = [
   50, 100, 250, 500, 1_000, 2_500, 5_000, 10_000, 25_000, 50_000, 100_000, 250_000, 500_000,
   1_000_000,
 ]
+
+pub type Provider = gmail | yahoo
+
+// These are read from the server's replies, to compare with the model's.
+pub data Release { day: Date, first: Int, last: Int }
+
+pub data Split {
+  messages: Int,
+  permitted: Int,
+  deferred: Int,
+  canceled: Bool,
+  releases: List<Release>,
+}
+
+pub data Standing { provider: Text, rung: Int, allowance: Int, sent_today: Int }
+pub data Day { day: Date, sent: Int, sampled: Int, bounces: Int, complaints: Int, verdict: Text }
+pub data Waiting { batch: Text, messages: Int }
+
+pub data Entry {
+  kind: Text,
+  provider: Text? = none,
+  day: Date? = none,
+  from: Int? = none,
+  to: Int? = none,
+}
+
+pub Split is Json
+pub Standing is Json
+pub Day is Json
+pub Waiting is Json
+pub Entry is Json { kind as "type" }
 
 data Message {
   batch: Int,
@@ -15,66 +48,100 @@ data Message {
   has_complaint: Bool = false,
 }
 
-pub type Model {
-  pub is_on_probation: Bool = false,
-  pub readonly batches: Int = 0,
+fn Message.is_waiting(self) -> Bool { @sent_on is none and not @is_canceled }
+
+// The sender's mail for one provider, and its place on that provider's ladder.
+data Lane {
   messages: List<Message> = [],  // in the order that they were asked for
-  today: Int = 0,
   rung: Int = 1,
   first_day_on_rung: Int = 0,
   raising_days: List<Int> = [],
   lowering_days: List<Int> = [],
 }
 
-pub fn Model.new() -> Model { Model {} }
-
-pub fn Model.allowance(self) -> Int {
-  if @is_on_probation { 50 } else { ladder[@rung] }
-}
-
-// How many of a batch's messages are permitted, and how many deferred.
-pub fn Model.split(self, batch: Int) -> (Int, Int) {
-  own = @messages.filter(message => message.batch == batch)
-  (own.count(message => message.sent_on is not none), own.count(message => message.sent_on is none))
-}
-
-fn Model.mail_of(self, day: Int) -> List<Message> {
+fn Lane.mail_of(self, day: Int) -> List<Message> {
   @messages.filter(message => message.sent_on == day)
 }
 
-pub fn Model.ask(edit self, size: Int) {
-  for number in 1..=size { @messages.push(Message { batch: @batches, number }) }
+pub type Model {
+  pub readonly is_on_probation: Bool = false,
+  pub readonly batches: Int = 0,
+  pub readonly history: List<Entry> = [],  // with the latest first
+  today: Int = 0,
+  lanes: List<Lane> = [Lane {}, Lane {}],  // by provider
+}
+
+pub fn Model.new() -> Model { Model {} }
+
+pub fn batch_name(batch: Int) -> Text { "batch-{batch}" }
+
+fn date(day: Int) -> Date {
+  Date { year: 2027, month: 3, day: 1 }.plus_days(day) else panic("no test is that long")
+}
+
+fn Model.allowance(self, provider: Provider) -> Int {
+  if @is_on_probation { 50 } else { ladder[@lanes[Int(provider)].rung] }
+}
+
+// ## Changes
+
+pub fn Model.ask(edit self, sizes: [(Provider, Int)]) {
+  for (provider, size) in sizes {
+    for number in 1..=size {
+      @lanes[Int(provider)].messages.push(Message { batch: @batches, number })
+    }
+  }
+
   @release(@batches)
   @batches += 1
 }
 
 pub fn Model.release(edit self, batch: Int) {
-  var room = @allowance() - @mail_of(@today).size
-  for edit message in @messages {
-    if room <= 0 or message.sent_on is not none or message.is_canceled { continue }
-    room -= 1
-    if message.batch == batch { message.sent_on = @today }
+  for provider in Provider.all {
+    var room = @allowance(provider) - @lanes[Int(provider)].mail_of(@today).size
+    for edit message in @lanes[Int(provider)].messages {
+      if room <= 0 or not message.is_waiting() { continue }
+      room -= 1
+      if message.batch == batch { message.sent_on = @today }
+    }
   }
 }
 
 pub fn Model.cancel(edit self, batch: Int) {
-  for edit message in @messages {
-    if message.batch == batch { message.is_canceled = true }
+  for edit lane in @lanes {
+    for edit message in lane.messages {
+      if message.batch == batch { message.is_canceled = true }
+    }
   }
 }
 
-pub fn Model.report(edit self, batch: Int, number: Int, is_bounce: Bool) -> Text {
-  at = @messages.find_where(it => it.batch == batch and it.number == number) else return "not_sent"
-  edit message = @messages[at]
+pub fn Model.toggle_probation(edit self) {
+  @is_on_probation = not @is_on_probation
+  kind = if @is_on_probation { "probation_imposed" } else { "probation_lifted" }
+  @history.insert(0, Entry { kind })
+}
+
+pub fn Model.report(
+  edit self,
+  batch: Int,
+  provider: Provider,
+  number: Int,
+  is_bounce: Bool,
+) -> Text {
+  edit lane = @lanes[Int(provider)]
+  at = lane.messages.find_where(it => it.batch == batch and it.number == number)
+    else return "not_sent"
+  edit message = lane.messages[at]
   day = message.sent_on else return "not_sent"
   edit is_reported = if is_bounce { message.has_bounced } else { message.has_complaint }
   if is_reported { return "duplicate" }
   is_reported = true
 
-  if is_bad(@mail_of(day)) and not @lowering_days.has(day) {
-    @lowering_days.push(day)
-    @rung = max(@rung - 1 - @raising_days.count(it => it == day), 0)
-    @first_day_on_rung = @today + 1
+  if is_bad(lane.mail_of(day)) and not lane.lowering_days.has(day) {
+    lane.lowering_days.push(day)
+    lane.first_day_on_rung = @today + 1
+    rung = max(lane.rung - 1 - lane.raising_days.count(it => it == day), 0)
+    @move("lowered", provider, day, rung)
   }
 
   "counted"
@@ -83,12 +150,22 @@ pub fn Model.report(edit self, batch: Int, number: Int, is_bounce: Bool) -> Text
 pub fn Model.begin_next_day(edit self) {
   @today += 1
   day = @today - 4
-  if @is_on_probation or day < @first_day_on_rung or @rung == ladder.size - 1 { return }
-  if earns_rise(@mail_of(day), @allowance()) {
-    @raising_days.push(day)
-    @rung += 1
-    @first_day_on_rung = @today
+  for provider in Provider.all {
+    edit lane = @lanes[Int(provider)]
+    if @is_on_probation or day < lane.first_day_on_rung or lane.rung == ladder.size - 1 { continue }
+    if earns_rise(lane.mail_of(day), ladder[lane.rung]) {
+      lane.raising_days.push(day)
+      lane.first_day_on_rung = @today
+      rung = lane.rung + 1
+      @move("raised", provider, day, rung)
+    }
   }
+}
+
+fn Model.move(edit self, kind: Str, provider: Provider, day: Int, rung: Int) {
+  (from, to) = (ladder[@lanes[Int(provider)].rung], ladder[rung])
+  @history.insert(0, Entry { kind, provider: provider.name, day: date(day), from, to })
+  @lanes[Int(provider)].rung = rung
 }
 
 fn is_bad(mail: [Message]) -> Bool {
@@ -97,9 +174,104 @@ fn is_bad(mail: [Message]) -> Bool {
     or complaints >= max(2, (mail.size * 3).ceil_div(1000))
 }
 
+// A batch's messages are next to each other.
+fn sample_of(mail: [Message]) -> Int {
+  mail.chunks_by(it => it.batch).sum(batch => if batch.size >= 25 { batch.size } else { 0 })
+}
+
 fn earns_rise(mail: [Message], allowance: Int) -> Bool {
-  sampled = mail.count(message => mail.count(other => other.batch == message.batch) >= 25)
+  sampled = sample_of(mail)
   sampled >= allowance / 2
     and mail.count(it => it.has_bounced) <= sampled * 2 / 100
     and mail.count(it => it.has_complaint) <= sampled / 1000
+}
+
+// ## What the server should show
+
+// A batch's part for a provider, if it has one, with one release for each day.
+pub fn Model.split(self, batch: Int, provider: Provider) -> Split? {
+  own = @lanes[Int(provider)].messages.filter(message => message.batch == batch)
+  first = try own.first()
+  releases = own.chunks_by(it => it.sent_on).filter_map(mail => {
+    Release {
+      day: date(try mail[0].sent_on),
+      first: mail[0].number,
+      last: mail[mail.size - 1].number,
+    }
+  })
+
+  Split {
+    messages: own.size,
+    permitted: own.count(message => message.sent_on is not none),
+    deferred: own.count(message => message.sent_on is none),
+    canceled: first.is_canceled,
+    releases,
+  }
+}
+
+// How many of a batch's messages will go on each day, found by sending the whole queue in turn.
+pub fn Model.schedule(self, batch: Int, provider: Provider) -> List<(Date, Int)> {
+  lane = @lanes[Int(provider)]
+  var days = List<Int>(), day = @today, used = lane.mail_of(@today).size
+  for message in lane.messages {
+    if not message.is_waiting() { continue }
+    if used >= @allowance(provider) {
+      day += 1
+      used = 0
+    }
+
+    used += 1
+    if message.batch == batch { days.push(day) }
+  }
+
+  days.chunks_by(it => it).map(mail => (date(mail[0]), mail.size))
+}
+
+pub fn Model.queue(self, provider: Provider) -> List<Waiting> {
+  waiting = @lanes[Int(provider)].messages.filter(message => message.is_waiting())
+  waiting
+    .chunks_by(it => it.batch)
+    .map(mail => Waiting { batch: batch_name(mail[0].batch), messages: mail.size })
+}
+
+pub fn Model.standing(self, provider: Provider) -> Standing {
+  lane = @lanes[Int(provider)]
+  Standing {
+    provider: provider.name,
+    rung: lane.rung,
+    allowance: @allowance(provider),
+    sent_today: lane.mail_of(@today).size,
+  }
+}
+
+// The standings at the providers that the sender has had a batch for.
+pub fn Model.standings(self) -> List<Standing> {
+  Provider.all.filter(it => not @lanes[Int(it)].messages.is_empty()).map(it => @standing(it))
+}
+
+// The days on which mail went, with the latest first.
+pub fn Model.days(self, provider: Provider) -> List<Day> {
+  lane = @lanes[Int(provider)]
+  sending_days = Set.of(lane.messages.filter_map(message => message.sent_on)).keys()
+  sending_days.sorted().reversed().map(day => {
+    mail = lane.mail_of(day)
+    verdict = if lane.lowering_days.has(day) {
+      "lowered"
+    } else if lane.raising_days.has(day) {
+      "raised"
+    } else if day + 4 <= @today {
+      "held"
+    } else {
+      "pending"
+    }
+
+    Day {
+      day: date(day),
+      sent: mail.size,
+      sampled: sample_of(mail),
+      bounces: mail.count(it => it.has_bounced),
+      complaints: mail.count(it => it.has_complaint),
+      verdict,
+    }
+  })
 }

@@ -1,0 +1,212 @@
+// Takes the same steps on the server and on a plain model, and compares all that a sender can read.
+// Each sender has a model of its own, which the other's steps never touch.
+import json { Json }
+import time { Date }
+import server/scenarios { Reply, day, kill, start }
+import ./model { Day, Entry, Model, Provider, Release, Split, Standing, Waiting, batch_name }
+import ./scenes { SentEvent, mailer, pass, reviewer, with_server }
+
+with scenarios
+
+// These are on each side of the sizes at which the rules change.
+table BatchSize | messages: Int {
+  tiny          | 1
+  too_small     | 24
+  just_sampled  | 25
+  half          | 50
+  full          | 100
+  over          | 130
+  large         | 600
+}
+
+// One name is the start of the other, and both use the same names for their batches.
+type Sender = acme | acme2
+
+type Pick = Int where 0 <= it <= 7
+type Few = Int where 1 <= it <= 6
+
+// Feedback about `count` messages in a row.
+data Burst { provider: Provider, first: BatchSize, count: Few, is_bounce: Bool }
+
+type Action =
+  | ask(Provider, BatchSize)
+  | ask_both(gmail: BatchSize, yahoo: BatchSize)
+  | release(Pick)
+  | cancel(Pick)
+  | report(Pick, Burst)
+  | report_several(Pick, Burst, Burst, Burst)
+  | toggle_probation
+
+type Step = by_acme(Action) | by_acme2(Action) | by_both(Action) | wait(days: Few) | crash
+type Steps = List<Step> where 10 <= it.size <= 30
+
+fn act(edit model: Model, sender: Sender, action: Action) {
+  batches = "/senders/{sender.name}/batches"
+  match action {
+    :ask(provider, size) => ask(edit model, sender, [(provider, size.messages)])
+    :ask_both(gmail, yahoo) =>
+      ask(edit model, sender, [(:yahoo, yahoo.messages), (:gmail, gmail.messages)])
+    :release(pick) => {
+      batch = pick % model.batches
+      model.release(batch)
+      compare_batch(model, batch, mailer().post("{batches}/{batch_name(batch)}/release", ""))
+    }
+    :cancel(pick) => {
+      batch = pick % model.batches
+      model.cancel(batch)
+      compare_batch(model, batch, mailer().post("{batches}/{batch_name(batch)}/cancel", ""))
+    }
+    :report(pick, burst) => report(edit model, sender, pick % model.batches, [burst])
+    :report_several(pick, first, second, third) =>
+      report(edit model, sender, pick % model.batches, [first, second, third])
+    :toggle_probation => {
+      path =
+        "/senders/{sender.name}/probation/{if model.is_on_probation { "lift" } else { "impose" }}"
+      expect reviewer().post(path, `{"reason":"reviewed"}`).status() == 200
+      model.toggle_probation()
+    }
+  }
+
+  compare(model, sender)
+}
+
+fn ask(edit model: Model, sender: Sender, sizes: [(Provider, Int)]) {
+  batch = model.batches
+  messages: Map<Text, Int> = Map.of(sizes, ((provider, size)) => (copy provider.name, size))
+  body = json.object().put("name", batch_name(batch)).put("messages", messages).finish()
+  reply = mailer().post("/senders/{sender.name}/batches", body)
+  expect reply.status() == 201
+  model.ask(sizes)
+  compare_batch(model, batch, reply)
+}
+
+fn report(edit model: Model, sender: Sender, batch: Int, bursts: [Burst]) {
+  var events = List<SentEvent>(), outcomes = List<Text>()
+  for Burst { provider, first, count, is_bounce } in bursts {
+    for message in first.messages..first.messages + count {
+      kind = if is_bounce { "bounce" } else { "complaint" }
+      events.push(SentEvent { provider: provider.name, message, kind })
+      outcomes.push(model.report(batch, provider, message, is_bounce))
+    }
+  }
+
+  path = "/senders/{sender.name}/batches/{batch_name(batch)}/feedback"
+  reply = mailer().post(path, json.object().put("events", events).finish())
+  expect reply.json_at("outcomes") == json.encode(outcomes)
+}
+
+data Run is Json { from: Date, through: Date, per_day: Int }
+
+fn compare_batch(model: Model, batch: Int, reply: Reply) {
+  splits = json.decode<Map<Text, Split>>(reply.json_at("providers"))
+  for provider in Provider.all {
+    expect splits.get(provider.name).map(split => by_day(split)) == model.split(batch, provider)
+    if not splits.has(provider.name) { continue }
+
+    runs = json.decode<List<Run>>(reply.json_at("providers.{provider.name}.schedule"))
+    expect runs.flat_map(run => run.from.through(run.through).map(date => (date, run.per_day)))
+      == model.schedule(batch, provider)
+  }
+}
+
+// Joins the releases of one day. There may be several, if more room came up in the course of it.
+fn by_day(split: Split) -> Split {
+  var releases = List<Release>()
+  for release in split.releases {
+    if edit releases.last() is some(last)
+        and last.day == release.day
+        and last.last + 1 == release.first {
+      last.last = release.last
+    } else {
+      releases.push(release)
+    }
+  }
+
+  Split { ..split, releases }
+}
+
+fn list_at<T: Json + Owned>(path: Str, field: Str = "items") -> List<T> {
+  json.decode<List<T>>(reviewer().get(path).json_at(field))
+}
+
+fn compare(model: Model, sender: Sender) {
+  path = "/senders/{sender.name}"
+  expect list_at<Standing>("{path}/providers") == model.standings()
+  expect list_at<Entry>("{path}/history?limit=200") == model.history
+  for provider in Provider.all {
+    at_provider = "{path}/providers/{provider.name}"
+    expect reviewer().get(at_provider).body == json.encode(model.standing(provider))
+    expect list_at<Day>("{at_provider}/days") == model.days(provider)
+    expect list_at<Waiting>("{at_provider}/queue", "batches") == model.queue(provider)
+  }
+
+  for batch in 0..model.batches {
+    compare_batch(model, batch, reviewer().get("{path}/batches/{batch_name(batch)}"))
+  }
+}
+
+// Returns acme's model, as the steps leave it.
+fn play(steps: [Step]) -> Model {
+  var models = [Model(), Model()]
+  for sender in Sender.all {
+    expect scenes.register(sender.name).status() == 201
+    act(edit models[Int(sender)], sender, :ask(:gmail, :over))
+  }
+
+  for step in steps {
+    match step {
+      :by_acme(action) => act(edit models[0], :acme, action)
+      :by_acme2(action) => act(edit models[1], :acme2, action)
+      :by_both(action) => for sender in Sender.all { act(edit models[Int(sender)], sender, action) }
+      :wait(days) => for _ in 0..days {
+        pass(day)
+        for edit model in models { model.begin_next_day() }
+      }
+      :crash => {
+        kill()
+        start([])
+      }
+    }
+
+    if step is :wait(_) | :crash {
+      for sender in Sender.all { compare(models[Int(sender)], sender) }
+    }
+  }
+
+  for sender in Sender.all { compare(models[Int(sender)], sender) }
+  models[0]
+}
+
+test "the server agrees with a model that keeps every message" (steps: Steps) {
+  set_time_limit(5m)
+  with_server(() => { _ = play(steps) })
+}
+
+fn complain(provider: Provider, first: BatchSize) -> Burst {
+  Burst { provider, first, count: 2, is_bounce: false }
+}
+
+// Generated steps seldom climb this far.
+test "they agree when one report makes several days bad, at two providers" {
+  steps: List<Step> = [
+    :by_both(:cancel(0)),
+    :wait(4),
+    :by_both(:ask_both(gmail: :large, yahoo: :large)),
+    :wait(4),
+    :by_both(:release(1)),
+    :wait(4),
+    :by_acme(
+      :report_several(1, complain(:gmail, :tiny), complain(:yahoo, :tiny), complain(:yahoo, :over))
+    ),
+    :wait(4),
+  ]
+
+  with_server(() => {
+    moves = play(steps).history.first_items(3).map(entry => (entry.provider, entry.from, entry.to))
+    expect moves == [
+      (some("yahoo"), some(100), some(50)),
+      (some("yahoo"), some(500), some(100)),
+      (some("gmail"), some(1000), some(250)),
+    ]
+  })
+}
