@@ -89,6 +89,17 @@ fn describe(state: State, sender: Str, batch: Str, today: Date) -> BatchReply {
 
 fn describe_part(part: Part, room: Room, today: Date) -> PartReply {
   claim result.permitted + result.deferred == result.messages == part.portion.whole
+  claim result.permitted == part.portion.permitted
+
+  // The reply's schedule is the plan for the mail that waits, with its days counted from today.
+  spec plan = room.plan(part.waiting())
+  claim result.schedule.size == plan.size
+  claim every at, run in plan {
+    shown = result.schedule[at]
+    shown.per_day == run.per_day
+      and shown.from.day_number() == today.day_number() + run.start
+      and shown.through.day_number() == today.day_number() + run.start + run.days - 1
+  }
 
   PartReply {
     messages: part.portion.whole,

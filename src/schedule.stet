@@ -31,11 +31,32 @@ pub fn Room.permits(self, wanted: Backlog) -> DayCount {
 // `per_day` messages go on each of `days` days in a row, from `start` days after today.
 pub data Run { start: Int, days: Int, per_day: Int }
 
+// How many messages a schedule has for the day that's `day` days after today.
+pub spec fn planned_on(runs: [Run], day: Int) -> Int {
+  runs.sum(run => if run.start <= day < run.start + run.days { run.per_day } else { 0 })
+}
+
+// How many of the first `queued` messages in line go on that day, if each day is filled in turn.
+spec fn Room.share_of(self, queued: Int, day: Int) -> Int {
+  if day < 0 { return 0 }
+  room_today = max(@allowance - @sent, 0)
+  if day == 0 { return min(queued, room_today) }
+  min(max(queued - room_today - (day - 1) * @allowance, 0), @allowance)
+}
+
 // When `waiting` messages will go, if the allowance stays as it is.
 pub fn Room.plan(self, waiting: Backlog) -> List<Run> {
   claim result.sum(run => run.days * run.per_day) == waiting
   claim every run in result {
     run.start >= 0 and run.days >= 1 and 1 <= run.per_day <= @allowance
+  }
+
+  // The entries are in order, and no two share a day or have a day between them.
+  claim every i in 1..result.size { result[i].start == result[i - 1].start + result[i - 1].days }
+
+  // On each day, the batch gets just the room that the mail ahead of it leaves.
+  claim every day: Int {
+    planned_on(result, day) == @share_of(@ahead + waiting, day) - @share_of(@ahead, day)
   }
 
   var runs = List<Run>(), start = @taken_slots() / @allowance, left: Int = waiting
@@ -59,4 +80,27 @@ pub fn Room.plan(self, waiting: Backlog) -> List<Run> {
   }
 
   runs
+}
+
+// A schedule has as much for today as a release would permit.
+pub proof fn today_goes_as_planned(room: Room, waiting: Backlog) {
+  claim planned_on(room.plan(waiting), 0) == room.permits(waiting)
+}
+
+// Two batches are never told to use the same room, and the later never goes before the earlier.
+pub proof fn schedules_fit_together(
+  room: Room,
+  waiting: Backlog,
+  later_room: Room,
+  later_waiting: Backlog,
+  day: Int,
+  next: Int,
+) {
+  require later_room.allowance == room.allowance and later_room.sent == room.sent
+  require later_room.ahead >= room.ahead + waiting
+
+  spec (first, second) = (room.plan(waiting), later_room.plan(later_waiting))
+  spec free = if day == 0 { max(room.allowance - room.sent, 0) } else { room.allowance }
+  claim planned_on(first, day) + planned_on(second, day) <= free
+  claim if planned_on(second, day) > 0 and day < next { planned_on(first, next) == 0 }
 }
