@@ -3,7 +3,7 @@ import json { Json }
 import ./judging
 import ./names { Name }
 import ./portion { Messages }
-import ./state { DayKey, Kind, Report, ReportKey, State }
+import ./state { DayKey, Kind, Report, ReportKey, State, has_counted_reports }
 
 pub data Event is Json { provider: Name, message: Messages, kind: Kind }
 
@@ -27,6 +27,20 @@ spec fn has_only_lowered(before: State, after: State) -> Bool {
   }
 }
 
+// No report has changed, and each new one names the day that its message was sent.
+spec fn has_tied_reports(before: State, after: State) -> Bool {
+  identical(after.parts, before.parts) and every key: ReportKey {
+    (sender, batch, provider, message, kind) = key
+    is_tied = after.reports.row(key) is some(report)
+      and before.parts.row((sender, batch, provider)) is some(part)
+      and part.portion.day_of(message) is some(day)
+      and report.kind.name == kind
+      and report.counted_in == (sender, provider, day)
+    after.reports.row(key) == before.reports.row(key)
+      or (before.reports.row(key) is none and is_tied)
+  }
+}
+
 pub fn record_all(
   edit state: State,
   sender: Str,
@@ -34,9 +48,17 @@ pub fn record_all(
   events: [Event],
   now: Moment,
 ) -> List<Outcome> {
+  claim has_only_lowered(old state, state)
+  claim has_tied_reports(old state, state)
+  claim has_counted_reports(old state, state, :bounce)
+  claim has_counted_reports(old state, state, :complaint)
+
   var outcomes = List<Outcome>()
   for event in events {
     invariant has_only_lowered(old state, state)
+    invariant has_tied_reports(old state, state)
+    invariant has_counted_reports(old state, state, :bounce)
+    invariant has_counted_reports(old state, state, :complaint)
 
     outcomes.push(record(edit state, sender, batch, event, now))
   }
@@ -47,9 +69,10 @@ pub fn record_all(
 // Counts an event against the day that its message was sent, unless it's been counted already.
 fn record(edit state: State, sender: Str, batch: Str, event: Event, now: Moment) -> Outcome {
   spec id = (sender, batch, event.provider, event.message, event.kind.name)
-  claim if result == :counted {
-    (old state).reports.row(id) is none and state.reports.row(id) is not none
-  }
+  spec permitted = (old state).parts.row((sender, batch, event.provider))?.portion.permitted else 0
+  claim (result == :not_sent) == (event.message > permitted)
+  claim (result == :counted) == (event.message <= permitted and (old state).reports.row(id) is none)
+  claim if result == :counted { state.reports.row(id) is not none }
 
   // Only the day that a new report names gets another bounce or complaint, and it gets just one.
   claim every day: DayKey {
@@ -61,6 +84,9 @@ fn record(edit state: State, sender: Str, batch: Str, event: Event, now: Moment)
   }
 
   claim has_only_lowered(old state, state)
+  claim has_tied_reports(old state, state)
+  claim has_counted_reports(old state, state, :bounce)
+  claim has_counted_reports(old state, state, :complaint)
 
   Event { provider, message, kind } = event
   part = state.parts.get((sender, batch, provider)) else return :not_sent

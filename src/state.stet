@@ -115,6 +115,38 @@ pub fn State.add_to_history(edit self, sender: Str, take entry: Entry) {
   @history.insert((sender, "n{@history.count_under(sender).zero_pad(19)}"), entry)
 }
 
+// Each day's count of this kind of feedback has gone up by its new reports.
+pub spec fn has_counted_reports(before: State, after: State, kind: Kind) -> Bool {
+  after.tallies.has_same_origin(before.tallies) and every day: DayKey {
+    added = after.reports.sum_change(before.reports, report => {
+      if report.counted_in == day and report.kind == kind { 1 } else { 0 }
+    })
+
+    added == some(count_of(kind, after.tally_at(day)) - count_of(kind, before.tally_at(day)))
+  }
+}
+
+fn count_of(kind: Kind, tally: Tally) -> Int {
+  match kind {
+    :bounce => tally.bounces
+    :complaint => tally.complaints
+  }
+}
+
+// The claim lets a route's proof work with `has_counted_reports`, which a loop can keep true.
+fn totals_match_reports(before: State, after: State, kind: Kind) -> Bool {
+  claim if has_counted_reports(before, after, kind) { result }
+
+  after.reports.totals_match(
+    before.reports,
+    key: report => report.counted_in,
+    amount: report => if report.kind == kind { 1 } else { 0 },
+    totals: after.tallies,
+    totals_before: before.tallies,
+    total: tally => count_of(kind, tally),
+  )
+}
+
 pub State is saved_state.Stored {
   fn check_caller(self, user: saved_state.AppUser, _now: Moment) {
     if user.key_hash is not none { fail error.forbidden("A sender's key can only read.") }
@@ -172,27 +204,19 @@ pub State is saved_state.Stored {
           and report.counted_in == (sender, provider, day)
       },
     )
-    tx.guard_rule("a report is saved once, for the day its message was sent", is_tied)
+    kept_is_tied =
+      tx.keeps_rule("a report is saved once, for the day its message was sent", is_tied)
+    proved require kept_is_tied
 
-    bounces_add_up = reports.totals_match(
-      before.reports,
-      key: report => report.counted_in,
-      amount: report => if report.kind == :bounce { 1 } else { 0 },
-      totals: tallies,
-      totals_before: before.tallies,
-      total: tally => tally.bounces,
-    )
-    tx.guard_rule("a day's bounces are those that were reported", bounces_add_up)
+    bounces_add_up = totals_match_reports(before, after, :bounce)
+    kept_bounces_add_up =
+      tx.keeps_rule("a day's bounces are those that were reported", bounces_add_up)
+    proved require kept_bounces_add_up
 
-    complaints_add_up = reports.totals_match(
-      before.reports,
-      key: report => report.counted_in,
-      amount: report => if report.kind == :complaint { 1 } else { 0 },
-      totals: tallies,
-      totals_before: before.tallies,
-      total: tally => tally.complaints,
-    )
-    tx.guard_rule("a day's complaints are those that were reported", complaints_add_up)
+    complaints_add_up = totals_match_reports(before, after, :complaint)
+    kept_complaints_add_up =
+      tx.keeps_rule("a day's complaints are those that were reported", complaints_add_up)
+    proved require kept_complaints_add_up
 
     // `ladder.fall` passes over a day that's marked as lowered, and `ladder.rise` any that's
     // marked.

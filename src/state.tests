@@ -94,6 +94,27 @@ test "feedback is counted once, on the day it was sent" {
   }
 }
 
+test "a report is for a message that went, under its own kind, and is kept for good" {
+  complaint = Report { kind: :complaint, counted_in: day_key }
+  key: ReportKey = each(
+    ("acme", "a", "gmail", 61, "complaint"),
+    ("acme", "b", "gmail", 1, "complaint"),
+    ("acme", "a", "gmail", 1, "bounce"),
+  )
+  expect broken(state => state.reports.put(key, complaint)).contains("saved once")
+
+  var before = sample_state()
+  before.add_report(:complaint, sent_on)
+  before.edit_tally(tally => { tally.complaints = 1 })
+  expect broken_by(
+    before,
+    1h,
+    state => state.reports.remove(("acme", "a", "gmail", 1, "complaint")),
+  ).contains("saved once")
+  expect broken_by(before, 1h, state => state.edit_tally(tally => { tally.complaints = 0 }))
+    .contains("a day's complaints")
+}
+
 test "a rise takes a day that's old, large, clean and unused" {
   expect broken_by(sample_state(), 96h, state => state.move_to(2, :raised)) == ""
   expect broken_by(sample_state(), 96h - 1ms, state => state.move_to(2, :raised))
