@@ -5,7 +5,7 @@ import ./ladder { Standing }
 import ./names { Name }
 import ./portion { Count, Messages, Portion }
 import ./schedule { Backlog, Room }
-import ./state { DayKey, Part, State }
+import ./state { DayKey, Part, PartKey, State, only_adds_releases }
 
 // Each request reads its providers' whole queues, so their length is limited.
 const max_waiting_batches = 1_000
@@ -25,6 +25,12 @@ spec fn has_only_sent(before: State, after: State, today: Date) -> Bool {
   }
 }
 
+spec fn has_dated_releases(before: State, after: State, today: Date) -> Bool {
+  every key: PartKey {
+    only_adds_releases(before.parts.row(key), after.parts.row(key), today)
+  }
+}
+
 // Stores a new batch, and permits as much of it as may go today.
 pub fn add_batch(
   edit state: State,
@@ -36,6 +42,7 @@ pub fn add_batch(
 ) {
   for provider, size in sizes {
     invariant has_only_sent(old state, state, today)
+    invariant has_dated_releases(old state, state, today)
 
     state.parts.insert((sender, batch, provider), Part { place, portion: Portion(size) })
     if not state.standings.has((sender, provider)) {
@@ -51,6 +58,7 @@ pub fn add_batch(
 pub fn release_batch(edit state: State, sender: Str, batch: Str, today: Date) {
   for (_, _, provider) in state.parts.keys_in(:under((sender, batch))) {
     invariant has_only_sent(old state, state, today)
+    invariant has_dated_releases(old state, state, today)
 
     release(edit state, sender, batch, provider, today)
   }
@@ -59,6 +67,10 @@ pub fn release_batch(edit state: State, sender: Str, batch: Str, today: Date) {
 // Takes a batch's waiting mail out of line.
 pub fn cancel_batch(edit state: State, sender: Str, batch: Str) {
   for key in state.parts.keys_in(:under((sender, batch))) {
+    invariant every other: PartKey {
+      state.parts.row(other)?.portion == (old state).parts.row(other)?.portion
+    }
+
     _ = state.parts.update(key, part => { part.is_canceled = true })
   }
 }
@@ -101,6 +113,7 @@ fn waiting_before(state: State, sender: Str, provider: Str, place: Str) -> Backl
 // Permits as much of one part's waiting mail as may go today.
 fn release(edit state: State, sender: Str, batch: Str, provider: Str, today: Date) {
   claim has_only_sent(old state, state, today)
+  claim has_dated_releases(old state, state, today)
 
   var part = state.parts.get((sender, batch, provider)) else panic("the caller has found this part")
   messages = room(state, sender, provider, part.place, today).permits(part.waiting())

@@ -115,6 +115,17 @@ pub fn State.add_to_history(edit self, sender: Str, take entry: Entry) {
   @history.insert((sender, "n{@history.count_under(sender).zero_pad(19)}"), entry)
 }
 
+// Whether a part has all of the releases that it had, and any others are on `day`.
+pub fn only_adds_releases(old_part: Part?, new_part: Part?, day: Date) -> Bool {
+  part = new_part else return old_part is none
+  releases = part.portion.releases
+  was = old_part else return releases.all(release => release.day == day)
+  kept = was.portion.releases.size
+  kept <= releases.size
+    and releases[..kept] == was.portion.releases
+    and releases[kept..].all(release => release.day == day)
+}
+
 // Each day's count of this kind of feedback has gone up by its new reports.
 pub spec fn has_counted_reports(before: State, after: State, kind: Kind) -> Bool {
   after.tallies.has_same_origin(before.tallies) and every day: DayKey {
@@ -172,6 +183,14 @@ pub State is saved_state.Stored {
     kept_whole_is_fixed =
       tx.keeps_rule("a batch keeps its size and what was permitted", whole_is_fixed)
     proved require kept_whole_is_fixed
+
+    // A report's day is read from the releases.
+    is_dated = parts.all_changes(before.parts, (_, old_part, new_part) => {
+      only_adds_releases(old_part, new_part, today)
+    })
+
+    kept_is_dated = tx.keeps_rule("a release is dated today, and keeps its day", is_dated)
+    proved require kept_is_dated
 
     is_counted = parts.all_changes(before.parts, ((sender, _, provider), old_part, new_part) => {
       permitted = (new_part?.portion.permitted else 0) - (old_part?.portion.permitted else 0)

@@ -78,6 +78,39 @@ test "what's permitted is counted, today and within the allowance" {
   }
 }
 
+// Gives batch "a" these releases, as days in March and messages, and counts any more in `today`.
+fn State.set_releases(edit self, releases: [(time.Day, Messages)], today: Date) {
+  var portion = Portion(60)
+  for (day, messages) in releases { portion.release(Date { ..sent_on, day }, messages) }
+  added = portion.permitted - (@parts.get(part_key)?.portion.permitted else 0)
+  @parts.put(part_key, Part { place: "1", portion })
+  if added > 0 {
+    @tallies.put(("acme", "gmail", today), Tally { sent: added })
+  }
+}
+
+test "a new release is dated today, and earlier ones keep their days and their messages" {
+  var before = State {}
+  before.set_releases([(1, 10), (2, 10)], sent_on)
+  today = Date { ..sent_on, day: 3 }
+  expect broken_by(before, 48h, state => state.set_releases([(1, 10), (2, 10), (3, 5)], today))
+    == ""
+
+  releases: List<(time.Day, Messages)> = each(
+    [(1, 10), (2, 10), (2, 5)],
+    [(1, 10), (2, 10), (4, 5)],
+    [(1, 10), (2, 15)],
+    [(1, 10), (3, 10)],
+    [(1, 9), (2, 11)],
+    [(2, 10), (1, 10)],
+    [(1, 20)],
+  )
+  expect broken_by(before, 48h, state => state.set_releases(releases, today))
+    .contains("dated today")
+  expect broken_by(State {}, 48h, state => state.set_releases([(2, 5)], today))
+    .contains("dated today")
+}
+
 test "feedback is counted once, on the day it was sent" {
   next_day = Date { ..sent_on, day: 2 }
   expect broken(state => state.add_report(:complaint, next_day)).contains("the day its message")
