@@ -1,9 +1,10 @@
 // Ties each bounce and complaint to the message that caused it.
 import json { Json }
+import time
 import ./judging
 import ./names { Name }
 import ./portion { Messages }
-import ./state { DayKey, Kind, Report, ReportKey, State, has_counted_reports }
+import ./state { DayKey, Kind, Report, ReportKey, State, has_counted_reports, has_equal_totals }
 
 pub data Event is Json { provider: Name, message: Messages, kind: Kind }
 
@@ -14,7 +15,9 @@ pub Outcome is Json
 spec fn has_only_lowered(before: State, after: State) -> Bool {
   keeps_tallies = every key: DayKey {
     (was, tally) = (before.tally_at(key), after.tally_at(key))
-    tally.sent == was.sent and (tally.verdict == was.verdict or tally.verdict == :lowered)
+    tally.sent == was.sent
+      and tally.sampled == was.sampled
+      and (tally.verdict == was.verdict or tally.verdict == :lowered)
   }
 
   keeps_tallies and every sender: Text, provider: Text {
@@ -50,6 +53,7 @@ pub fn record_all(
 ) -> List<Outcome> {
   claim has_only_lowered(old state, state)
   claim has_tied_reports(old state, state)
+  claim has_equal_totals(old state, state, time.date(now))
   claim has_counted_reports(old state, state, :bounce)
   claim has_counted_reports(old state, state, :complaint)
 
@@ -57,6 +61,7 @@ pub fn record_all(
   for event in events {
     invariant has_only_lowered(old state, state)
     invariant has_tied_reports(old state, state)
+    invariant has_equal_totals(old state, state, time.date(now))
     invariant has_counted_reports(old state, state, :bounce)
     invariant has_counted_reports(old state, state, :complaint)
 
@@ -85,6 +90,7 @@ fn record(edit state: State, sender: Str, batch: Str, event: Event, now: Moment)
 
   claim has_only_lowered(old state, state)
   claim has_tied_reports(old state, state)
+  claim has_equal_totals(old state, state, time.date(now))
   claim has_counted_reports(old state, state, :bounce)
   claim has_counted_reports(old state, state, :complaint)
 

@@ -47,7 +47,8 @@ pub data Tally {
 pub fn Tally.add_sent(edit self, messages: DayCount, earlier: DayCount) {
   claim @sent == old @sent + messages
   claim if earlier + messages < 25 { @sampled == old @sampled }
-  claim @sampled <= old @sampled + earlier + messages
+  claim if earlier < 25 <= earlier + messages { @sampled == old @sampled + earlier + messages }
+  claim if earlier >= 25 { @sampled == old @sampled + messages }
 
   @sent += messages
   @sampled += sample(earlier + messages) - sample(earlier)

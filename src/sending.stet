@@ -5,7 +5,7 @@ import ./ladder { Standing }
 import ./names { Name }
 import ./portion { Count, Messages, Portion }
 import ./schedule { Backlog, Room }
-import ./state { DayKey, Part, PartKey, State, only_adds_releases }
+import ./state { DayKey, Part, PartKey, State, only_adds_releases, sample_of, has_equal_totals }
 
 // Each request reads its providers' whole queues, so their length is limited.
 const max_waiting_batches = 1_000
@@ -31,6 +31,34 @@ spec fn has_dated_releases(before: State, after: State, today: Date) -> Bool {
   }
 }
 
+// Only this batch has sent, and each of today's tallies has grown by its mail and its sample.
+spec fn has_counted_batch(
+  before: State,
+  after: State,
+  sender: Str,
+  batch: Str,
+  today: Date,
+) -> Bool {
+  keeps_others = every key: PartKey {
+    (key.0 == sender and key.1 == batch) or after.parts.row(key) == before.parts.row(key)
+  }
+
+  keeps_others and every key: DayKey {
+    (was, tally) = (before.tally_at(key), after.tally_at(key))
+    (old_part, part) =
+      (before.parts.row((sender, batch, key.1)), after.parts.row((sender, batch, key.1)))
+    if key.0 == sender and key.2 == today {
+      tally.sent - was.sent
+          == (part?.portion.permitted else 0) - (old_part?.portion.permitted else 0)
+        and tally.sampled - was.sampled == sample_of(part, today) - sample_of(old_part, today)
+        and (tally.sampled == was.sampled
+          or (tally.sampled > was.sampled and tally.sent > was.sent))
+    } else {
+      tally == was
+    }
+  }
+}
+
 // Stores a new batch, and permits as much of it as may go today.
 pub fn add_batch(
   edit state: State,
@@ -40,9 +68,16 @@ pub fn add_batch(
   place: Str,
   today: Date,
 ) {
+  claim has_only_sent(old state, state, today)
+  claim has_dated_releases(old state, state, today)
+  claim has_counted_batch(old state, state, sender, batch, today)
+  claim has_equal_totals(old state, state, today)
+
   for provider, size in sizes {
     invariant has_only_sent(old state, state, today)
     invariant has_dated_releases(old state, state, today)
+    invariant has_counted_batch(old state, state, sender, batch, today)
+    invariant has_equal_totals(old state, state, today)
 
     state.parts.insert((sender, batch, provider), Part { place, portion: Portion(size) })
     if not state.standings.has((sender, provider)) {
@@ -56,9 +91,16 @@ pub fn add_batch(
 
 // Permits as much of a batch's waiting mail as may go today.
 pub fn release_batch(edit state: State, sender: Str, batch: Str, today: Date) {
+  claim has_only_sent(old state, state, today)
+  claim has_dated_releases(old state, state, today)
+  claim has_counted_batch(old state, state, sender, batch, today)
+  claim has_equal_totals(old state, state, today)
+
   for (_, _, provider) in state.parts.keys_in(:under((sender, batch))) {
     invariant has_only_sent(old state, state, today)
     invariant has_dated_releases(old state, state, today)
+    invariant has_counted_batch(old state, state, sender, batch, today)
+    invariant has_equal_totals(old state, state, today)
 
     release(edit state, sender, batch, provider, today)
   }
@@ -67,6 +109,7 @@ pub fn release_batch(edit state: State, sender: Str, batch: Str, today: Date) {
 // Takes a batch's waiting mail out of line.
 pub fn cancel_batch(edit state: State, sender: Str, batch: Str) {
   for key in state.parts.keys_in(:under((sender, batch))) {
+    invariant every today: Date { has_equal_totals(old state, state, today) }
     invariant every other: PartKey {
       state.parts.row(other)?.portion == (old state).parts.row(other)?.portion
     }
@@ -114,6 +157,8 @@ fn waiting_before(state: State, sender: Str, provider: Str, place: Str) -> Backl
 fn release(edit state: State, sender: Str, batch: Str, provider: Str, today: Date) {
   claim has_only_sent(old state, state, today)
   claim has_dated_releases(old state, state, today)
+  claim has_counted_batch(old state, state, sender, batch, today)
+  claim has_equal_totals(old state, state, today)
 
   var part = state.parts.get((sender, batch, provider)) else panic("the caller has found this part")
   messages = room(state, sender, provider, part.place, today).permits(part.waiting())

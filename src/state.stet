@@ -6,7 +6,7 @@ import server/saved_state { Tx }
 import server/store
 import ./access
 import ./ladder { Allowance, Standing, Tally }
-import ./portion { Count, Messages, Portion }
+import ./portion { Count, Messages, Portion, max_messages }
 
 pub type Reason = Text
   where not it.is_blank() and it.size <= 1_000, "must be some text of up to 1,000 bytes"
@@ -126,6 +126,50 @@ pub fn only_adds_releases(old_part: Part?, new_part: Part?, day: Date) -> Bool {
     and releases[kept..].all(release => release.day == day)
 }
 
+// What a part adds to a day's sample. It's written apart from `Tally.add_sent` and
+// `Portion.sent_on`, so that a slip there can't pass the rule. A proof can only follow a table's
+// total of this if it plainly can't overflow, hence the i128 and the limit that every portion
+// meets.
+pub fn sample_of(part: Part?, day: Date) -> Int {
+  found = part else return 0
+  sent = found.portion.releases.sum(release => {
+    if release.day == day { i128(release.messages) } else { 0 }
+  })
+
+  if 25 <= sent <= max_messages { Int(sent) } else { 0 }
+}
+
+// The tallies have grown by just as much as the parts have, in all.
+pub spec fn has_equal_totals(before: State, after: State, today: Date) -> Bool {
+  after.parts.sum_change(before.parts, part => part.portion.permitted) is some(permitted)
+    and after.tallies.sum_change(before.tallies, tally => tally.sent) == some(permitted)
+    and after.parts.sum_change(before.parts, part => sample_of(part, today)) is some(sampled)
+    and after.tallies.sum_change(before.tallies, tally => tally.sampled) == some(sampled)
+}
+
+fn totals_match_parts(before: State, after: State, today: Date) -> Bool {
+  claim if has_equal_totals(before, after, today) { result }
+  claim if identical(after.parts, before.parts) and identical(after.tallies, before.tallies) {
+    result
+  }
+
+  permitted = after.parts.total_change(before.parts, part => part.portion.permitted)
+  sent = after.tallies.total_change(before.tallies, tally => tally.sent)
+  large = after.parts.total_change(before.parts, part => sample_of(part, today))
+  sampled = after.tallies.total_change(before.tallies, tally => tally.sampled)
+  prove if after.parts.sum_change(before.parts, part => sample_of(part, today)) is some(change) {
+    change == large
+  }
+
+  prove if has_equal_totals(before, after, today) {
+    after.parts.sum_change(before.parts, part => sample_of(part, today))
+      == after.tallies.sum_change(before.tallies, tally => tally.sampled)
+  }
+
+  prove if has_equal_totals(before, after, today) { large == sampled }
+  permitted == sent and large == sampled
+}
+
 // Each day's count of this kind of feedback has gone up by its new reports.
 pub spec fn has_counted_reports(before: State, after: State, kind: Kind) -> Bool {
   after.tallies.has_same_origin(before.tallies) and every day: DayKey {
@@ -198,7 +242,25 @@ pub State is saved_state.Stored {
         == after.tally(sender, provider, today).sent - before.tally(sender, provider, today).sent
     })
 
-    tx.guard_rule("what's permitted is counted in today's mail", is_counted)
+    kept_is_counted = tx.keeps_rule("what's permitted is counted in today's mail", is_counted)
+    proved require kept_is_counted
+
+    is_sampled = parts.all_changes(before.parts, ((sender, _, provider), old_part, new_part) => {
+      (was, tally) = (before.tally(sender, provider, today), after.tally(sender, provider, today))
+      sample_of(new_part, today) - sample_of(old_part, today) == tally.sampled - was.sampled
+    })
+
+    kept_is_sampled = tx.keeps_rule("a day's sample is the mail of its large batches", is_sampled)
+    proved require kept_is_sampled
+
+    sample_follows_mail = tallies.all_changes(before.tallies, (_, old_tally, new_tally) => {
+      (was, tally) = (old_tally else Tally {}, new_tally else Tally {})
+      tally.sampled == was.sampled or (tally.sampled > was.sampled and tally.sent > was.sent)
+    })
+
+    kept_sample_follows_mail =
+      tx.keeps_rule("a day's sample only grows, and only with its mail", sample_follows_mail)
+    proved require kept_sample_follows_mail
 
     within_allowance = tallies.all_changes(
       before.tallies,
@@ -210,6 +272,12 @@ pub State is saved_state.Stored {
     kept_within_allowance =
       tx.keeps_rule("a day's mail stays within the allowance", within_allowance)
     proved require kept_within_allowance
+
+    // The rules above start from a batch, so they'd miss a tally that grew without one.
+    has_no_other_mail = totals_match_parts(before, after, today)
+    kept_has_no_other_mail =
+      tx.keeps_rule("all of a day's mail and sample is from batches", has_no_other_mail)
+    proved require kept_has_no_other_mail
 
     // A report's key has room for only one of each kind for a message.
     is_tied = reports.all_changes(

@@ -28,6 +28,17 @@ fn broken(make_edit: fn(edit State)) -> Text { broken_by(sample_state(), 1h, mak
 
 fn State.edit_tally(edit self, change: fn(edit Tally)) { expect @tallies.update(day_key, change) }
 
+// Has a batch of 100 send `messages` more on `sent_on`, and adds `sampled` to that day's sample.
+fn State.send(edit self, batch: Str, messages: Messages, sampled: Int) {
+  var part = @parts.get(("acme", batch, "gmail")) else Part { place: batch, portion: Portion(100) }
+  part.portion.release(sent_on, messages)
+  @parts.put(("acme", batch, "gmail"), part)
+  @edit_tally(tally => {
+    tally.sent += messages
+    tally.sampled += sampled
+  })
+}
+
 fn State.move_to(edit self, rung: ladder.Rung, verdict: ladder.Verdict) {
   @standings.put(("acme", "gmail"), Standing { rung, moved_by: sent_on })
   @edit_tally(tally => { tally.verdict = verdict })
@@ -67,15 +78,46 @@ test "what's permitted is counted, today and within the allowance" {
   uncounted = Part { place: "2", portion }
   expect broken(state => state.parts.put(("acme", "b", "gmail"), uncounted)).contains("is counted")
 
-  for (sent, age, is_allowed) in [
-    (100, 1h, true),
-    (101, 1h, false),
-    (59, 1h, false),
-    (61, 24h, false),
-  ] {
+  expect broken(state => state.send("b", 40, sampled: 40)) == ""
+  expect broken(state => state.send("b", 41, sampled: 41)).contains("within the allowance")
+  for (sent, age) in [(101, 1h), (59, 1h), (61, 24h)] {
     rule = broken_by(sample_state(), age, state => state.edit_tally(tally => { tally.sent = sent }))
-    expect rule == if is_allowed { "" } else { "a day's mail stays within the allowance" }
+    expect rule == "a day's mail stays within the allowance"
   }
+
+  expect broken(state => state.edit_tally(tally => { tally.sent = 100 })).contains("from batches")
+}
+
+test "a day's sample is all of the mail of the batches that sent 25 or more, and no other" {
+  (earlier, messages, owed) = each((0, 24, 0), (0, 25, 25), (20, 4, 0), (20, 5, 25), (25, 3, 3))
+  var before = sample_state()
+  if earlier > 0 {
+    before.send("b", earlier, sampled: if earlier >= 25 { earlier } else { 0 })
+  }
+
+  for sampled in 0..=30 {
+    rule = broken_by(before, 1h, state => state.send("b", messages, sampled))
+    expect rule
+      == if sampled == owed { "" } else { "a day's sample is the mail of its large batches" }
+  }
+}
+
+test "a day's sample can't change without a batch" {
+  expect broken(state => state.edit_tally(tally => { tally.sampled = each(59, 61) }))
+    .contains("only grows")
+
+  invented = Tally { sent: 60, sampled: 60 }
+  expect broken(state => state.tallies.put(("acme", "yahoo", sent_on), invented))
+    .contains("from batches")
+
+  // Here the mail adds up over both providers, and only the sample doesn't.
+  rule = broken(state => {
+    for batch in ["b", "c"] { state.send(batch, 10, sampled: 0) }
+    state.edit_tally(tally => { tally.sent = 70 })
+    state.tallies.put(("acme", "yahoo", sent_on), Tally { sent: 10, sampled: 10 })
+  })
+
+  expect rule.contains("from batches")
 }
 
 // Gives batch "a" these releases, as days in March and messages, and counts any more in `today`.
