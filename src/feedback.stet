@@ -4,7 +4,9 @@ import time
 import ./judging
 import ./names { Name }
 import ./portion { Messages }
-import ./state { DayKey, Kind, Report, ReportKey, State, has_counted_reports, has_equal_totals }
+import ./state {
+  DayKey, Kind, Report, ReportKey, State, has_counted_reports, has_equal_totals, sets_days_aside,
+}
 
 pub data Event is Json { provider: Name, message: Messages, kind: Kind }
 
@@ -12,7 +14,7 @@ pub type Outcome = counted | duplicate | not_sent
 pub Outcome is Json
 
 // No mail has been sent, and each standing that has moved names a day that's newly lowered.
-spec fn has_only_lowered(before: State, after: State) -> Bool {
+spec fn has_only_lowered(before: State, after: State, now: Moment) -> Bool {
   keeps_tallies = every key: DayKey {
     (was, tally) = (before.tally_at(key), after.tally_at(key))
     tally.sent == was.sent
@@ -23,6 +25,7 @@ spec fn has_only_lowered(before: State, after: State) -> Bool {
   keeps_tallies and every sender: Text, provider: Text {
     (was, standing) = (before.standing(sender, provider), after.standing(sender, provider))
     has_fallen = standing.rung <= was.rung
+      and sets_days_aside(was, standing, now)
       and standing.moved_by is some(day)
       and before.tally_at((sender, provider, day)).verdict != :lowered
       and after.tally_at((sender, provider, day)).verdict == :lowered
@@ -51,7 +54,7 @@ pub fn record_all(
   events: [Event],
   now: Moment,
 ) -> List<Outcome> {
-  claim has_only_lowered(old state, state)
+  claim has_only_lowered(old state, state, now)
   claim has_tied_reports(old state, state)
   claim has_equal_totals(old state, state, time.date(now))
   claim has_counted_reports(old state, state, :bounce)
@@ -59,7 +62,7 @@ pub fn record_all(
 
   var outcomes = List<Outcome>()
   for event in events {
-    invariant has_only_lowered(old state, state)
+    invariant has_only_lowered(old state, state, now)
     invariant has_tied_reports(old state, state)
     invariant has_equal_totals(old state, state, time.date(now))
     invariant has_counted_reports(old state, state, :bounce)
@@ -88,7 +91,7 @@ fn record(edit state: State, sender: Str, batch: Str, event: Event, now: Moment)
         == (if is_charged and event.kind == :complaint { 1 } else { 0 })
   }
 
-  claim has_only_lowered(old state, state)
+  claim has_only_lowered(old state, state, now)
   claim has_tied_reports(old state, state)
   claim has_equal_totals(old state, state, time.date(now))
   claim has_counted_reports(old state, state, :bounce)

@@ -104,6 +104,10 @@ pub fn rise(
     higher.rung == standing.rung + 1 and higher.moved_by == some(day)
   }
 
+  // Every day before today is set aside, so the other days that were sent on this rung earn
+  // nothing.
+  claim if result is some(higher) { higher.since == some(time.date(now)) }
+
   // Neither a handful of messages nor a day that would cost a rung ever earns one.
   claim if result is not none { tally.sampled >= 25 }
   claim if result is not none and tally.sampled <= tally.sent { not tally.is_bad() }
@@ -129,7 +133,34 @@ pub fn fall(standing: Standing, day: Date, tally: Tally, now: Moment) -> Standin
   claim (result is not none) == deserves_fall(tally)
   claim if result is some(lower) { standing.rung - 2 <= lower.rung <= max(standing.rung - 1, 0) }
 
+  // Today is set aside too, and so is every day that already was.
+  claim if result is some(lower) {
+    lower.since is some(since)
+      and since >= time.date(now + 24h)
+      and (standing.since is not some(earlier) or earlier <= since)
+  }
+
   if tally.verdict == :lowered or not tally.is_bad() { return none }
   rungs = if tally.verdict == :raised { 2 } else { 1 }
-  Standing { rung: max(standing.rung - rungs, 0), since: time.date(now + 24h), moved_by: day }
+  tomorrow = time.date(now + 24h)
+  since = max(tomorrow, standing.since else tomorrow)  // The clock may have been set back.
+  Standing { rung: max(standing.rung - rungs, 0), since, moved_by: day }
+}
+
+// However long judging is held up, a second rise takes mail from the day of the first or later, so
+// nobody climbs twice in three days.
+pub proof fn a_rung_earns_one_rise(
+  standing: Standing,
+  day: Date,
+  tally: Tally,
+  now: Moment,
+  next_day: Date,
+  next_tally: Tally,
+  later: Moment,
+) {
+  require time.date(now).year < 9999  // Dates stop there, though moments go on.
+  claim if rise(standing, day, tally, false, now) is some(higher)
+      and rise(higher, next_day, next_tally, false, later) is not none {
+    next_day >= time.date(now) and later - now > 72h
+  }
 }

@@ -58,6 +58,14 @@ test "a bad day is paid for once, gives back its rise, and stops at the bottom" 
   expect rung_after(bad, Standing { rung: 0 }) == 0
 }
 
+test "a day that a fall has set aside stays aside, even if the clock is set back" {
+  bad = Tally { ..clean, complaints: 9 }
+  first = fall(at_1000, march(1), bad, march(5).start_of_day()) else panic("it didn't fall")
+  second = fall(first, march(2), bad, march(5).start_of_day() - 1m) else panic("it didn't fall")
+  expect rise(second, march(5), clean, false, judged_at(march(5))) is none
+  expect rise(second, march(6), clean, false, judged_at(march(6))) is not none
+}
+
 test "a batch is sampled once it has sent 25 in a day, and each message only once" {
   var tally = Tally {}
   tally.add_sent(24, earlier: 0)

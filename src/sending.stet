@@ -12,14 +12,17 @@ const max_waiting_batches = 1_000
 
 // No standing has changed, and no tally except by more mail today within the allowance.
 spec fn has_only_sent(before: State, after: State, today: Date) -> Bool {
-  every key: DayKey {
+  keeps_standings = every sender: Text, provider: Text {
+    after.standing(sender, provider) == before.standing(sender, provider)
+  }
+
+  keeps_standings and every key: DayKey {
     (sender, provider, day) = key
     (was, tally) = (before.tally_at(key), after.tally_at(key))
     allowance = before.allowance(sender, provider)
     tally.bounces == was.bounces
       and tally.complaints == was.complaints
       and tally.verdict == was.verdict
-      and after.standing(sender, provider) == before.standing(sender, provider)
       and after.allowance(sender, provider) == allowance
       and (tally.sent == was.sent or (day == today and was.sent < tally.sent <= allowance))
   }

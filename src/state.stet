@@ -202,6 +202,15 @@ fn totals_match_reports(before: State, after: State, kind: Kind) -> Bool {
   )
 }
 
+// A rise leaves only the days from today on able to earn another, and any other move only those
+// from tomorrow on. No day that was set aside comes back.
+pub fn sets_days_aside(was: Standing, standing: Standing, now: Moment) -> Bool {
+  if standing == was { return true }
+  since = standing.since else return false
+  earliest = if standing.rung > was.rung { time.date(now) } else { time.date(now + 24h) }
+  since >= earliest and since >= (was.since else since)
+}
+
 pub State is saved_state.Stored {
   fn check_caller(self, user: saved_state.AppUser, _now: Moment) {
     if user.key_hash is not none { fail error.forbidden("A sender's key can only read.") }
@@ -340,12 +349,22 @@ pub State is saved_state.Stored {
         and tally.bounces * 50 <= tally.sampled
         and tally.complaints * 1000 <= tally.sampled
         and tally.verdict == :pending
+        and not (was.since is some(since) and day < since)
         and after.tally(sender, provider, day).verdict == :raised
     })
 
     kept_rises_are_earned =
       tx.keeps_rule("each rise is for a day of large, old and clean batches", rises_are_earned)
     proved require kept_rises_are_earned
+
+    // With the rule above, this lets the days that were sent on one rung earn only one rise.
+    days_are_set_aside = standings.all_changes(before.standings, ((sender, provider), _, _) => {
+      sets_days_aside(before.standing(sender, provider), after.standing(sender, provider), tx.now)
+    })
+
+    kept_days_are_set_aside =
+      tx.keeps_rule("a move sets the earlier days aside for good", days_are_set_aside)
+    proved require kept_days_are_set_aside
 
     none_climb = standings.all_changes(before.standings, ((sender, provider), _, _) => {
       not before.is_on_probation(sender)

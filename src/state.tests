@@ -6,6 +6,8 @@ const sent_on = Date { year: 2027, month: 3, day: 1 }
 const day_key: DayKey = ("acme", "gmail", sent_on)
 const part_key: PartKey = ("acme", "a", "gmail")
 
+fn march(day: time.Day) -> Date { Date { ..sent_on, day } }
+
 // A sender that has sent 60 messages, in one batch.
 fn sample_state() -> State {
   var state = State {}
@@ -39,8 +41,8 @@ fn State.send(edit self, batch: Str, messages: Messages, sampled: Int) {
   })
 }
 
-fn State.move_to(edit self, rung: ladder.Rung, verdict: ladder.Verdict) {
-  @standings.put(("acme", "gmail"), Standing { rung, moved_by: sent_on })
+fn State.move_to(edit self, rung: ladder.Rung, verdict: ladder.Verdict, since: time.Day = 5) {
+  @standings.put(("acme", "gmail"), Standing { rung, since: march(since), moved_by: sent_on })
   @edit_tally(tally => { tally.verdict = verdict })
 }
 
@@ -123,7 +125,7 @@ test "a day's sample can't change without a batch" {
 // Gives batch "a" these releases, as days in March and messages, and counts any more in `today`.
 fn State.set_releases(edit self, releases: [(time.Day, Messages)], today: Date) {
   var portion = Portion(60)
-  for (day, messages) in releases { portion.release(Date { ..sent_on, day }, messages) }
+  for (day, messages) in releases { portion.release(march(day), messages) }
   added = portion.permitted - (@parts.get(part_key)?.portion.permitted else 0)
   @parts.put(part_key, Part { place: "1", portion })
   if added > 0 {
@@ -134,7 +136,7 @@ fn State.set_releases(edit self, releases: [(time.Day, Messages)], today: Date) 
 test "a new release is dated today, and earlier ones keep their days and their messages" {
   var before = State {}
   before.set_releases([(1, 10), (2, 10)], sent_on)
-  today = Date { ..sent_on, day: 3 }
+  today = march(3)
   expect broken_by(before, 48h, state => state.set_releases([(1, 10), (2, 10), (3, 5)], today))
     == ""
 
@@ -154,7 +156,7 @@ test "a new release is dated today, and earlier ones keep their days and their m
 }
 
 test "feedback is counted once, on the day it was sent" {
-  next_day = Date { ..sent_on, day: 2 }
+  next_day = march(2)
   expect broken(state => state.add_report(:complaint, next_day)).contains("the day its message")
   expect broken(state => state.add_report(:complaint, sent_on)).contains("a day's complaints")
   expect broken(state => state.add_report(:bounce, sent_on)).contains("a day's bounces")
@@ -208,6 +210,26 @@ test "a rise takes a day that's old, large, clean and unused" {
     before.tallies.put(day_key, spoiled)
     expect broken_by(before, 96h, state => state.move_to(2, :raised)).contains("each rise")
   }
+}
+
+test "a day from before the latest move earns no rise" {
+  var before = sample_state()
+  for (since, rule) in [(1, ""), (2, "each rise is for a day of large, old and clean batches")] {
+    before.standings.put(("acme", "gmail"), Standing { since: march(since) })
+    expect broken_by(before, 96h, state => state.move_to(2, :raised)) == rule
+  }
+}
+
+test "a rise sets aside the days before it, a fall its own day too, and none comes back" {
+  expect broken_by(sample_state(), 96h, state => state.move_to(2, :raised, since: 4))
+    .contains("aside")
+  expect broken(state => state.move_to(0, :lowered, since: 2)) == ""
+  expect broken(state => state.move_to(0, :lowered, since: 1)).contains("aside")
+
+  var before = sample_state()
+  before.standings.put(("acme", "gmail"), Standing { since: march(6) })
+  expect broken_by(before, 1h, state => state.move_to(0, :lowered, since: 5)).contains("aside")
+  expect broken_by(before, 1h, state => state.standings.remove(("acme", "gmail"))).contains("aside")
 }
 
 test "a day lowers an allowance only once" {
