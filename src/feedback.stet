@@ -5,7 +5,8 @@ import ./judging
 import ./names { Name }
 import ./portion { Messages }
 import ./state {
-  DayKey, Kind, Report, ReportKey, State, has_counted_reports, has_equal_totals, sets_days_aside,
+  DayKey, Kind, Report, ReportKey, State, has_counted_reports, fared_badly, has_equal_totals,
+  has_fair_falls, sets_days_aside, worth,
 }
 
 pub data Event is Json { provider: Name, message: Messages, kind: Kind }
@@ -33,6 +34,21 @@ spec fn has_only_lowered(before: State, after: State, now: Moment) -> Bool {
   }
 }
 
+// Just the days that feedback has made bad are newly lowered, and each has cost its provider's
+// rungs.
+spec fn has_lowered_bad_days(before: State, after: State) -> Bool {
+  every key: DayKey {
+    (was, tally) = (before.tally_at(key), after.tally_at(key))
+    has_feedback = tally.bounces != was.bounces or tally.complaints != was.complaints
+    cost = worth(was.verdict) - worth(tally.verdict)
+    tally.bounces >= was.bounces
+      and tally.complaints >= was.complaints
+      and (was.verdict == :lowered
+        or (tally.verdict == :lowered) == (has_feedback and fared_badly(tally)))
+      and after.standing(key.0, key.1).rung <= max(before.standing(key.0, key.1).rung - cost, 0)
+  }
+}
+
 // No report has changed, and each new one names the day that its message was sent.
 spec fn has_tied_reports(before: State, after: State) -> Bool {
   identical(after.parts, before.parts) and every key: ReportKey {
@@ -55,6 +71,8 @@ pub fn record_all(
   now: Moment,
 ) -> List<Outcome> {
   claim has_only_lowered(old state, state, now)
+  claim has_lowered_bad_days(old state, state)
+  claim has_fair_falls(old state, state)
   claim has_tied_reports(old state, state)
   claim has_equal_totals(old state, state, time.date(now))
   claim has_counted_reports(old state, state, :bounce)
@@ -63,6 +81,8 @@ pub fn record_all(
   var outcomes = List<Outcome>()
   for event in events {
     invariant has_only_lowered(old state, state, now)
+    invariant has_lowered_bad_days(old state, state)
+    invariant has_fair_falls(old state, state)
     invariant has_tied_reports(old state, state)
     invariant has_equal_totals(old state, state, time.date(now))
     invariant has_counted_reports(old state, state, :bounce)
@@ -91,7 +111,21 @@ fn record(edit state: State, sender: Str, batch: Str, event: Event, now: Moment)
         == (if is_charged and event.kind == :complaint { 1 } else { 0 })
   }
 
+  // Only a newly lowered day moves a standing: its own provider's, by exactly what the day costs.
+  claim every name: Text, provider: Text {
+    (was, standing) = ((old state).standing(name, provider), state.standing(name, provider))
+    standing == was
+      or (name == sender
+        and provider == event.provider
+        and standing.moved_by is some(day)
+        and (old state).tally_at((name, provider, day)).verdict != :lowered
+        and standing.rung
+          == max(was.rung - 1 - worth((old state).tally_at((name, provider, day)).verdict), 0))
+  }
+
   claim has_only_lowered(old state, state, now)
+  claim has_lowered_bad_days(old state, state)
+  claim has_fair_falls(old state, state)
   claim has_tied_reports(old state, state)
   claim has_equal_totals(old state, state, time.date(now))
   claim has_counted_reports(old state, state, :bounce)

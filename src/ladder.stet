@@ -131,7 +131,10 @@ spec fn deserves_fall(tally: Tally) -> Bool {
 // ones.
 pub fn fall(standing: Standing, day: Date, tally: Tally, now: Moment) -> Standing? {
   claim (result is not none) == deserves_fall(tally)
-  claim if result is some(lower) { standing.rung - 2 <= lower.rung <= max(standing.rung - 1, 0) }
+  claim if result is some(lower) {
+    lower.rung == max(standing.rung - (if tally.verdict == :raised { 2 } else { 1 }), 0)
+      and lower.moved_by == some(day)
+  }
 
   // Today is set aside too, and so is every day that already was.
   claim if result is some(lower) {

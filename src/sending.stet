@@ -5,7 +5,9 @@ import ./ladder { Standing }
 import ./names { Name }
 import ./portion { Count, Messages, Portion }
 import ./schedule { Backlog, Room }
-import ./state { DayKey, Part, PartKey, State, only_adds_releases, sample_of, has_equal_totals }
+import ./state {
+  DayKey, Part, PartKey, State, has_equal_totals, has_fair_falls, only_adds_releases, sample_of,
+}
 
 // Each request reads its providers' whole queues, so their length is limited.
 const max_waiting_batches = 1_000
@@ -75,12 +77,14 @@ pub fn add_batch(
   claim has_dated_releases(old state, state, today)
   claim has_counted_batch(old state, state, sender, batch, today)
   claim has_equal_totals(old state, state, today)
+  claim has_fair_falls(old state, state)
 
   for provider, size in sizes {
     invariant has_only_sent(old state, state, today)
     invariant has_dated_releases(old state, state, today)
     invariant has_counted_batch(old state, state, sender, batch, today)
     invariant has_equal_totals(old state, state, today)
+    invariant has_fair_falls(old state, state)
 
     state.parts.insert((sender, batch, provider), Part { place, portion: Portion(size) })
     if not state.standings.has((sender, provider)) {
@@ -98,12 +102,14 @@ pub fn release_batch(edit state: State, sender: Str, batch: Str, today: Date) {
   claim has_dated_releases(old state, state, today)
   claim has_counted_batch(old state, state, sender, batch, today)
   claim has_equal_totals(old state, state, today)
+  claim has_fair_falls(old state, state)
 
   for (_, _, provider) in state.parts.keys_in(:under((sender, batch))) {
     invariant has_only_sent(old state, state, today)
     invariant has_dated_releases(old state, state, today)
     invariant has_counted_batch(old state, state, sender, batch, today)
     invariant has_equal_totals(old state, state, today)
+    invariant has_fair_falls(old state, state)
 
     release(edit state, sender, batch, provider, today)
   }
@@ -162,6 +168,7 @@ fn release(edit state: State, sender: Str, batch: Str, provider: Str, today: Dat
   claim has_dated_releases(old state, state, today)
   claim has_counted_batch(old state, state, sender, batch, today)
   claim has_equal_totals(old state, state, today)
+  claim has_fair_falls(old state, state)
 
   var part = state.parts.get((sender, batch, provider)) else panic("the caller has found this part")
   messages = room(state, sender, provider, part.place, today).permits(part.waiting())

@@ -5,7 +5,7 @@ import time { Date }
 import server/saved_state { Tx }
 import server/store
 import ./access
-import ./ladder { Allowance, Standing, Tally }
+import ./ladder { Allowance, Standing, Tally, Verdict }
 import ./portion { Count, Messages, Portion, max_messages }
 
 pub type Reason = Text
@@ -211,6 +211,38 @@ pub fn sets_days_aside(was: Standing, standing: Standing, now: Moment) -> Bool {
   since >= earliest and since >= (was.since else since)
 }
 
+// This is written apart from `ladder.fall`, so that a slip there can't pass the rules.
+pub fn fared_badly(tally: Tally) -> Bool {
+  tally.bounces >= max(5, (tally.sent * 5).ceil_div(100))
+    or tally.complaints >= max(2, (tally.sent * 3).ceil_div(1000))
+}
+
+// The rungs that a day has won or lost. So one that's lowered after it was raised costs two.
+pub table worth(verdict: Verdict) -> Int {
+  :raised           => 1
+  :pending or :held => 0
+  :lowered          => -1
+}
+
+// In all, the standings have lost no more rungs than the days have. They may lose fewer, since a
+// fall stops at the lowest rung. Rungs are counted from 1, where a new standing starts.
+pub spec fn has_fair_falls(before: State, after: State) -> Bool {
+  after.standings.sum_change(before.standings, standing => standing.rung - 1) is some(rungs)
+    and after.tallies.sum_change(before.tallies, tally => worth(tally.verdict)) is some(owed)
+    and rungs >= owed
+}
+
+fn falls_match_days(before: State, after: State) -> Bool {
+  claim if has_fair_falls(before, after) { result }
+  claim if identical(after.standings, before.standings)
+      and identical(after.tallies, before.tallies) {
+    result
+  }
+
+  after.standings.total_change(before.standings, standing => standing.rung - 1)
+    >= after.tallies.total_change(before.tallies, tally => worth(tally.verdict))
+}
+
 pub State is saved_state.Stored {
   fn check_caller(self, user: saved_state.AppUser, _now: Moment) {
     if user.key_hash is not none { fail error.forbidden("A sender's key can only read.") }
@@ -325,6 +357,17 @@ pub State is saved_state.Stored {
       tx.keeps_rule("a day's verdict can only be changed to lowered", verdicts_stand)
     proved require kept_verdicts_stand
 
+    only_bad_days = tallies.all_changes(before.tallies, (_, old_tally, new_tally) => {
+      (was, tally) = (old_tally else Tally {}, new_tally else Tally {})
+      has_feedback = tally.bounces != was.bounces or tally.complaints != was.complaints
+      was.verdict == :lowered
+        or (tally.verdict == :lowered) == (has_feedback and fared_badly(tally))
+    })
+
+    kept_only_bad_days =
+      tx.keeps_rule("a day is lowered just when feedback makes it bad", only_bad_days)
+    proved require kept_only_bad_days
+
     falls_are_owed = standings.all_changes(before.standings, ((sender, provider), _, _) => {
       standing = after.standing(sender, provider)
       if standing.rung >= before.standing(sender, provider).rung { return true }
@@ -336,6 +379,22 @@ pub State is saved_state.Stored {
     kept_falls_are_owed =
       tx.keeps_rule("each fall is for a new bad day at that provider", falls_are_owed)
     proved require kept_falls_are_owed
+
+    falls_are_made = tallies.all_changes(
+      before.tallies,
+      ((sender, provider, _), old_tally, new_tally) => {
+        cost = worth(old_tally?.verdict else :pending) - worth(new_tally?.verdict else :pending)
+        (was, standing) = (before.standing(sender, provider), after.standing(sender, provider))
+        cost <= 0 or standing.rung <= max(was.rung - cost, 0)
+      },
+    )
+    kept_falls_are_made = tx.keeps_rule("a bad day costs a rung, and its rise", falls_are_made)
+    proved require kept_falls_are_made
+
+    falls_are_fair = falls_match_days(before, after)
+    kept_falls_are_fair =
+      tx.keeps_rule("a fall goes no further than its bad days cost", falls_are_fair)
+    proved require kept_falls_are_fair
 
     // This is written apart from `ladder.rise`, so that a slip there can't pass it.
     rises_are_earned = standings.all_changes(before.standings, ((sender, provider), _, _) => {

@@ -46,11 +46,26 @@ fn State.move_to(edit self, rung: ladder.Rung, verdict: ladder.Verdict, since: t
   @edit_tally(tally => { tally.verdict = verdict })
 }
 
-fn State.add_report(edit self, kind: Kind, day: Date) {
-  @reports.put(("acme", "a", "gmail", 1, kind.name), Report {
+fn State.add_report(edit self, kind: Kind, day: Date, message: Messages = 1) {
+  @reports.put(("acme", "a", "gmail", message, kind.name), Report {
     kind,
     counted_in: ("acme", "gmail", day),
   })
+}
+
+// Reports and counts feedback about the first `count` messages.
+fn State.add_feedback(edit self, kind: Kind, count: Int) {
+  for message in 1..=count { @add_report(kind, sent_on, message) }
+  @edit_tally(tally => match kind {
+    :bounce => tally.bounces += count
+    :complaint => tally.complaints += count
+  })
+}
+
+// Makes the day bad, and moves the sender for it.
+fn State.fall_to(edit self, rung: ladder.Rung, since: time.Day = 5) {
+  @add_feedback(:complaint, 2)
+  @move_to(rung, :lowered, since)
 }
 
 fn State.impose_probation(edit self) {
@@ -223,22 +238,62 @@ test "a day from before the latest move earns no rise" {
 test "a rise sets aside the days before it, a fall its own day too, and none comes back" {
   expect broken_by(sample_state(), 96h, state => state.move_to(2, :raised, since: 4))
     .contains("aside")
-  expect broken(state => state.move_to(0, :lowered, since: 2)) == ""
-  expect broken(state => state.move_to(0, :lowered, since: 1)).contains("aside")
+  expect broken(state => state.fall_to(0, since: 2)) == ""
+  expect broken(state => state.fall_to(0, since: 1)).contains("aside")
 
   var before = sample_state()
   before.standings.put(("acme", "gmail"), Standing { since: march(6) })
-  expect broken_by(before, 1h, state => state.move_to(0, :lowered, since: 5)).contains("aside")
+  expect broken_by(before, 1h, state => state.fall_to(0, since: 5)).contains("aside")
   expect broken_by(before, 1h, state => state.standings.remove(("acme", "gmail"))).contains("aside")
 }
 
 test "a day lowers an allowance only once" {
-  expect broken(state => state.move_to(0, :lowered)) == ""
+  expect broken(state => state.fall_to(0)) == ""
 
   var before = sample_state()
   before.edit_tally(tally => { tally.verdict = :lowered })
   expect broken_by(before, 1h, state => state.move_to(0, :lowered)).contains("each fall")
   expect broken_by(before, 1h, state => state.move_to(1, :held)).contains("verdict")
+}
+
+test "a day is lowered when it reaches a threshold, and not before" {
+  (sent, kind, threshold) =
+    each((60, Kind.bounce, 5), (1001, :bounce, 51), (60, :complaint, 2), (1001, :complaint, 4))
+  var before = State {}
+  before.standings.put(("acme", "gmail"), Standing { rung: 5 })
+  sending.add_batch(edit before, "acme", "a", Map.of_pairs([("gmail", sent)]), "1", sent_on)
+
+  (count, is_lowered) = (each(threshold - 1, threshold), each(false, true))
+  rule = broken_by(before, 1h, state => {
+    state.add_feedback(kind, count)
+    if is_lowered { state.move_to(4, :lowered) }
+  })
+
+  is_right = is_lowered == (count == threshold)
+  expect rule == if is_right { "" } else { "a day is lowered just when feedback makes it bad" }
+}
+
+test "a bad day costs one rung, or two if it had earned one, and stops at the lowest" {
+  (rung, verdict, owed) =
+    each((5, Verdict.pending, 4), (5, :held, 4), (5, :raised, 3), (1, :raised, 0), (0, :pending, 0))
+  var before = sample_state()
+  before.move_to(rung, verdict)
+  for lower in 0..=rung {
+    rule = broken_by(before, 1h, state => state.fall_to(lower))
+    if lower < owed { expect rule.contains("no further") }
+    if lower == owed { expect rule == "" }
+    if lower > owed { expect rule.contains("costs a rung") }
+  }
+}
+
+test "a bad day lowers no other sender or provider" {
+  other: (Text, Text) = each(("acme", "yahoo"), ("other", "gmail"))
+  rule = broken(state => {
+    state.fall_to(0)
+    state.standings.put(other, Standing { rung: 0, since: march(2), moved_by: sent_on })
+  })
+
+  expect rule.contains("each fall")
 }
 
 test "a mailer can't impose probation, and nobody climbs while on it" {
