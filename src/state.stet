@@ -105,6 +105,14 @@ pub fn State.is_on_probation(self, sender: Str) -> Bool {
 }
 
 pub fn State.allowance(self, sender: Str, provider: Str) -> Allowance {
+  // The rules use this too, so it's checked against the rows themselves.
+  claim result
+    == if @senders.row(sender)?.probation is not none {
+      50
+    } else {
+      ladder.allowance(@standings.row((sender, provider))?.rung else 1, false)
+    }
+
   ladder.allowance(@standing(sender, provider).rung, @is_on_probation(sender))
 }
 
@@ -209,6 +217,15 @@ pub fn sets_days_aside(was: Standing, standing: Standing, now: Moment) -> Bool {
   since = standing.since else return false
   earliest = if standing.rung > was.rung { time.date(now) } else { time.date(now + 24h) }
   since >= earliest and since >= (was.since else since)
+}
+
+// Whether a day was large and clean enough, and hasn't been set aside. This is written apart from
+// `ladder.rise`, so that a slip there can't pass the rules.
+fn earns_rise(standing: Standing, allowance: Allowance, day: Date, tally: Tally) -> Bool {
+  tally.sampled * 2 >= allowance
+    and tally.bounces * 50 <= tally.sampled
+    and tally.complaints * 1000 <= tally.sampled
+    and not (standing.since is some(since) and day < since)
 }
 
 // This is written apart from `ladder.fall`, so that a slip there can't pass the rules.
@@ -393,10 +410,9 @@ pub State is saved_state.Stored {
 
     falls_are_fair = falls_match_days(before, after)
     kept_falls_are_fair =
-      tx.keeps_rule("a fall goes no further than its bad days cost", falls_are_fair)
+      tx.keeps_rule("nobody is left lower than its days have earned", falls_are_fair)
     proved require kept_falls_are_fair
 
-    // This is written apart from `ladder.rise`, so that a slip there can't pass it.
     rises_are_earned = standings.all_changes(before.standings, ((sender, provider), _, _) => {
       (was, standing) = (before.standing(sender, provider), after.standing(sender, provider))
       if standing.rung <= was.rung { return true }
@@ -404,11 +420,8 @@ pub State is saved_state.Stored {
       tally = before.tally(sender, provider, day)
       standing.rung == was.rung + 1
         and tx.now - day.start_of_day() >= 96h
-        and tally.sampled * 2 >= before.allowance(sender, provider)
-        and tally.bounces * 50 <= tally.sampled
-        and tally.complaints * 1000 <= tally.sampled
+        and earns_rise(was, before.allowance(sender, provider), day, tally)
         and tally.verdict == :pending
-        and not (was.since is some(since) and day < since)
         and after.tally(sender, provider, day).verdict == :raised
     })
 
@@ -416,7 +429,24 @@ pub State is saved_state.Stored {
       tx.keeps_rule("each rise is for a day of large, old and clean batches", rises_are_earned)
     proved require kept_rises_are_earned
 
-    // With the rule above, this lets the days that were sent on one rung earn only one rise.
+    // A day has one chance, so a sender would lose a rise for good if its day were wrongly held.
+    no_rise_is_lost = tallies.all_changes(
+      before.tallies,
+      ((sender, provider, day), old_tally, new_tally) => {
+        (was, tally) = (old_tally else Tally {}, new_tally else Tally {})
+        if was.verdict != :pending or tally.verdict != :held { return true }
+        standing = before.standing(sender, provider)
+        is_owed = standing.rung < ladder.top_rung
+          and not before.is_on_probation(sender)
+          and earns_rise(standing, before.allowance(sender, provider), day, was)
+        tx.now - day.start_of_day() >= 96h and not is_owed
+      },
+    )
+    kept_no_rise_is_lost =
+      tx.keeps_rule("a day is held only once it's old and has earned nothing", no_rise_is_lost)
+    proved require kept_no_rise_is_lost
+
+    // With `earns_rise`, this lets the days that were sent on one rung earn only one rise.
     days_are_set_aside = standings.all_changes(before.standings, ((sender, provider), _, _) => {
       sets_days_aside(before.standing(sender, provider), after.standing(sender, provider), tx.now)
     })

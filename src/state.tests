@@ -43,6 +43,10 @@ fn State.send(edit self, batch: Str, messages: Messages, sampled: Int) {
 
 fn State.move_to(edit self, rung: ladder.Rung, verdict: ladder.Verdict, since: time.Day = 5) {
   @standings.put(("acme", "gmail"), Standing { rung, since: march(since), moved_by: sent_on })
+  @give_verdict(verdict)
+}
+
+fn State.give_verdict(edit self, verdict: Verdict) {
   @edit_tally(tally => { tally.verdict = verdict })
 }
 
@@ -227,6 +231,25 @@ test "a rise takes a day that's old, large, clean and unused" {
   }
 }
 
+test "a day that has earned a rise gets it, and no day is judged early" {
+  expect broken_by(sample_state(), 96h, state => state.give_verdict(:held)).contains("is held only")
+  expect broken_by(sample_state(), 96h, state => state.give_verdict(:raised)).contains("left lower")
+
+  var before = sample_state()
+  match each(0..4) {
+    0 => before.edit_tally(tally => { tally.complaints = 1 })
+    1 => before.standings.put(("acme", "gmail"), Standing { since: march(2) })
+    2 => before.impose_probation()
+    else => {
+      before.standings.put(("acme", "gmail"), Standing { rung: ladder.top_rung })
+      before.tallies.put(day_key, Tally { sent: 1_000_000, sampled: 1_000_000 })
+    }
+  }
+
+  expect broken_by(before, 96h, state => state.give_verdict(:held)) == ""
+  expect broken_by(before, 96h - 1ms, state => state.give_verdict(:held)).contains("is held only")
+}
+
 test "a day from before the latest move earns no rise" {
   var before = sample_state()
   for (since, rule) in [(1, ""), (2, "each rise is for a day of large, old and clean batches")] {
@@ -280,7 +303,7 @@ test "a bad day costs one rung, or two if it had earned one, and stops at the lo
   before.move_to(rung, verdict)
   for lower in 0..=rung {
     rule = broken_by(before, 1h, state => state.fall_to(lower))
-    if lower < owed { expect rule.contains("no further") }
+    if lower < owed { expect rule.contains("left lower") }
     if lower == owed { expect rule == "" }
     if lower > owed { expect rule.contains("costs a rung") }
   }
