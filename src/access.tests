@@ -29,11 +29,13 @@ test "a new key replaces the old one" {
   })
 }
 
-// Makes a sender that has mail waiting, a complaint and a history.
+// Makes a sender that has mail waiting, a complaint and a history. A list of days has only numbers,
+// so each sender has its own count at yahoo, by which the test can tell whose list it is.
 fn set_up_customer(name: Str) -> Customer {
   path = "/senders/{name}"
-  batch =
-    json.object().put("name", "{name}-news").object("messages", json.object().put("gmail", 400))
+  sizes =
+    json.object().put("gmail", 400).put("yahoo", if name == access_test.names[0] { 37 } else { 83 })
+  batch = json.object().put("name", "{name}-news").object("messages", sizes)
   events = `{"events":[{"provider":"gmail","message":1,"kind":"complaint"}]}`
   grounds = json.object().put("reason", "{name} was reviewed").finish()
 
@@ -46,8 +48,8 @@ fn set_up_customer(name: Str) -> Customer {
   }
 
   sender = with_new_key(name)
-  for rest in ["", "/days", "/queue"] {
-    expect sender.get("{path}/providers/gmail{rest}").status() == 200
+  for rest in ["gmail", "gmail/queue", "yahoo/days"] {
+    expect sender.get("{path}/providers/{rest}").status() == 200
   }
 
   Customer {
@@ -57,7 +59,6 @@ fn set_up_customer(name: Str) -> Customer {
   }
 }
 
-// The list of days has only numbers, so this can't tell whose it is. privacy.tests covers it.
 test "each route keeps senders apart" {
   set_time_limit(5m)
   access_test.run(with_server, set_up_customer)
