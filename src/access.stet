@@ -7,9 +7,9 @@ import server/config
 import server/http { SignedIn }
 import server/verbs { NoDatabase }
 import ./names { Name }
-import ./state { database }
+import ./state { database, State }
 
-const sender_role = 0
+pub const sender_role = 0
 pub const mailer_role = 1
 pub const reviewer_role = 2
 
@@ -65,6 +65,15 @@ pub Reviewer is verbs.Caller<Text> {
   }
 }
 
+// Another sender gets 404, as if this one didn't exist.
+pub fn check_viewer(state: State, id: Str, role: Int, sender: Str) {
+  claim succeeds
+    == ((role >= 1 or id == "sender:{sender}") and state.senders.row(sender) is not none)
+
+  may_see = role >= mailer_role or id == "sender:{sender}"
+  if not may_see or not state.senders.has(sender) { fail error.not_found() }
+}
+
 // Someone who may read about the sender in the path: its own key's holder, or the platform's staff.
 pub check Viewer { pub readonly sender: Name }
 
@@ -73,10 +82,8 @@ data InPath { sender: Name }
 pub Viewer is verbs.Caller<Text> {
   checks = ["the sender or staff"]
 
-  // Another sender gets 404, as if this one didn't exist.
   fn admit(take by: SignedIn<Text>, given: InPath, edit _tx: NoDatabase) -> Viewer {
-    may_see = by.role >= mailer_role or by.id == "sender:{given.sender}"
-    if not may_see or not database.state().senders.has(given.sender) { fail error.not_found() }
+    check_viewer(database.state(), by.id, by.role, given.sender)
     Viewer { sender: given.sender }
   }
 }

@@ -11,6 +11,7 @@ import ./access
 import ./batch_routes
 import ./feedback_routes
 import ./judging
+import ./privacy
 import ./probation_routes
 import ./sender_routes
 import ./standing_routes

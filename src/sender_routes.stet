@@ -8,7 +8,7 @@ import server/verbs { Verbs }
 import ./access { Viewer }
 import ./names { Name }
 import ./paging { Listing, Wanted }
-import ./state { database, Decision, Entry, Sender }
+import ./state { database, Decision, Entry, Sender, State }
 
 pub fn add_routes(edit router: http.Router<Text>) {
   router.write("POST /senders", register)
@@ -20,7 +20,7 @@ pub fn add_routes(edit router: http.Router<Text>) {
 
 data NewSender is Json { name: Name }
 
-data SenderReply { name: Text, joined_at: Moment, probation: Decision? }
+pub data SenderReply { name: Text, joined_at: Moment, probation: Decision? }
 SenderReply is Json { writes_null = true }
 
 fn describe(name: Str, sender: Sender) -> SenderReply {
@@ -58,10 +58,11 @@ fn list(_: Staff<Text>, request: Request, wanted: Wanted) -> Listing<SenderReply
 }
 
 fn show(viewer: Viewer, request: Request) -> SenderReply {
-  database.read(
-    request,
-    state => describe(viewer.sender, error.found(state.senders.get(viewer.sender))),
-  )
+  database.read(request, state => look_up(state, viewer.sender))
+}
+
+pub fn look_up(state: State, name: Str) -> SenderReply {
+  describe(name, error.found(state.senders.get(name)))
 }
 
 fn list_history(viewer: Viewer, request: Request, wanted: Wanted) -> Listing<Entry> {

@@ -15,9 +15,9 @@ pub fn add_routes(edit router: http.Router<Text>) {
   router.read("GET /senders/:sender/providers/:provider/queue", show_queue)
 }
 
-data StandingReply is Json { provider: Text, rung: Int, allowance: Int, sent_today: Int }
+pub data StandingReply is Json { provider: Text, rung: Int, allowance: Int, sent_today: Int }
 
-fn describe(state: State, sender: Str, provider: Str, today: Date) -> StandingReply {
+pub fn describe(state: State, sender: Str, provider: Str, today: Date) -> StandingReply {
   StandingReply {
     provider,
     rung: state.standing(sender, provider).rung,
