@@ -59,6 +59,19 @@ test "mailers that ask at the same time get one allowance between them" {
   })
 }
 
+test "releases, a repeat and a new batch at the same time share one allowance, in order" {
+  with_acme(() => {
+    expect split(ask("a", 160)) == (100, 60) and split(ask("b", 30)) == (0, 30)
+    move_clock(day)
+    replies = simulate(only: [], () => tasks.map(["a", "a", "b", "c"], batch => {
+      if batch == "c" { ask(batch, 50) } else { release_batch(batch) }
+    }))
+
+    expect replies.map(reply => split(reply)) == [(160, 0), (160, 0), (30, 0), (10, 40)]
+    expect scenes.gmail_days().int_at("items.0.sent") == 100
+  })
+}
+
 test "bad batches are refused" {
   with_acme(() => {
     for size in [0, -1, 10_000_001] { expect ask("a", size).status() == 400 }

@@ -1,3 +1,4 @@
+import tasks
 import server/scenarios { day, kill, move_clock, start }
 import ./scenes {
   allowance_at, ask, gmail_days, pass, release_batch, send_feedback, show_batch, split, with_acme,
@@ -76,6 +77,22 @@ test "late complaints take back a day's rise and cost a rung, but only once" {
     expect allowance_at("gmail") == 250
     expect send_feedback("batch-0", "bounce", [1, 2, 3, 4, 5, 6]).status() == 200
     expect allowance_at("gmail") == 250
+  })
+}
+
+test "complaints that race with the day's judging cost the same, whichever comes first" {
+  with_acme(() => {
+    expect ask("a", 100).status() == 201
+    is_judged_first = each(false, true)
+    if is_judged_first { pass(day * 4) }
+    replies = simulate(only: [], () => {
+      move_clock(day * 4)
+      tasks.map_index(3, i => send_feedback("a", "complaint", [i + 1]))
+    })
+
+    expect replies.all(reply => reply.text_at("outcomes.0") == "counted")
+    pass(1m)
+    expect allowance_at("gmail") == 50 and gmail_days().text_at("items.0.verdict") == "lowered"
   })
 }
 

@@ -73,6 +73,13 @@ pub fn add_batch(
   place: Str,
   today: Date,
 ) {
+  // The whole that its parts add up to is the one that the mailer asked for.
+  claim if succeeds {
+    every provider, size in sizes {
+      state.parts.row((sender, batch, provider))?.portion.whole == some(size)
+    }
+  }
+
   claim has_only_sent(old state, state, today)
   claim has_dated_releases(old state, state, today)
   claim has_counted_batch(old state, state, sender, batch, today)
@@ -80,6 +87,10 @@ pub fn add_batch(
   claim has_fair_falls(old state, state)
 
   for provider, size in sizes {
+    invariant every done, asked in sizes {
+      _rest.has(done) or state.parts.row((sender, batch, done))?.portion.whole == some(asked)
+    }
+
     invariant has_only_sent(old state, state, today)
     invariant has_dated_releases(old state, state, today)
     invariant has_counted_batch(old state, state, sender, batch, today)
