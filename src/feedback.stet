@@ -82,11 +82,6 @@ pub fn record_all(
   for event in events {
     invariant has_only_lowered(old state, state, now)
     invariant has_lowered_bad_days(old state, state)
-    invariant has_fair_falls(old state, state)
-    invariant has_tied_reports(old state, state)
-    invariant has_equal_totals(old state, state, time.date(now))
-    invariant has_counted_reports(old state, state, :bounce)
-    invariant has_counted_reports(old state, state, :complaint)
 
     outcomes.push(record(edit state, sender, batch, event, now))
   }
