@@ -13,9 +13,9 @@ SPEC.md is a brief, so these were decided without the owner.
 ## Rules that must always hold
 1. The permitted and deferred parts of my batch always add up to the whole, and my schedule covers all that still waits.
 2. I'm never permitted more in a day at a provider than my allowance there.
-3. My allowance rises only on batches that are large enough and old enough to judge, and that fared well.
+3. My allowance rises only on batches that are large enough and old enough to judge, and that fared well. The days that I sent before a move earn no further rise.
 4. A complaint or a bounce counts once, against the day its message was sent.
-5. One bad day lowers my allowance only once, and only at that provider.
+5. Only a bad day lowers my allowance, only once, only at that provider, and by no more than that day costs.
 6. Only a reviewer imposes or lifts probation, and nobody climbs the ladder while on it.
 7. No other sender sees my batches or my standing.
 
@@ -27,7 +27,7 @@ SPEC.md is a brief, so these were decided without the owner.
 - A canceled batch's remainder stays `deferred`, with no schedule. What it was permitted still counts, and still takes feedback.
 - A message can have one bounce and one complaint. Every reported bounce counts, so mailers should report only hard ones.
 - A fall is judged on the mail that has been sent so far that day, and clean mail later in the day doesn't undo it.
-- After a fall, even at the lowest rung, only mail from the next day on can earn a rise. After a rise, that day's can.
+- After a fall, even at the lowest rung, only mail from the next day on can earn a rise. After a rise, that day's can. Setting the clock back doesn't bring an earlier day back.
 - A day has one chance of a rise, just after midnight UTC or when the server is next running. One that's judged during probation earns nothing.
 - History shows the allowances of the rungs, even during probation. A sender sees its reviewers' names and reasons.
 - Imposing probation twice, or lifting it when there's none, gets 409.
