@@ -64,7 +64,7 @@ The allowances are 50, 100, 250, 500, 1,000, 2,500 and so on, up to 1,000,000 fo
 - A batch's permitted and deferred parts add up to the whole. Nothing changes the whole, or takes back what was permitted. A new release is dated today, and earlier ones keep their days.
 - A day's count of mail grows only on that day, by what its batches were permitted, and never past the allowance then in force. Its sample is the mail of the batches that sent at least 25 that day.
 - A bounce or a complaint is saved once and for good, and only for a message that was permitted. It adds exactly one to the day that the message was sent, and nothing else changes that day's feedback.
-- A rise is one rung, never on probation, and takes a day that's old, large and clean enough. No day earns two. A move sets the days before it aside for good, and a fall its own day too, so the days sent before a rise can't earn another. A day is marked `held` only once it's old enough, and only if it has earned nothing.
+- A rise is one rung, never on probation, and takes a day that's old, large and clean enough. No day earns two. A rise sets aside the mail of all earlier days for good, so that it can't earn another. A fall sets aside today's too, even on the lowest rung. A day is marked `held` only once it's old enough, and only if it has earned nothing.
 - A day is marked `lowered` exactly when feedback takes it to a threshold, and only once. It costs that provider a rung, or two if it had earned one, down to the lowest. Nobody falls without such a day, or further than those days cost.
 - Only a change made in the reviewer's role imposes or lifts probation, and history is never rewritten.
 

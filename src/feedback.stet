@@ -6,7 +6,7 @@ import ./names { Name }
 import ./portion { Messages }
 import ./state {
   DayKey, Kind, Report, ReportKey, State, has_counted_reports, fared_badly, has_equal_totals,
-  has_fair_falls, sets_days_aside, worth,
+  has_fair_falls, has_paid, sets_days_aside, worth,
 }
 
 pub data Event is Json { provider: Name, message: Messages, kind: Kind }
@@ -36,7 +36,7 @@ spec fn has_only_lowered(before: State, after: State, now: Moment) -> Bool {
 
 // Just the days that feedback has made bad are newly lowered, and each has cost its provider's
 // rungs.
-spec fn has_lowered_bad_days(before: State, after: State) -> Bool {
+spec fn has_lowered_bad_days(before: State, after: State, now: Moment) -> Bool {
   every key: DayKey {
     (was, tally) = (before.tally_at(key), after.tally_at(key))
     has_feedback = tally.bounces != was.bounces or tally.complaints != was.complaints
@@ -45,7 +45,8 @@ spec fn has_lowered_bad_days(before: State, after: State) -> Bool {
       and tally.complaints >= was.complaints
       and (was.verdict == :lowered
         or (tally.verdict == :lowered) == (has_feedback and fared_badly(tally)))
-      and after.standing(key.0, key.1).rung <= max(before.standing(key.0, key.1).rung - cost, 0)
+      and (cost <= 0
+        or has_paid(before.standing(key.0, key.1), after.standing(key.0, key.1), cost, now))
   }
 }
 
@@ -71,7 +72,7 @@ pub fn record_all(
   now: Moment,
 ) -> List<Outcome> {
   claim has_only_lowered(old state, state, now)
-  claim has_lowered_bad_days(old state, state)
+  claim has_lowered_bad_days(old state, state, now)
   claim has_fair_falls(old state, state)
   claim has_tied_reports(old state, state)
   claim has_equal_totals(old state, state, time.date(now))
@@ -81,7 +82,7 @@ pub fn record_all(
   var outcomes = List<Outcome>()
   for event in events {
     invariant has_only_lowered(old state, state, now)
-    invariant has_lowered_bad_days(old state, state)
+    invariant has_lowered_bad_days(old state, state, now)
 
     outcomes.push(record(edit state, sender, batch, event, now))
   }
@@ -119,7 +120,7 @@ fn record(edit state: State, sender: Str, batch: Str, event: Event, now: Moment)
   }
 
   claim has_only_lowered(old state, state, now)
-  claim has_lowered_bad_days(old state, state)
+  claim has_lowered_bad_days(old state, state, now)
   claim has_fair_falls(old state, state)
   claim has_tied_reports(old state, state)
   claim has_equal_totals(old state, state, time.date(now))

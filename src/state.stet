@@ -241,6 +241,13 @@ pub table worth(verdict: Verdict) -> Int {
   :lowered          => -1
 }
 
+// Even on the lowest rung, where there's none to lose, a bad day sets aside the mail sent so far.
+pub fn has_paid(was: Standing, standing: Standing, rungs: Int, now: Moment) -> Bool {
+  standing.rung <= max(was.rung - rungs, 0)
+    and standing.since is some(since)
+    and since >= time.date(now + 24h)
+}
+
 // In all, the standings have lost no more rungs than the days have. They may lose fewer, since a
 // fall stops at the lowest rung. Rungs are counted from 1, where a new standing starts.
 pub spec fn has_fair_falls(before: State, after: State) -> Bool {
@@ -385,6 +392,15 @@ pub State is saved_state.Stored {
       tx.keeps_rule("a day is lowered just when feedback makes it bad", only_bad_days)
     proved require kept_only_bad_days
 
+    // With `earns_rise`, this lets the days that were sent on one rung earn only one rise.
+    days_are_set_aside = standings.all_changes(before.standings, ((sender, provider), _, _) => {
+      sets_days_aside(before.standing(sender, provider), after.standing(sender, provider), tx.now)
+    })
+
+    kept_days_are_set_aside =
+      tx.keeps_rule("a move sets the earlier days aside for good", days_are_set_aside)
+    proved require kept_days_are_set_aside
+
     falls_are_owed = standings.all_changes(before.standings, ((sender, provider), _, _) => {
       standing = after.standing(sender, provider)
       if standing.rung >= before.standing(sender, provider).rung { return true }
@@ -402,7 +418,7 @@ pub State is saved_state.Stored {
       ((sender, provider, _), old_tally, new_tally) => {
         cost = worth(old_tally?.verdict else :pending) - worth(new_tally?.verdict else :pending)
         (was, standing) = (before.standing(sender, provider), after.standing(sender, provider))
-        cost <= 0 or standing.rung <= max(was.rung - cost, 0)
+        cost <= 0 or has_paid(was, standing, cost, tx.now)
       },
     )
     kept_falls_are_made = tx.keeps_rule("a bad day costs a rung, and its rise", falls_are_made)
@@ -445,15 +461,6 @@ pub State is saved_state.Stored {
     kept_no_rise_is_lost =
       tx.keeps_rule("a day is held only once it's old and has earned nothing", no_rise_is_lost)
     proved require kept_no_rise_is_lost
-
-    // With `earns_rise`, this lets the days that were sent on one rung earn only one rise.
-    days_are_set_aside = standings.all_changes(before.standings, ((sender, provider), _, _) => {
-      sets_days_aside(before.standing(sender, provider), after.standing(sender, provider), tx.now)
-    })
-
-    kept_days_are_set_aside =
-      tx.keeps_rule("a move sets the earlier days aside for good", days_are_set_aside)
-    proved require kept_days_are_set_aside
 
     none_climb = standings.all_changes(before.standings, ((sender, provider), _, _) => {
       not before.is_on_probation(sender)

@@ -309,6 +309,17 @@ test "a bad day costs one rung, or two if it had earned one, and stops at the lo
   }
 }
 
+test "a bad day on the lowest rung still has to set the earlier days aside" {
+  var before = sample_state()
+  before.standings.put(("acme", "gmail"), Standing { rung: 0 })
+  rule = broken_by(before, 1h, state => {
+    state.add_feedback(:complaint, 2)
+    state.give_verdict(:lowered)
+  })
+
+  expect rule.contains("costs a rung")
+}
+
 test "a bad day lowers no other sender or provider" {
   other: (Text, Text) = each(("acme", "yahoo"), ("other", "gmail"))
   rule = broken(state => {
