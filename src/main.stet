@@ -14,8 +14,13 @@ import ./judging
 import ./privacy
 import ./probation_routes
 import ./sender_routes
+import ./sending
 import ./standing_routes
 import ./state { database }
+
+// These two walk a whole queue, so they're kept out of changes, which every other writer waits for.
+claim before sending.queue inside saved_state.Database.read { true }
+claim before sending.room inside saved_state.Database.read { true }
 
 fn add_routes(edit router: http.Router<Text>) {
   sender_routes.add_routes(edit router)
