@@ -22,6 +22,7 @@ SPEC.md is a brief, so these were decided without the owner.
 ## Other rules
 - Names are 1 to 64 of a-z, 0-9, `.`, `_` and `-`, and begin with a letter or a digit. Mailers decide which provider an address belongs to, and each provider's name has its own allowance.
 - A batch's name is its sender's for good. Asking again with the same counts gets 200 and the batch as it stands, and with others, 409 `batch_exists`.
+- The reply to an ask, a release or a cancel shows the batch as it stands once that's saved, even for a repeat under an `idempotency-key`. So one that gets 503 may have been saved, and should be repeated.
 - A batch that would overfill any provider's queue is refused whole, with 409 `queue_full`.
 - Unused allowance isn't carried over, and mail that was permitted before a fall isn't taken out of the next day's.
 - A canceled batch's remainder stays `deferred`, with no schedule. What it was permitted still counts, and still takes feedback.

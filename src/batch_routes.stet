@@ -18,47 +18,58 @@ pub fn add_routes(edit router: http.Router<Text>) {
   router.write("POST /senders/:sender/batches/:batch/cancel", cancel)
 }
 
-// Other writers wait while a batch reads the queue of each of its providers.
+// A batch's reply reads the queue of each of its providers.
 type Sizes = Map<Name, Messages> where 1 <= it.size <= 20, "must have 1 to 20 providers"
 data NewBatch is Json { name: Name, messages: Sizes }
 
 // A batch that's asked for again uses no more of the allowance, so a mailer can always retry.
 fn create(mailer: Mailer, request: Request, sender: Name, new: NewBatch) -> Response {
-  database.write(request, mailer.caller, (state, tx) => {
+  saved = database.write(request, mailer.caller, (state, tx) => {
     _ = error.found(state.senders.get(sender))
-    today = time.date(tx.now)
     known = sending.parts_of(state, sender, new.name)
     is_same = known.size == new.messages.size
       and new.messages.all((provider, size) => known.get(provider)?.portion.whole == size)
 
     if known.is_empty() {
-      sending.add_batch(edit state, sender, new.name, new.messages, tx.new_id(), today)
+      sending.add_batch(edit state, sender, new.name, new.messages, tx.new_id(), time.date(tx.now))
     } else if not is_same {
       fail error.conflict("A different batch already has that name.", code: "batch_exists")
     }
 
-    http.json_of(if is_same { 200 } else { 201 }, describe(state, sender, new.name, today))
+    http.empty(if is_same { 200 } else { 201 })
   })
+
+  http.json_of(saved.status, read_batch(request, sender, new.name))
 }
 
 fn show(viewer: Viewer, request: Request, batch: Name) -> BatchReply {
-  today = time.date(Clock.now())
-  database.read(request, state => describe(state, viewer.sender, batch, today))
+  read_batch(request, viewer.sender, batch)
 }
 
-fn release(mailer: Mailer, request: Request, sender: Name, batch: Name) -> Response {
-  database.write(request, mailer.caller, (state, tx) => {
-    today = time.date(tx.now)
-    sending.release_batch(edit state, sender, batch, today)
-    http.json_of(200, describe(state, sender, batch, today))
+fn release(mailer: Mailer, request: Request, sender: Name, batch: Name) -> BatchReply {
+  _ = database.write(request, mailer.caller, (state, tx) => {
+    sending.check_batch(state, sender, batch)
+    sending.release_batch(edit state, sender, batch, time.date(tx.now))
+    http.empty(200)
   })
+
+  read_batch(request, sender, batch)
 }
 
-fn cancel(caller: Staff<Text>, request: Request, sender: Name, batch: Name) -> Response {
-  database.write(request, caller, (state, tx) => {
+fn cancel(caller: Staff<Text>, request: Request, sender: Name, batch: Name) -> BatchReply {
+  _ = database.write(request, caller, (state, _) => {
+    sending.check_batch(state, sender, batch)
     sending.cancel_batch(edit state, sender, batch)
-    http.json_of(200, describe(state, sender, batch, time.date(tx.now)))
+    http.empty(200)
   })
+
+  read_batch(request, sender, batch)
+}
+
+// A write reads its reply once it's saved, so that other writers don't wait for its schedules.
+fn read_batch(request: Request, sender: Str, batch: Str) -> BatchReply {
+  today = time.date(Clock.now())
+  database.read(request, state => describe(state, sender, batch, today))
 }
 
 data BatchReply is Json { name: Text, providers: Map<Text, PartReply> }

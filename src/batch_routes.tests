@@ -52,6 +52,26 @@ test "asking again uses no more allowance, and a name can't be used for another 
   })
 }
 
+test "a repeat under an idempotency key changes nothing, and shows the batch as it stands" {
+  with_acme(() => {
+    (asker, releaser) = (
+      mailer().with_header("idempotency-key", "ask"),
+      mailer().with_header("idempotency-key", "release"),
+    )
+    (path, body) = ("/senders/acme/batches", `{"name":"a","messages":{"gmail":250}}`)
+    expect releaser.post("{path}/a/release", "").status() == 404
+    expect split(asker.post(path, body)) == (100, 150)
+    move_clock(16h)
+    for _ in 0..2 {
+      expect split(releaser.post("{path}/a/release", "")) == (200, 50)
+    }
+
+    again = asker.post(path, body)
+    expect again.status() == 201 and split(again) == (200, 50)
+    expect asker.post("{path}/a/cancel", "").text_at("error") == "key_reused"
+  })
+}
+
 test "mailers that ask at the same time get one allowance between them" {
   with_acme(() => {
     replies = simulate(only: [], () => tasks.map_index(3, i => ask("batch-{i}", 70)))

@@ -1,5 +1,4 @@
 // The routes that take bounces and complaints, and show how each day's mail has fared.
-import error
 import json { Json }
 import time { Date }
 import server/http { Request, Response }
@@ -9,6 +8,7 @@ import ./feedback { Event, Outcome }
 import ./ladder { Tally, Verdict }
 import ./names { Name }
 import ./paging { Listing, Wanted }
+import ./sending
 import ./state { database }
 
 pub fn add_routes(edit router: http.Router<Text>) {
@@ -31,8 +31,7 @@ fn report(
   new: NewFeedback,
 ) -> Response {
   database.write(request, mailer.caller, (state, tx) => {
-    if state.parts.count_under((sender, batch)) == 0 { fail error.not_found() }
-
+    sending.check_batch(state, sender, batch)
     outcomes = feedback.record_all(edit state, sender, batch, new.events, tx.now)
     http.json_of(200, FeedbackReply { outcomes })
   })

@@ -9,7 +9,7 @@ import ./state {
   DayKey, Part, PartKey, State, has_equal_totals, has_fair_falls, only_adds_releases, sample_of,
 }
 
-// Each request reads its providers' whole queues, so their length is limited.
+// A batch's schedule takes a walk through its providers' queues, so their length is limited.
 const max_waiting_batches = 1_000
 
 // No standing has changed, and no tally except by more mail today within the allowance.
@@ -138,10 +138,14 @@ pub fn cancel_batch(edit state: State, sender: Str, batch: Str) {
   }
 }
 
+pub fn check_batch(state: State, sender: Str, batch: Str) {
+  if state.parts.count_under((sender, batch)) == 0 { fail error.not_found() }
+}
+
 fn check_queue(state: State, sender: Str, provider: Str) {
-  waiting = queue(state, sender, provider)
-  if waiting.size > max_waiting_batches
-      or waiting.sum(entry => entry.messages) > schedule.max_waiting_messages {
+  batches = state.parts.count_by(it => it.backlog, (sender, provider))
+  messages = state.parts.sum_by(it => it.backlog, (sender, provider))
+  if batches > max_waiting_batches or messages > schedule.max_waiting_messages {
     fail error.conflict("Too much of this sender's mail is already waiting.", code: "queue_full")
   }
 }
@@ -161,16 +165,30 @@ pub fn parts_of(state: State, sender: Str, batch: Str) -> Map<Text, Part> {
 
 // What the batch at `place` finds at a provider today.
 pub fn room(state: State, sender: Str, provider: Str, place: Str, today: Date) -> Room {
+  room_up_to(state, sender, provider, place, today, enough: schedule.max_waiting_messages)
+}
+
+// The same, but it stops counting the mail ahead once it has found `enough`.
+fn room_up_to(
+  state: State,
+  sender: Str,
+  provider: Str,
+  place: Str,
+  today: Date,
+  enough: Backlog,
+) -> Room {
+  rows = state.parts.all_by(it => it.queue).under((sender, provider))
+  var ahead: Backlog = 0
+  for row in rows.before((sender, provider, place)) {
+    ahead += row.value().waiting()
+    if ahead >= enough { break }
+  }
+
   Room {
     allowance: state.allowance(sender, provider),
     sent: state.tally(sender, provider, today).sent,
-    ahead: waiting_before(state, sender, provider, place),
+    ahead,
   }
-}
-
-fn waiting_before(state: State, sender: Str, provider: Str, place: Str) -> Backlog {
-  rows = state.parts.all_by(it => it.queue).under((sender, provider))
-  rows.before((sender, provider, place)).map(row => row.value().waiting()).sum()
 }
 
 // Permits as much of one part's waiting mail as may go today.
@@ -182,7 +200,10 @@ fn release(edit state: State, sender: Str, batch: Str, provider: Str, today: Dat
   claim has_fair_falls(old state, state)
 
   var part = state.parts.get((sender, batch, provider)) else panic("the caller has found this part")
-  messages = room(state, sender, provider, part.place, today).permits(part.waiting())
+
+  // Nothing goes from behind a whole day's mail, so the rest of the queue makes no difference.
+  enough = state.allowance(sender, provider)
+  messages = room_up_to(state, sender, provider, part.place, today, enough).permits(part.waiting())
   if messages == 0 { return }
 
   var tally = state.tally(sender, provider, today)

@@ -1,12 +1,11 @@
 import system { FakeDisk }
+import tasks
 import server/rules
 import server/saved_state
 import server/saved_state_disk
 import ./state { database }
 
 with Fs, Disk, FileInfo, FileControl = FakeDisk.new()
-
-fn march(day: time.Day) -> Date { Date { year: 2027, month: 3, day } }
 
 // The batch's name is its place in the queue too.
 fn State.ask(edit self, batch: Str, size: Messages, today: Date) {
@@ -18,17 +17,24 @@ test "a change reads no other batch that's too far back to go today" {
   var opened = saved_state_disk.open_in(database, "data")
   with saved_state.Store = edit opened {
     for batch in ["a", "b", "c", "d-unreadable", "e"] {
-      database.change(rules.no_caller(), (state, _) => state.ask(batch, 70, march(1)))
+      database.change(rules.no_caller(), (state, tx) => state.ask(batch, 70, time.date(tx.now)))
     }
   }
 
   opened.fail_reads("unreadable")
-  (write, batch, today) = (each(0..3), each("b", "c", "e"), march(each(1, 2)))
+  is_next_day = each(false, true)
+  if is_next_day { _ = tasks.sleep(24h) }
   with saved_state.Store = edit opened {
-    database.change(rules.no_caller(), (state, _) => match write {
-      0 => state.ask("f", 70, today)
-      1 => release_batch(edit state, "acme", batch, today)
-      else => cancel_batch(edit state, "acme", batch)
-    })
+    database.change(rules.no_caller(), (state, tx) => state.ask("f", 70, time.date(tx.now)))
+    for (batch, today, next_day) in [("e", 0, 0), ("c", 0, 60), ("b", 30, 70)] {
+      permitted = database.change(rules.no_caller(), (state, tx) => {
+        release_batch(edit state, "acme", batch, time.date(tx.now))
+        state.parts.get(("acme", batch, "gmail"))?.portion.permitted
+      })
+
+      expect permitted == some(if is_next_day { next_day } else { today })
+    }
+
+    database.change(rules.no_caller(), (state, _) => cancel_batch(edit state, "acme", "f"))
   }
 }

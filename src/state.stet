@@ -58,12 +58,17 @@ pub Kind is Json
 // A bounce or a complaint that has been counted.
 pub data Report { kind: Kind, counted_in: DayKey }
 
-pub data PartIndexes { queue: store.Index<(Text, Text, Text)> }
+pub data PartIndexes {
+  queue: store.Index<(Text, Text, Text)>,  // by sender, provider and place
+  backlog: store.Index<(Text, Text)>,      // a queue's totals, by sender and provider
+}
 
 pub PartIndexes is store.Indexes<PartKey, Part> {
   fn add_keys(edit self, key: PartKey, part: Part) {
     (sender, _, provider) = key
-    if part.waiting() > 0 { @queue.add((sender, provider, part.place)) }
+    if part.waiting() == 0 { return }
+    @queue.add((sender, provider, part.place))
+    @backlog.add_amount((sender, provider), part.waiting())
   }
 }
 
