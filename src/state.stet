@@ -183,6 +183,23 @@ fn totals_match_parts(before: State, after: State, today: Date) -> Bool {
   permitted == sent and large == sampled
 }
 
+// Each tally has grown by just what its own parts have, however many of them the change has edited.
+fn each_tally_matches_its_parts(before: State, after: State, today: Date) -> Bool {
+  var uncounted = Map<DayKey, Int>()
+  _ = after.parts.all_changes(before.parts, ((sender, _, provider), was, part) => {
+    uncounted.get_or_insert((sender, provider, today), 0) += (part?.portion.permitted else 0)
+      - (was?.portion.permitted else 0)
+    true
+  })
+
+  _ = after.tallies.all_changes(before.tallies, (key, was, tally) => {
+    uncounted.get_or_insert(key, 0) -= (tally?.sent else 0) - (was?.sent else 0)
+    true
+  })
+
+  uncounted.all((_, messages) => messages == 0)
+}
+
 // Each day's count of this kind of feedback has gone up by its new reports.
 pub spec fn has_counted_reports(before: State, after: State, kind: Kind) -> Bool {
   after.tallies.has_same_origin(before.tallies) and every day: DayKey {
@@ -485,5 +502,11 @@ pub State is saved_state.Stored {
     history_is_fixed = history.all_old_rows(before.history, _ => false)
     kept_history_is_fixed = tx.keeps_rule("history is never rewritten", history_is_fixed)
     proved require kept_history_is_fixed
+
+    // The proved totals would let an error at one provider cancel out an error at another.
+    tx.guard_rule(
+      "each provider's mail is that of its own batches",
+      each_tally_matches_its_parts(before, after, today),
+    )
   }
 }

@@ -346,3 +346,14 @@ test "new history follows the entries that were saved under the store's ids" {
   for entry in entries[1..] { state.add_to_history("acme", entry) }
   expect state.history.all().values() == entries
 }
+
+test "one provider's mail can't be counted at another, to get past its allowance" {
+  other: DayKey = each(("acme", "yahoo", sent_on), ("other", "gmail", sent_on))
+  rule = broken(state => {
+    for batch in ["b", "c"] { state.send(batch, 40, sampled: 40) }
+    state.tallies.put(day_key, Tally { sent: 100, sampled: 100 })
+    state.tallies.put(other, Tally { sent: 40, sampled: 40 })
+  })
+
+  expect rule == "each provider's mail is that of its own batches"
+}
