@@ -289,6 +289,19 @@ fn falls_match_days(before: State, after: State) -> Bool {
     >= after.tallies.total_change(before.tallies, tally => worth(tally.verdict))
 }
 
+fn each_ladder_matches_its_days(before: State, after: State) -> Bool {
+  var moves = Map<(Text, Text), Int>()
+  _ = after.tallies.all_changes(before.tallies, ((sender, provider, _), was, tally) => {
+    moves.get_or_insert((sender, provider), 0) += worth(tally?.verdict else :pending)
+      - worth(was?.verdict else :pending)
+    true
+  })
+
+  moves.all(((sender, provider), rungs) => {
+    after.standing(sender, provider).rung == max(before.standing(sender, provider).rung + rungs, 0)
+  })
+}
+
 pub State is saved_state.Stored {
   fn check_caller(self, user: saved_state.AppUser, _now: Moment) {
     if user.key_hash is not none { fail error.forbidden("A sender's key can only read.") }
@@ -507,6 +520,10 @@ pub State is saved_state.Stored {
     tx.guard_rule(
       "each provider's mail is that of its own batches",
       each_tally_matches_its_parts(before, after, today),
+    )
+    tx.guard_rule(
+      "each ladder moves by what its own days are worth",
+      each_ladder_matches_its_days(before, after),
     )
   }
 }

@@ -1,5 +1,6 @@
 // These tests break each rule in `State.rules` on purpose. The routes never do, so nothing else
 // would notice if a rule were weakened or removed.
+import ./feedback
 import ./sending
 
 const sent_on = Date { year: 2027, month: 3, day: 1 }
@@ -356,4 +357,21 @@ test "one provider's mail can't be counted at another, to get past its allowance
   })
 
   expect rule == "each provider's mail is that of its own batches"
+}
+
+test "a rung that one provider doesn't have to lose isn't taken at another" {
+  var before = sample_state()
+  sending.add_batch(edit before, "acme", "b", Map.of_pairs([("yahoo", 60)]), "2", sent_on)
+  before.standings.put(("acme", "gmail"), Standing { rung: 5 })
+  before.standings.put(("acme", "yahoo"), Standing { rung: 0 })
+  complaints =
+    [1, 2].map(message => feedback.Event { provider: "yahoo", message, kind: :complaint })
+  for (rung, expected) in [(4, ""), (3, "each ladder moves by what its own days are worth")] {
+    rule = broken_by(before, 1h, state => {
+      _ = feedback.record_all(edit state, "acme", "b", complaints, sent_on.start_of_day())
+      state.fall_to(rung, since: 2)
+    })
+
+    expect rule == expected
+  }
 }
