@@ -136,11 +136,12 @@ pub fn fall(standing: Standing, day: Date, tally: Tally, now: Moment) -> Standin
       and lower.moved_by == some(day)
   }
 
-  // Today is set aside too, and so is every day that already was.
+  // Today is set aside too, and so is every day that already was, but no other.
   claim if result is some(lower) {
     lower.since is some(since)
       and since >= time.date(now + 24h)
       and (standing.since is not some(earlier) or earlier <= since)
+      and (since == time.date(now + 24h) or standing.since == some(since))
   }
 
   if tally.verdict == :lowered or not tally.is_bad() { return none }

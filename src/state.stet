@@ -232,13 +232,13 @@ fn totals_match_reports(before: State, after: State, kind: Kind) -> Bool {
   )
 }
 
-// A rise leaves only the days from today on able to earn another, and any other move only those
+// A rise leaves just the days from today on able to earn another, and any other move just those
 // from tomorrow on. No day that was set aside comes back.
 pub fn sets_days_aside(was: Standing, standing: Standing, now: Moment) -> Bool {
   if standing == was { return true }
   since = standing.since else return false
   earliest = if standing.rung > was.rung { time.date(now) } else { time.date(now + 24h) }
-  since >= earliest and since >= (was.since else since)
+  since == max(earliest, was.since else earliest)
 }
 
 // Whether a day was large and clean enough, and hasn't been set aside. This is written apart from

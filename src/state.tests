@@ -68,7 +68,7 @@ fn State.add_feedback(edit self, kind: Kind, count: Int) {
 }
 
 // Makes the day bad, and moves the sender for it.
-fn State.fall_to(edit self, rung: ladder.Rung, since: time.Day = 5) {
+fn State.fall_to(edit self, rung: ladder.Rung, since: time.Day = 2) {
   @add_feedback(:complaint, 2)
   @move_to(rung, :lowered, since)
 }
@@ -214,7 +214,7 @@ test "a report is for a message that went, under its own kind, and is kept for g
 
 test "a rise takes a day that's old, large, clean and unused" {
   expect broken_by(sample_state(), 96h, state => state.move_to(2, :raised)) == ""
-  expect broken_by(sample_state(), 96h - 1ms, state => state.move_to(2, :raised))
+  expect broken_by(sample_state(), 96h - 1ms, state => state.move_to(2, :raised, since: 4))
     .contains("each rise")
   expect broken_by(sample_state(), 96h, state => state.move_to(3, :raised)).contains("each rise")
   expect broken_by(sample_state(), 96h, state => state.move_to(2, :pending)).contains("each rise")
@@ -271,12 +271,18 @@ test "a rise sets aside the days before it, a fall its own day too, and none com
   expect broken_by(before, 1h, state => state.standings.remove(("acme", "gmail"))).contains("aside")
 }
 
+test "a move doesn't keep the days after it from earning a rise" {
+  expect broken(state => state.fall_to(0, since: 3)).contains("aside")
+  expect broken_by(sample_state(), 96h, state => state.move_to(2, :raised, since: 6))
+    .contains("aside")
+}
+
 test "a day lowers an allowance only once" {
   expect broken(state => state.fall_to(0)) == ""
 
   var before = sample_state()
   before.edit_tally(tally => { tally.verdict = :lowered })
-  expect broken_by(before, 1h, state => state.move_to(0, :lowered)).contains("each fall")
+  expect broken_by(before, 1h, state => state.move_to(0, :lowered, since: 2)).contains("each fall")
   expect broken_by(before, 1h, state => state.move_to(1, :held)).contains("verdict")
 }
 
@@ -290,7 +296,7 @@ test "a day is lowered when it reaches a threshold, and not before" {
   (count, is_lowered) = (each(threshold - 1, threshold), each(false, true))
   rule = broken_by(before, 1h, state => {
     state.add_feedback(kind, count)
-    if is_lowered { state.move_to(4, :lowered) }
+    if is_lowered { state.move_to(4, :lowered, since: 2) }
   })
 
   is_right = is_lowered == (count == threshold)
@@ -301,7 +307,7 @@ test "a bad day costs one rung, or two if it had earned one, and stops at the lo
   (rung, verdict, owed) =
     each((5, Verdict.pending, 4), (5, :held, 4), (5, :raised, 3), (1, :raised, 0), (0, :pending, 0))
   var before = sample_state()
-  before.move_to(rung, verdict)
+  before.move_to(rung, verdict, since: 1)
   for lower in 0..=rung {
     rule = broken_by(before, 1h, state => state.fall_to(lower))
     if lower < owed { expect rule.contains("left lower") }
@@ -369,7 +375,7 @@ test "a rung that one provider doesn't have to lose isn't taken at another" {
   for (rung, expected) in [(4, ""), (3, "each ladder moves by what its own days are worth")] {
     rule = broken_by(before, 1h, state => {
       _ = feedback.record_all(edit state, "acme", "b", complaints, sent_on.start_of_day())
-      state.fall_to(rung, since: 2)
+      state.fall_to(rung)
     })
 
     expect rule == expected
