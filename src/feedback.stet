@@ -64,6 +64,13 @@ spec fn has_tied_reports(before: State, after: State) -> Bool {
   }
 }
 
+// The event has a report, unless its message never went.
+spec fn is_kept(state: State, sender: Str, batch: Str, event: Event) -> Bool {
+  permitted = state.parts.row((sender, batch, event.provider))?.portion.permitted else 0
+  report = state.reports.row((sender, batch, event.provider, event.message, event.kind.name))
+  event.message > permitted or report is not none
+}
+
 pub fn record_all(
   edit state: State,
   sender: Str,
@@ -71,6 +78,10 @@ pub fn record_all(
   events: [Event],
   now: Moment,
 ) -> List<Outcome> {
+  // No event of a request is lost or left unanswered.
+  claim every at in 0..events.size { is_kept(state, sender, batch, events[at]) }
+  claim result.size == events.size
+
   claim has_only_lowered(old state, state, now)
   claim has_lowered_bad_days(old state, state, now)
   claim has_fair_falls(old state, state)
@@ -80,7 +91,8 @@ pub fn record_all(
   claim has_counted_reports(old state, state, :complaint)
 
   var outcomes = List<Outcome>()
-  for event in events {
+  for at, event in events {
+    invariant every done in 0..at { is_kept(state, sender, batch, events[done]) }
     invariant has_only_lowered(old state, state, now)
     invariant has_lowered_bad_days(old state, state, now)
 
