@@ -9,6 +9,9 @@ SPEC.md is a brief, so these were decided without the owner.
 - **Is a schedule a promise?** It holds a place in line, and not a date. It assumes today's allowance, so it moves when that does. A batch that its mailer abandons holds up those behind it until someone cancels it.
 - **What does probation do?** It holds the sender to the lowest allowance at every provider and stops rises. Lifting it gives back what they had earned, less any falls since.
 - **Is feedback ever too late?** No. It counts, and can lower an allowance, whenever it comes. So nothing is ever deleted.
+- **Should a day fall on its first few messages?** It does: 5 bounces from the day's first 5 messages cost a rung, though the same 5 would cost nothing once 250 had gone. The alternative is to wait for more mail or for the day's end, which gives a bad sender longer.
+- **Should time that the server was down count as time for feedback?** It does, so after a long outage a day can earn a rise before the mailers deliver the feedback that they held. That rise stays unless the day then reaches a fall's threshold. The alternatives are a wait after each start, or taking back a rise whose day is no longer clean.
+- **What if the clock is wrongly set ahead?** It's trusted. Days are judged early, and a sender that moves meanwhile can't rise again until that date really comes. Nobody can undo that. The alternative is a route by which a reviewer resets a standing.
 
 ## Rules that must always hold
 1. The permitted and deferred parts of my batch always add up to the whole, and my schedule covers all that still waits.
@@ -29,6 +32,6 @@ SPEC.md is a brief, so these were decided without the owner.
 - A message can have one bounce and one complaint. Every reported bounce counts, so mailers should report only hard ones.
 - A fall is judged on the mail that has been sent so far that day, and clean mail later in the day doesn't undo it.
 - After a fall, even at the lowest rung, only mail from the next day on can earn a rise. After a rise, that day's can. Setting the clock back doesn't bring an earlier day back.
-- A day has one chance of a rise, just after midnight UTC or when the server is next running. One that's judged during probation earns nothing.
+- A day has one chance of a rise, just after midnight UTC or when the server is next running. One that's judged during probation earns nothing. If several good days are due after an outage, any one of them may earn the rise.
 - History shows the allowances of the rungs, even during probation. A sender sees its reviewers' names and reasons.
 - Imposing probation twice, or lifting it when there's none, gets 409.

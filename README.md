@@ -64,26 +64,28 @@ The allowances are 50, 100, 250, 500, 1,000, 2,500 and so on, up to 1,000,000 fo
 - A batch's permitted and deferred parts add up to the whole. Nothing changes the whole, or takes back what was permitted. A new release is dated today, and earlier ones keep their days.
 - A day's count of mail grows only on that day, by what its batches were permitted, and never past the allowance then in force. Its sample is the mail of the batches that sent at least 25 that day.
 - A bounce or a complaint is saved once and for good, and only for a message that was permitted. It adds exactly one to the day that the message was sent, and nothing else changes that day's feedback.
-- A rise is one rung, never on probation, and takes a day that's old, large and clean enough. No day earns two. A rise sets aside the mail of all earlier days for good, so that it can't earn another. A fall sets aside today's too, even on the lowest rung. A day is marked `held` only once it's old enough, and only if it has earned nothing.
+- A rise is one rung, never on probation, and takes a day that's old, large and clean enough. No day earns two. A rise sets aside the mail of all earlier days for good, so that it can't earn another. A fall sets aside today's too, even on the lowest rung. Neither sets aside a later day. A day is marked `held` only once it's old enough, and only if it has earned nothing.
 - A day is marked `lowered` exactly when feedback takes it to a threshold, and only once. It costs that provider a rung, or two if it had earned one, down to the lowest. Nobody falls without such a day, or further than those days cost.
 - Only a change made in the reviewer's role imposes or lifts probation, and history is never rewritten.
+
+It's also proved that the two functions that walk a whole queue run only in a read, which no writer waits for (src/main.stet).
 
 **Proved of single functions**
 - A new batch is stored with the sizes that were asked for, and the record that a reply is made from has the stored split.
 - An allowance is that of the stored rung, or 50 on probation, and a higher rung allows more.
 - Given today's count and the mail that's ahead in the queue, the function that splits a batch defers nothing while there's room. A schedule adds up to the mail that waits, and takes just the room that the mail ahead leaves on each day. So no two entries share a day, and no two batches share room. The reply's record has those dates.
-- An event is refused only if it's a repeat or its message never went.
+- An event is refused only if it's a repeat or its message never went, and none of a request's events is passed over.
 - A sender's key is let in only to its own sender. No row of another sender affects whether it's refused, how it's refused, or what it's told by `GET …` and `GET …/providers/:provider` (src/privacy.stet).
 
 **Where the proofs stop**
 - They take the store's word for its tables, and the clock's for the time. They're about each change, so they trust the rows that were saved before a rule was added.
-- The limits on how far falls go, and on mail that no batch sent, are rules about a whole change's totals. That each provider gets just its own share is proved of the functions that count an event and release a batch, and a new route would have to prove it again.
+- The limits on how far falls go, and on mail that no batch sent, are rules about a whole change's totals. That each provider gets just its own share is proved of the functions that count an event and release a batch. For any other code it isn't proved, but it's checked on every change.
 - The proof of privacy trusts sign-in to name the caller, and each handler to pass on the sender that was let in. Nothing checks how long a reply takes.
 
 **Only tested**
 - Sign-in, which staff may call which route, the ladder's values, and turning a reply's record into JSON.
 - Finding the mail that's ahead in the queue and permitting what the split allows, the message numbers in a reply's `releases`, that the job comes to each day that's due, and that each move is recorded in history.
 - That the other replies (batches, queues, days, history and the list of providers, with their paging) don't depend on another sender. A scene is played with and without that sender's data, and every reply has to be the same.
-- Behavior under races and crashes, and the largest requests.
+- Behavior under races and crashes, the largest requests, and that one sender's full queues don't hold up another's writes.
 
 The server is also compared with a plain model that keeps every message, for two senders at two providers. That covers splits, releases, schedules, queues, standings, each day's counts and the history.
