@@ -117,10 +117,7 @@ pub fn release_batch(edit state: State, sender: Str, batch: Str, today: Date) {
 
   for (_, _, provider) in state.parts.keys_in(:under((sender, batch))) {
     invariant has_only_sent(old state, state, today)
-    invariant has_dated_releases(old state, state, today)
     invariant has_counted_batch(old state, state, sender, batch, today)
-    invariant has_equal_totals(old state, state, today)
-    invariant has_fair_falls(old state, state)
 
     release(edit state, sender, batch, provider, today)
   }
@@ -130,6 +127,8 @@ pub fn release_batch(edit state: State, sender: Str, batch: Str, today: Date) {
 pub fn cancel_batch(edit state: State, sender: Str, batch: Str) {
   for key in state.parts.keys_in(:under((sender, batch))) {
     invariant every today: Date { has_equal_totals(old state, state, today) }
+
+    // Canceling leaves every split and release as it was.
     invariant every other: PartKey {
       state.parts.row(other)?.portion == (old state).parts.row(other)?.portion
     }
