@@ -80,7 +80,7 @@ It's also proved that the two functions that walk a whole queue run only in a re
 **Where the proofs stop**
 - They take the store's word for its tables, and the clock's for the time. They're about each change, so they trust the rows that were saved before a rule was added.
 - The limits on how far falls go, and on mail that no batch sent, are rules about a whole change's totals. That each provider gets just its own share is proved of the functions that count an event and release a batch. For any other code it isn't proved, but it's checked on every change.
-- The proof of privacy trusts sign-in to name the caller, and each handler to pass on the sender that was let in. Nothing checks how long a reply takes.
+- The proof of privacy trusts sign-in to name the caller, and each handler to pass on the sender that was let in. Nothing checks how long a reply or the job takes, so the time of a rise in history can show how busy the server was.
 
 **Only tested**
 - Sign-in, which staff may call which route, the ladder's values, and turning a reply's record into JSON.

@@ -3,8 +3,10 @@
 import cores
 import settings
 import system
+import time
 import server/config
 import server/http
+import server/rules
 import server/saved_state
 import server/saved_state_disk
 import ./access
@@ -46,6 +48,11 @@ pub fn main() {
   // Check the settings first, since opening the data may upgrade it, and that can't be undone.
   http_config.validate(host)
   with saved_state.Store = saved_state_disk.open(database) {
+    database.change(rules.no_caller(), (state, tx) => {
+      tx.allow_when_full()
+      state.begin_calls(time.date(tx.now))
+    })
+
     cores.each(config.core_count(port), _ => {
       http.serve(
         host,

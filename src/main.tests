@@ -29,3 +29,13 @@ test "whatever fails while a day is judged, it earns exactly one rise" {
     expect scenes.reviewer().get("/senders/acme/history").int_at("items.size") == 1
   })
 }
+
+test "the server starts again on a full disk, and can be read" {
+  with_acme(() => {
+    expect ask("a", 160).status() == 201
+    scenarios.kill()
+    scenarios.set_disk_fault(:full)
+    scenarios.start([])
+    expect split(scenes.show_batch("a")) == (100, 60)
+  })
+}

@@ -6,7 +6,8 @@ import ./names { Name }
 import ./portion { Count, Messages, Portion }
 import ./schedule { Backlog, Room }
 import ./state {
-  DayKey, Part, PartKey, State, has_equal_totals, has_fair_falls, only_adds_releases, sample_of,
+  DayKey, Part, PartKey, State, has_equal_totals, has_fair_falls, keeps_place_and_dates_calls,
+  only_adds_releases, sample_of,
 }
 
 // A batch's schedule takes a walk through its providers' queues, so their length is limited.
@@ -33,6 +34,7 @@ spec fn has_only_sent(before: State, after: State, today: Date) -> Bool {
 spec fn has_dated_releases(before: State, after: State, today: Date) -> Bool {
   every key: PartKey {
     only_adds_releases(before.parts.row(key), after.parts.row(key), today)
+      and keeps_place_and_dates_calls(before.parts.row(key), after.parts.row(key), today)
   }
 }
 
@@ -97,7 +99,12 @@ pub fn add_batch(
     invariant has_equal_totals(old state, state, today)
     invariant has_fair_falls(old state, state)
 
-    state.parts.insert((sender, batch, provider), Part { place, portion: Portion(size) })
+    state.parts.insert((sender, batch, provider), Part {
+      place,
+      portion: Portion(size),
+      called_on: today,
+    })
+
     if not state.standings.has((sender, provider)) {
       state.standings.insert((sender, provider), Standing {})
     }
@@ -107,7 +114,7 @@ pub fn add_batch(
   }
 }
 
-// Permits as much of a batch's waiting mail as may go today.
+// Records a call, and permits as much of a batch's waiting mail as may go today.
 pub fn release_batch(edit state: State, sender: Str, batch: Str, today: Date) {
   claim has_only_sent(old state, state, today)
   claim has_dated_releases(old state, state, today)
@@ -190,7 +197,7 @@ fn room_up_to(
   }
 }
 
-// Permits as much of one part's waiting mail as may go today.
+// Records a call, and permits as much of one part's waiting mail as may go today.
 fn release(edit state: State, sender: Str, batch: Str, provider: Str, today: Date) {
   claim has_only_sent(old state, state, today)
   claim has_dated_releases(old state, state, today)
@@ -199,6 +206,10 @@ fn release(edit state: State, sender: Str, batch: Str, provider: Str, today: Dat
   claim has_fair_falls(old state, state)
 
   var part = state.parts.get((sender, batch, provider)) else panic("the caller has found this part")
+  if part.called_on != today {
+    part.called_on = today
+    state.parts.put((sender, batch, provider), part)
+  }
 
   // Nothing goes from behind a whole day's mail, so the rest of the queue makes no difference.
   enough = state.allowance(sender, provider)

@@ -38,3 +38,13 @@ test "a change reads no other batch that's too far back to go today" {
     database.change(rules.no_caller(), (state, _) => cancel_batch(edit state, "acme", "f"))
   }
 }
+
+test "a release calls a batch at all of its providers, even if it permits nothing" {
+  var state = State {}
+  (first, second) = (Date { year: 2027, month: 3, day: 1 }, Date { year: 2027, month: 3, day: 2 })
+  state.ask("a", 1_000, first)
+  add_batch(edit state, "acme", "b", Map.of_pairs([("gmail", 10), ("yahoo", 10)]), "b", first)
+  release_batch(edit state, "acme", "b", second)
+  expect state.parts.all().values().map(part => (part.portion.permitted, part.called_on))
+    == [(100, first), (0, second), (10, second)]
+}

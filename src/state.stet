@@ -39,7 +39,15 @@ pub type Entry =
 pub Entry is Json { tag = :member("type") }
 
 // A batch has a part for each of its providers. `place` orders it among the sender's other batches.
-pub data Part { place: Text, portion: Portion, is_canceled: Bool = false }
+pub data Part {
+  place: Text,
+  portion: Portion,
+  is_canceled: Bool = false,
+  called_on: Date = undated,  // The day of the batch's latest release, or else of its first ask.
+}
+
+// Stands for the day of a call that was made before calls were recorded.
+pub const undated = Date { year: 0, month: 1, day: 1 }
 
 // How many of its messages are in line to be sent. A canceled batch's stay deferred for good.
 pub fn Part.waiting(self) -> Count {
@@ -88,6 +96,9 @@ pub type State {
   pub tallies: store.Table<DayKey, Tally, store.OnDisk, TallyIndexes> = store.Table(),
   pub reports: store.Table<ReportKey, Report, store.OnDisk> = store.Table(),
   pub history: store.Table<(Text, Text), Entry, store.OnDisk> = store.Table(),  // by sender and id
+
+  // The day that the server first recorded calls. An `undated` call counts as made then.
+  pub calls_began: Date? = none,
 }
 
 pub State is store.Tables
@@ -121,6 +132,11 @@ pub fn State.allowance(self, sender: Str, provider: Str) -> Allowance {
   ladder.allowance(@standing(sender, provider).rung, @is_on_probation(sender))
 }
 
+// Only the first start counts, so that a restart wakes no batch.
+pub fn State.begin_calls(edit self, today: Date) {
+  if @calls_began is none { @calls_began = today }
+}
+
 // A page's cursor shows an entry's id, so each sender's entries are numbered on their own. An id
 // from `tx.new_id()` can tell when another sender was last active. The oldest entries have those,
 // which are in hex, so the "n" sorts the numbered ones after them.
@@ -137,6 +153,15 @@ pub fn only_adds_releases(old_part: Part?, new_part: Part?, day: Date) -> Bool {
   kept <= releases.size
     and releases[..kept] == was.portion.releases
     and releases[kept..].all(release => release.day == day)
+}
+
+// Whether a part has the place that it had. It has to be called on `day` if it's new or has sent
+// more, and any other call has to be on `day` too.
+pub fn keeps_place_and_dates_calls(old_part: Part?, new_part: Part?, day: Date) -> Bool {
+  part = new_part else return old_part is none
+  was = old_part else return part.called_on == day
+  is_uncalled = part.called_on == was.called_on and part.portion.permitted == was.portion.permitted
+  part.place == was.place and (is_uncalled or part.called_on == day)
 }
 
 // What a part adds to a day's sample. It's written apart from `Tally.add_sent` and
@@ -309,7 +334,7 @@ pub State is saved_state.Stored {
 
   fn rules(before: State, after: State, edit tx: Tx) {
     // A new table won't compile until it's listed here.
-    State { senders, standings, parts, tallies, reports, history } = after
+    State { senders, standings, parts, tallies, reports, history, calls_began } = after
     today = time.date(tx.now)
 
     senders_stay = senders.all_changes(before.senders, (_, _, sender) => sender is not none)
@@ -378,6 +403,19 @@ pub State is saved_state.Stored {
     kept_has_no_other_mail =
       tx.keeps_rule("all of a day's mail and sample is from batches", has_no_other_mail)
     proved require kept_has_no_other_mail
+
+    is_in_place = parts.all_changes(before.parts, (_, old_part, new_part) => {
+      keeps_place_and_dates_calls(old_part, new_part, today)
+    })
+
+    kept_is_in_place =
+      tx.keeps_rule("a batch keeps its place, and a call is dated today", is_in_place)
+    proved require kept_is_in_place
+
+    calls_begin_once = calls_began == before.calls_began
+      or (before.calls_began is none and calls_began == some(today))
+    kept_calls_begin_once = tx.keeps_rule("the day that calls began is set once", calls_begin_once)
+    proved require kept_calls_begin_once
 
     // A report's key has room for only one of each kind for a message.
     is_tied = reports.all_changes(

@@ -35,6 +35,7 @@ fn State.edit_tally(edit self, change: fn(edit Tally)) { expect @tallies.update(
 fn State.send(edit self, batch: Str, messages: Messages, sampled: Int) {
   var part = @parts.get(("acme", batch, "gmail")) else Part { place: batch, portion: Portion(100) }
   part.portion.release(sent_on, messages)
+  part.called_on = sent_on
   @parts.put(("acme", batch, "gmail"), part)
   @edit_tally(tally => {
     tally.sent += messages
@@ -147,7 +148,7 @@ fn State.set_releases(edit self, releases: [(time.Day, Messages)], today: Date) 
   var portion = Portion(60)
   for (day, messages) in releases { portion.release(march(day), messages) }
   added = portion.permitted - (@parts.get(part_key)?.portion.permitted else 0)
-  @parts.put(part_key, Part { place: "1", portion })
+  @parts.put(part_key, Part { place: "1", portion, called_on: today })
   if added > 0 {
     @tallies.put(("acme", "gmail", today), Tally { sent: added })
   }
@@ -173,6 +174,40 @@ test "a new release is dated today, and earlier ones keep their days and their m
     .contains("dated today")
   expect broken_by(State {}, 48h, state => state.set_releases([(2, 5)], today))
     .contains("dated today")
+}
+
+fn State.edit_part(edit self, change: fn(edit Part)) { expect @parts.update(part_key, change) }
+
+test "a batch keeps its place, and a call is dated today" {
+  expect broken(state => state.edit_part(part => { part.place = "2" })).contains("keeps its place")
+
+  for day in [undated, march(2), march(3), march(4)] {
+    rule =
+      broken_by(sample_state(), 48h, state => state.edit_part(part => { part.called_on = day }))
+    expect rule
+      == if day == march(3) { "" } else { "a batch keeps its place, and a call is dated today" }
+  }
+}
+
+test "no batch is stored or permitted more without a call" {
+  var before = State {}
+  if each(false, true) { before.set_releases([], sent_on) }
+  rule = broken_by(before, 48h, state => {
+    state.set_releases([(3, 5)], march(3))
+    state.edit_part(part => { part.called_on = sent_on })
+  })
+
+  expect rule.contains("a call is dated today")
+}
+
+test "calls begin on the day of the first start, for good" {
+  expect broken(state => state.begin_calls(sent_on)) == ""
+  expect broken(state => state.begin_calls(march(2))).contains("set once")
+
+  before = State { calls_began: sent_on }
+  expect broken_by(before, 24h, state => state.begin_calls(march(2))) == ""
+  expect broken_by(before, 24h, state => { state.calls_began = each(none, some(march(2))) })
+    .contains("set once")
 }
 
 test "feedback is counted once, on the day it was sent" {
