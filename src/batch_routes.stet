@@ -79,6 +79,7 @@ data PartReply {
   permitted: Int,
   deferred: Int,
   canceled: Bool,
+  dormant: Bool,
   releases: List<ReleaseReply>,
   schedule: List<RunReply>,
 }
@@ -90,15 +91,15 @@ data RunReply { from: Date, through: Date, per_day: Int }
 fn describe(state: State, sender: Str, batch: Str, today: Date) -> BatchReply {
   var providers = Map<Text, PartReply>()
   for provider, part in sending.parts_of(state, sender, batch) {
-    providers[provider] =
-      describe_part(part, sending.room(state, sender, provider, part.place, today), today)
+    room = sending.room(state, sender, provider, part.place, today)
+    providers[provider] = describe_part(part, state.is_dormant(part, today), room, today)
   }
 
   if providers.is_empty() { fail error.not_found() }
   BatchReply { name: batch, providers }
 }
 
-fn describe_part(part: Part, room: Room, today: Date) -> PartReply {
+fn describe_part(part: Part, is_dormant: Bool, room: Room, today: Date) -> PartReply {
   claim result.permitted + result.deferred == result.messages == part.portion.whole
   claim result.permitted == part.portion.permitted
 
@@ -117,6 +118,7 @@ fn describe_part(part: Part, room: Room, today: Date) -> PartReply {
     permitted: part.portion.permitted,
     deferred: part.portion.deferred,
     canceled: part.is_canceled,
+    dormant: is_dormant,
     releases: describe_releases(part.portion),
     schedule: room.plan(part.waiting()).map(run => describe_run(run, today)),
   }

@@ -18,12 +18,13 @@ pub data Split {
   permitted: Int,
   deferred: Int,
   canceled: Bool,
+  dormant: Bool,
   releases: List<Release>,
 }
 
 pub data Standing { provider: Text, rung: Int, allowance: Int, sent_today: Int }
 pub data Day { day: Date, sent: Int, sampled: Int, bounces: Int, complaints: Int, verdict: Text }
-pub data Waiting { batch: Text, messages: Int }
+pub data Waiting { batch: Text, messages: Int, dormant: Bool }
 
 pub data Entry {
   kind: Text,
@@ -44,11 +45,14 @@ data Message {
   number: Int,
   sent_on: Int? = none,
   is_canceled: Bool = false,
+  is_called_today: Bool = true,
+  quiet_days: Int = 0,  // the whole days that have passed with no call
   has_bounced: Bool = false,
   has_complaint: Bool = false,
 }
 
 fn Message.is_waiting(self) -> Bool { @sent_on is none and not @is_canceled }
+fn Message.is_dormant(self) -> Bool { @is_waiting() and @quiet_days >= 3 }
 
 // The sender's mail for one provider, and its place on that provider's ladder.
 data Lane {
@@ -100,6 +104,11 @@ pub fn Model.release(edit self, batch: Int) {
   for provider in Provider.all {
     var room = @allowance(provider) - @lanes[Int(provider)].mail_of(@today).size
     for edit message in @lanes[Int(provider)].messages {
+      if message.batch == batch {
+        message.is_called_today = true
+        message.quiet_days = 0
+      }
+
       if room <= 0 or not message.is_waiting() { continue }
       room -= 1
       if message.batch == batch { message.sent_on = @today }
@@ -148,6 +157,13 @@ pub fn Model.report(
 }
 
 pub fn Model.begin_next_day(edit self) {
+  for edit lane in @lanes {
+    for edit message in lane.messages {
+      if not message.is_called_today { message.quiet_days += 1 }
+      message.is_called_today = false
+    }
+  }
+
   @today += 1
   day = @today - 4
   for provider in Provider.all {
@@ -205,6 +221,7 @@ pub fn Model.split(self, batch: Int, provider: Provider) -> Split? {
     permitted: own.count(message => message.sent_on is not none),
     deferred: own.count(message => message.sent_on is none),
     canceled: first.is_canceled,
+    dormant: own.any(message => message.is_dormant()),
     releases,
   }
 }
@@ -229,9 +246,11 @@ pub fn Model.schedule(self, batch: Int, provider: Provider) -> List<(Date, Int)>
 
 pub fn Model.queue(self, provider: Provider) -> List<Waiting> {
   waiting = @lanes[Int(provider)].messages.filter(message => message.is_waiting())
-  waiting
-    .chunks_by(it => it.batch)
-    .map(mail => Waiting { batch: batch_name(mail[0].batch), messages: mail.size })
+  waiting.chunks_by(it => it.batch).map(mail => Waiting {
+    batch: batch_name(mail[0].batch),
+    messages: mail.size,
+    dormant: mail[0].is_dormant(),
+  })
 }
 
 pub fn Model.standing(self, provider: Provider) -> Standing {

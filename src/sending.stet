@@ -156,12 +156,15 @@ fn check_queue(state: State, sender: Str, provider: Str) {
   }
 }
 
-pub data Waiting { batch: Text, messages: Count }
+pub data Waiting { batch: Text, messages: Count, dormant: Bool }
 
 // The sender's batches that have mail waiting at a provider, with the next to go first.
-pub fn queue(state: State, sender: Str, provider: Str) -> List<Waiting> {
+pub fn queue(state: State, sender: Str, provider: Str, today: Date) -> List<Waiting> {
   rows = state.parts.all_by(it => it.queue).under((sender, provider))
-  rows.map(row => Waiting { batch: row.key().1, messages: row.value().waiting() })
+  rows.map(row => {
+    part = row.value()
+    Waiting { batch: row.key().1, messages: part.waiting(), dormant: state.is_dormant(part, today) }
+  })
 }
 
 // A batch's parts, by provider. It's empty if there's no such batch.

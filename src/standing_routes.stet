@@ -47,7 +47,8 @@ fn show(viewer: Viewer, request: Request, provider: Name) -> StandingReply {
 data QueueReply is Json { batches: List<Waiting> }
 
 fn show_queue(viewer: Viewer, request: Request, provider: Name) -> QueueReply {
+  today = time.date(Clock.now())
   database.read(request, state => {
-    QueueReply { batches: sending.queue(state, viewer.sender, provider) }
+    QueueReply { batches: sending.queue(state, viewer.sender, provider, today) }
   })
 }

@@ -137,6 +137,30 @@ pub fn State.begin_calls(edit self, today: Date) {
   if @calls_began is none { @calls_began = today }
 }
 
+// The earliest day on which a call still keeps a batch awake today.
+pub fn awake_from(today: Date) -> Date {
+  today.plus_days(-3) else panic("the clock is past the first days of the year 0")
+}
+
+// Whether a batch whose latest call was on `called_on` is still awake.
+pub fn State.is_recent(self, called_on: Date, today: Date) -> Bool {
+  if called_on != undated { return called_on >= awake_from(today) }
+  (@calls_began else panic("main sets this before it serves")) >= awake_from(today)
+}
+
+pub fn State.is_dormant(self, part: Part, today: Date) -> Bool {
+  // Its mail waits, and the day of its latest call ended at least 72 hours before today began.
+  spec latest = if part.called_on == undated { @calls_began } else { some(part.called_on) }
+  spec is_forgotten =
+    latest is some(day) and today.start_of_day() - (day.start_of_day() + 24h) >= 72h
+  claim result == (part.portion.deferred > 0 and not part.is_canceled and is_forgotten)
+
+  // A mailer that calls every day never finds its batch dormant.
+  claim if latest is some(day) and today.day_number() <= day.day_number() + 1 { not result }
+
+  part.waiting() > 0 and not @is_recent(part.called_on, today)
+}
+
 // A page's cursor shows an entry's id, so each sender's entries are numbered on their own. An id
 // from `tx.new_id()` can tell when another sender was last active. The oldest entries have those,
 // which are in hex, so the "n" sorts the numbered ones after them.
