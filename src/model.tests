@@ -109,7 +109,7 @@ pub fn Model.release(edit self, batch: Int) {
         message.quiet_days = 0
       }
 
-      if room <= 0 or not message.is_waiting() { continue }
+      if room <= 0 or not message.is_waiting() or message.is_dormant() { continue }
       room -= 1
       if message.batch == batch { message.sent_on = @today }
     }
@@ -231,7 +231,7 @@ pub fn Model.schedule(self, batch: Int, provider: Provider) -> List<(Date, Int)>
   lane = @lanes[Int(provider)]
   var days = List<Int>(), day = @today, used = lane.mail_of(@today).size
   for message in lane.messages {
-    if not message.is_waiting() { continue }
+    if not message.is_waiting() or (message.is_dormant() and message.batch != batch) { continue }
     if used >= @allowance(provider) {
       day += 1
       used = 0

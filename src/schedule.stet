@@ -8,7 +8,7 @@ pub const max_waiting_messages = 100_000_000
 pub type Backlog = Int where 0 <= it <= max_waiting_messages
 
 // What a batch finds at a provider today. `sent` is over `allowance` if that was lowered today.
-// `ahead` is the mail of earlier batches that's still waiting.
+// `ahead` is the mail of earlier batches that's still waiting, and isn't dormant.
 pub data Room { allowance: Allowance, sent: DayCount, ahead: Backlog }
 
 // Each day has a slot for each message that it allows. This counts those that are spoken for, from
@@ -87,7 +87,7 @@ pub proof fn today_goes_as_planned(room: Room, waiting: Backlog) {
   claim planned_on(room.plan(waiting), 0) == room.permits(waiting)
 }
 
-// Two batches are never told to use the same room, and the later never goes before the earlier.
+// A batch is never told to use the room of one that's ahead of it, or to go before it.
 pub proof fn schedules_fit_together(
   room: Room,
   waiting: Backlog,

@@ -6,8 +6,8 @@ import ./names { Name }
 import ./portion { Count, Messages, Portion }
 import ./schedule { Backlog, Room }
 import ./state {
-  DayKey, Part, PartKey, State, has_equal_totals, has_fair_falls, keeps_place_and_dates_calls,
-  only_adds_releases, sample_of,
+  DayKey, Part, PartKey, State, awake_from, has_equal_totals, has_fair_falls,
+  keeps_place_and_dates_calls, only_adds_releases, sample_of, undated,
 }
 
 // A batch's schedule takes a walk through its providers' queues, so their length is limited.
@@ -160,10 +160,9 @@ pub data Waiting { batch: Text, messages: Count, dormant: Bool }
 
 // The sender's batches that have mail waiting at a provider, with the next to go first.
 pub fn queue(state: State, sender: Str, provider: Str, today: Date) -> List<Waiting> {
-  rows = state.parts.all_by(it => it.queue).under((sender, provider))
-  rows.map(row => {
-    part = row.value()
-    Waiting { batch: row.key().1, messages: part.waiting(), dormant: state.is_dormant(part, today) }
+  rows = state.parts.all_by(it => it.queue).under((sender, provider)).to_list()
+  rows.sorted_by(((_, part)) => part.place[..]).map(((key, part)) => {
+    Waiting { batch: key.1, messages: part.waiting(), dormant: state.is_dormant(part, today) }
   })
 }
 
@@ -186,17 +185,45 @@ fn room_up_to(
   today: Date,
   enough: Backlog,
 ) -> Room {
-  rows = state.parts.all_by(it => it.queue).under((sender, provider))
-  var ahead: Backlog = 0
-  for row in rows.before((sender, provider, place)) {
-    ahead += row.value().waiting()
-    if ahead >= enough { break }
-  }
-
   Room {
     allowance: state.allowance(sender, provider),
     sent: state.tally(sender, provider, today).sent,
-    ahead,
+    ahead: mail_ahead(state, sender, provider, place, today, enough),
+  }
+}
+
+// Dormant mail is ahead of nobody. Its rows aren't even read, since a queue may be full of them.
+fn mail_ahead(
+  state: State,
+  sender: Str,
+  provider: Str,
+  place: Str,
+  today: Date,
+  enough: Backlog,
+) -> Backlog {
+  var ahead: Backlog = 0
+  for day in recent_call_days(state, sender, provider, today) {
+    rows = state.parts.all_by(it => it.queue).under((sender, provider, day))
+    for row in rows.before((sender, provider, day, place)) {
+      ahead += row.value().waiting()
+      if ahead >= enough { return ahead }
+    }
+  }
+
+  ahead
+}
+
+// The days under which a queue may have mail that isn't dormant.
+fn recent_call_days(state: State, sender: Str, provider: Str, today: Date) -> List<Date> {
+  var days = awake_from(today).through(today), last = today
+  if state.is_recent(undated, today) { days.push(undated) }
+
+  // There are later days only if the clock was set back.
+  loop {
+    rows = state.parts.all_by(it => it.queue).under((sender, provider))
+    [part] = rows.after((sender, provider, last)).limit(1).values() else return days
+    last = part.called_on
+    days.push(last)
   }
 }
 

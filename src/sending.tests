@@ -48,3 +48,44 @@ test "a release calls a batch at all of its providers, even if it permits nothin
   expect state.parts.all().values().map(part => (part.portion.permitted, part.called_on))
     == [(100, first), (0, second), (10, second)]
 }
+
+test "a change reads no other batch that's dormant" {
+  var opened = saved_state_disk.open_in(database, "data")
+  with saved_state.Store = edit opened {
+    for batch in ["a-unreadable", "b", "c-unreadable"] {
+      database.change(rules.no_caller(), (state, tx) => state.ask(batch, 170, time.date(tx.now)))
+    }
+  }
+
+  opened.fail_reads("unreadable")
+  _ = tasks.sleep(96h)
+  with saved_state.Store = edit opened {
+    database.change(rules.no_caller(), (state, tx) => state.ask("d", 70, time.date(tx.now)))
+    permitted = database.change(rules.no_caller(), (state, tx) => {
+      release_batch(edit state, "acme", "b", time.date(tx.now))
+      state.parts.get(("acme", "b", "gmail"))?.portion.permitted
+    })
+
+    expect permitted == some(30)
+  }
+}
+
+test "a batch that was saved with no call counts as called on the day that calls began" {
+  var state = State {}
+  saved = Part { place: "a", portion: Portion(1_000) }
+  state.parts.insert(("acme", "a", "gmail"), saved)
+  state.begin_calls(Date { year: 2027, month: 3, day: 10 })
+
+  (day, is_dormant) = each((10, false), (13, false), (14, true))
+  today = Date { year: 2027, month: 3, day }
+  state.begin_calls(today)
+  state.ask("b", 60, today)
+  expect parts_of(state, "acme", "b").get("gmail")?.portion.permitted
+    == some(if is_dormant { 60 } else { 0 })
+  expect queue(state, "acme", "gmail", today)[0]
+    == Waiting { batch: "a", messages: 1_000, dormant: is_dormant }
+
+  release_batch(edit state, "acme", "a", today)
+  expect queue(state, "acme", "gmail", today)[0]
+    == Waiting { batch: "a", messages: if is_dormant { 960 } else { 900 }, dormant: false }
+}

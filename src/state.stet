@@ -67,15 +67,16 @@ pub Kind is Json
 pub data Report { kind: Kind, counted_in: DayKey }
 
 pub data PartIndexes {
-  queue: store.Index<(Text, Text, Text)>,  // by sender, provider and place
-  backlog: store.Index<(Text, Text)>,      // a queue's totals, by sender and provider
+  // By sender, provider, day of the latest call and place, so a walk can leave out dormant mail.
+  queue: store.Index<(Text, Text, Date, Text)>,
+  backlog: store.Index<(Text, Text)>,  // a queue's totals, by sender and provider
 }
 
 pub PartIndexes is store.Indexes<PartKey, Part> {
   fn add_keys(edit self, key: PartKey, part: Part) {
     (sender, _, provider) = key
     if part.waiting() == 0 { return }
-    @queue.add((sender, provider, part.place))
+    @queue.add((sender, provider, part.called_on, part.place))
     @backlog.add_amount((sender, provider), part.waiting())
   }
 }
@@ -145,7 +146,7 @@ pub fn awake_from(today: Date) -> Date {
 // Whether a batch whose latest call was on `called_on` is still awake.
 pub fn State.is_recent(self, called_on: Date, today: Date) -> Bool {
   if called_on != undated { return called_on >= awake_from(today) }
-  (@calls_began else panic("main sets this before it serves")) >= awake_from(today)
+  not (@calls_began is some(day) and day < awake_from(today))
 }
 
 pub fn State.is_dormant(self, part: Part, today: Date) -> Bool {
