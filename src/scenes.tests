@@ -7,13 +7,11 @@ import ./main
 const mailer_token = "mailer-token-for-tests"
 const reviewer_token = "reviewer-token-for-tests"
 
-pub fn with_server(scene: fn()) {
-  scenarios.run(
-    main.main,
-    settings: ["MAILER_TOKENS=mta:{mailer_token}", "REVIEWER_TOKENS=rita:{reviewer_token}"],
-    scene,
-  )
+pub fn staff_settings() -> List<Text> {
+  ["MAILER_TOKENS=mta:{mailer_token}", "REVIEWER_TOKENS=rita:{reviewer_token}"]
 }
+
+pub fn with_server(scene: fn()) { scenarios.run(main.main, settings: staff_settings(), scene) }
 
 pub fn with_token(name: Str, token: Str) -> TestClient {
   as_user(name).with_header("authorization", "Bearer {token}")

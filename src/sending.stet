@@ -116,13 +116,24 @@ pub fn add_batch(
 
 // Records a call, and permits as much of a batch's waiting mail as may go today.
 pub fn release_batch(edit state: State, sender: Str, batch: Str, today: Date) {
+  // One call covers all of its providers, whether or not it permits anything.
+  claim every provider: Text {
+    if state.parts.row((sender, batch, provider)) is some(part) { part.called_on == today }
+  }
+
   claim has_only_sent(old state, state, today)
   claim has_dated_releases(old state, state, today)
   claim has_counted_batch(old state, state, sender, batch, today)
   claim has_equal_totals(old state, state, today)
   claim has_fair_falls(old state, state)
 
-  for (_, _, provider) in state.parts.keys_in(:under((sender, batch))) {
+  keys = state.parts.keys_in(:under((sender, batch)))
+  for at, (_, _, provider) in keys {
+    invariant every done in 0..at { state.parts.row(keys[done])?.called_on == some(today) }
+    invariant every key: PartKey {
+      (state.parts.row(key) is none) == ((old state).parts.row(key) is none)
+    }
+
     invariant has_only_sent(old state, state, today)
     invariant has_counted_batch(old state, state, sender, batch, today)
 
@@ -229,6 +240,7 @@ fn recent_call_days(state: State, sender: Str, provider: Str, today: Date) -> Li
 
 // Records a call, and permits as much of one part's waiting mail as may go today.
 fn release(edit state: State, sender: Str, batch: Str, provider: Str, today: Date) {
+  claim state.parts.row((sender, batch, provider))?.called_on == some(today)
   claim has_only_sent(old state, state, today)
   claim has_dated_releases(old state, state, today)
   claim has_counted_batch(old state, state, sender, batch, today)
