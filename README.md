@@ -10,19 +10,27 @@ An HTTP service that raises or lowers each sender's daily email allowance at eac
 
 Those two settings are lists of `name:token`, separated by commas. It listens on `HOST` and `PORT` (127.0.0.1:8080), and keeps its data in the folder `DATA` (data). Set `HOSTS` to the names that it's called by.
 
+- **Keep the clock right, because it's trusted.** If it's set ahead, days are judged early and batches go dormant early. A sender that moves meanwhile can't rise again until that date really comes, and nobody can reset a standing. A batch that's called meanwhile stays awake until after that date, unless it's called again.
+- **An outage counts as time for feedback.** After a long one, a day can earn a rise before the mailers deliver the feedback that they held, and only a fall takes a rise back.
+- **Back up `DATA` before you upgrade from a version without dormant batches,** which won't start on the data afterward. Its batches count as called on the day that this version first runs.
+
+To register a sender and ask for a batch:
+
     api() { curl -s -H "Authorization: Bearer $1" "127.0.0.1:8080$2" "${@:3}"; }
     api $MAILER /senders --json '{"name":"acme"}'
     api $MAILER /senders/acme/batches --json '{"name":"spring","messages":{"gmail":330}}'
 
 ```json
 {"name": "spring", "providers": {"gmail": {
-  "messages": 330, "permitted": 100, "deferred": 230, "canceled": false,
+  "messages": 330, "permitted": 100, "deferred": 230, "canceled": false, "dormant": false,
   "releases": [{"day": "2027-01-06", "first": 1, "last": 100}],
   "schedule": [{"from": "2027-01-07", "through": "2027-01-08", "per_day": 100},
                {"from": "2027-01-09", "through": "2027-01-09", "per_day": 30}]}}}
 ```
 
-The mailer numbers a batch's messages for each provider from 1, and sends those up to `permitted` that it hasn't sent yet. On each scheduled day it calls `release` for more. It reports feedback by the message's number, so the service never sees an address. All three calls are safe to repeat.
+The mailer numbers a batch's messages for each provider from 1, and sends those up to `permitted` that it hasn't sent yet. It calls `release` for more. It reports feedback by the message's number, so the service never sees an address. All three calls are safe to repeat.
+
+**Mailers should release every waiting batch once a day, whatever its schedule says,** since a rise brings its dates forward. That also keeps it from going dormant.
 
     api $MAILER /senders/acme/batches/spring/release -X POST
     api $MAILER /senders/acme/batches/spring/feedback --json '{"events":[{"provider":"gmail","message":7,"kind":"complaint"}]}'
@@ -37,7 +45,7 @@ Staff are mailers and reviewers, and `…` stands for `/senders/:sender`.
 | `POST /senders`, `GET /senders` | staff | Registers a sender, or lists them |
 | `POST …/key` | staff | Issues the sender's read-only bearer key, in place of any earlier one |
 | `POST …/batches` | mailer | Splits a new batch into permitted and deferred parts |
-| `POST …/batches/:batch/release` | mailer | Permits what may go today of the remainder |
+| `POST …/batches/:batch/release` | mailer | Wakes the batch if it's dormant, and permits what may go today of the remainder |
 | `POST …/batches/:batch/cancel` | staff | Takes the remainder out of the queue |
 | `POST …/batches/:batch/feedback` | mailer | Takes events of kind `bounce` or `complaint`. Each is `counted`, `duplicate` or `not_sent` |
 | `POST …/probation/impose`, `…/probation/lift` | reviewer | Each takes a `reason` |
@@ -58,10 +66,19 @@ The allowances are 50, 100, 250, 500, 1,000, 2,500 and so on, up to 1,000,000 fo
 - **A fall.** A day costs one rung as soon as 5% of its mail has bounced (and at least 5 messages), or 0.3% has drawn complaints (and at least 2). If it had earned a rise, it costs two.
 - **Probation** holds a sender to 50 a day at every provider, with no rises.
 
+## Dormant batches
+
+A batch is *called* when it's first asked for, and by each release, even one that permits nothing. A read, feedback and a repeated ask aren't calls. Its waiting mail is *dormant* once three whole UTC days have passed with no call, even if the server was down. So a batch that was last called on March 1 is dormant from 00:00 on March 5. Its reply and its entry in the queue then say `"dormant": true`, at each provider where mail waits.
+
+- Other batches are permitted and scheduled as if dormant mail weren't there.
+- It stays deferred, keeps its place, and counts toward the queue's limits. The batch can be canceled, and takes feedback. Its own schedule is the one that it would have if it were awake, so it may overlap others'.
+- A release wakes it in its old place, and permits what it may then have of today's remaining room. What others were permitted meanwhile stands, but their waiting mail is behind it again.
+
 ## What's checked
 
 **Proved for every route and job.** These are the rules in src/state.stet, which are also checked on every change.
 - A batch's permitted and deferred parts add up to the whole. Nothing changes the whole, or takes back what was permitted. A new release is dated today, and earlier ones keep their days.
+- A batch keeps its place. It's never stored or permitted more without a call, and a call is dated today. The day that stands for older batches' calls is set only once.
 - A day's count of mail grows only on that day, by what its batches were permitted, and never past the allowance then in force. Its sample is the mail of the batches that sent at least 25 that day.
 - A bounce or a complaint is saved once and for good, and only for a message that was permitted. It adds exactly one to the day that the message was sent, and nothing else changes that day's feedback.
 - A rise is one rung, never on probation, and takes a day that's old, large and clean enough. No day earns two. A rise sets aside the mail of all earlier days for good, so that it can't earn another. A fall sets aside today's too, even on the lowest rung. Neither sets aside a later day. A day is marked `held` only once it's old enough, and only if it has earned nothing.
@@ -72,8 +89,9 @@ It's also proved that the two functions that walk a whole queue run only in a re
 
 **Proved of single functions**
 - A new batch is stored with the sizes that were asked for, and the record that a reply is made from has the stored split.
+- A release records a call at all of the batch's providers. The function that says whether a part is dormant does so just when its mail waits and three whole days have passed since its recorded call.
 - An allowance is that of the stored rung, or 50 on probation, and a higher rung allows more.
-- Given today's count and the mail that's ahead in the queue, the function that splits a batch defers nothing while there's room. A schedule adds up to the mail that waits, and takes just the room that the mail ahead leaves on each day. So no two entries share a day, and no two batches share room. The reply's record has those dates.
+- Given today's count and the mail that's ahead in the queue, the function that splits a batch defers nothing while there's room. A schedule adds up to the mail that waits, and takes just the room that the mail ahead leaves on each day. So no two entries share a day, and no batch shares room with the mail that's ahead of it. The reply's record has those dates.
 - An event is refused only if it's a repeat or its message never went, and none of a request's events is passed over.
 - A sender's key is let in only to its own sender. No row of another sender affects whether it's refused, how it's refused, or what it's told by `GET …` and `GET …/providers/:provider` (src/privacy.stet).
 
@@ -84,8 +102,9 @@ It's also proved that the two functions that walk a whole queue run only in a re
 
 **Only tested**
 - Sign-in, which staff may call which route, the ladder's values, and turning a reply's record into JSON.
-- Finding the mail that's ahead in the queue and permitting what the split allows, the message numbers in a reply's `releases`, that the job comes to each day that's due, and that each move is recorded in history.
+- Finding the mail that's ahead in the queue, and so that dormant mail delays nothing and that a batch which is released every day isn't overtaken. Also that nothing but a first ask or a release is a call, that replies pass on whether a part is dormant, and a start on older data.
+- Permitting what the split allows, the message numbers in a reply's `releases`, that the job comes to each day that's due, and that each move is recorded in history.
 - That the other replies (batches, queues, days, history and the list of providers, with their paging) don't depend on another sender. A scene is played with and without that sender's data, and every reply has to be the same.
-- Behavior under races and crashes, the largest requests, and that one sender's full queues don't hold up another's writes.
+- Behavior under races and crashes, the largest requests, and that one sender's full queues don't hold up another's writes. For dormant queues, the test is that a change reads none of their other rows.
 
-The server is also compared with a plain model that keeps every message, for two senders at two providers. That covers splits, releases, schedules, queues, standings, each day's counts and the history.
+The server is also compared with a plain model that keeps every message, for two senders at two providers. That covers splits, releases, schedules, dormancy, queues, standings, each day's counts and the history.
