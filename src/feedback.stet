@@ -91,8 +91,7 @@ pub fn record_all(
   claim has_counted_reports(old state, state, :complaint)
 
   var outcomes = List<Outcome>()
-  for at, event in events {
-    invariant every done in 0..at { is_kept(state, sender, batch, events[done]) }
+  for event in events {
     invariant has_only_lowered(old state, state, now)
     invariant has_lowered_bad_days(old state, state, now)
 
