@@ -156,7 +156,7 @@ test "a batch that's released every day is never overtaken, though later ones ca
   })
 }
 
-// NOTES.md asks the owner about this.
+// The owner has settled that this keeps to rule 10 in NOTES.md.
 test "a batch that wakes goes before a later one that room was being kept for" {
   with_old_batch(() => {
     pass(day * 3)
