@@ -62,7 +62,7 @@ A batch has up to 20 providers, with 10 million messages for each, and feedback 
 
 The allowances are 50, 100, 250, 500, 1,000, 2,500 and so on, up to 1,000,000 for each UTC day. A sender starts at 100 at each provider. Waiting mail goes in the order that it was asked for.
 
-- **A rise.** A day is judged 72 hours after it ends. Its *sample* is the mail of the batches that each sent at least 25 messages to that provider on that day. It earns one rung if the sample is at least half the allowance, the day's bounces are at most 2% of the sample and its complaints at most 0.1%, and the sender hasn't moved on that ladder since.
+- **A rise.** A day is judged 72 hours after it ends. Its *sample* is the mail of the batches that each sent at least 25 messages to that provider on that day. It earns one rung if the sample is at least half the allowance, the day's bounces are at most 2% of the sample and its complaints at most 0.1%, and the sender hasn't moved on that ladder since. History dates it 00:00 UTC of the day when it's made.
 - **A fall.** A day costs one rung as soon as 5% of its mail has bounced (and at least 5 messages), or 0.3% has drawn complaints (and at least 2). If it had earned a rise, it costs two.
 - **Probation** holds a sender to 50 a day at every provider, with no rises.
 
@@ -98,7 +98,7 @@ It's also proved that the two functions that walk a whole queue run only in a re
 **Where the proofs stop**
 - They take the store's word for its tables, and the clock's for the time. They're about each change, so they trust the rows that were saved before a rule was added.
 - The limits on how far falls go, and on mail that no batch sent, are rules about a whole change's totals. That each provider gets just its own share is proved of the functions that count an event and release a batch. For any other code it isn't proved, but it's checked on every change.
-- The proof of privacy trusts sign-in to name the caller, and each handler to pass on the sender that was let in. Nothing checks how long a reply or the job takes, so the time of a rise in history can show how busy the server was.
+- The proof of privacy trusts sign-in to name the caller, and each handler to pass on the sender that was let in. Nothing checks how long a reply or the job takes.
 
 **Only tested**
 - Sign-in, which staff may call which route, the ladder's values, and turning a reply's record into JSON.

@@ -32,6 +32,23 @@ test "a clean day raises the allowance three days after it ends" {
   })
 }
 
+test "a rise is dated at the start of the day when it's made, and a fall at its own time" {
+  with_acme(() => {
+    expect ask("news", 100).status() == 201
+    kill()
+    (days, midnight) = each((4, "2027-03-05T00:00:00.000Z"), (6, "2027-03-07T00:00:00.000Z"))
+    move_clock(day * days)
+    start([])
+    scenarios.wait(3s)
+    expect send_feedback("news", "complaint", [1, 2]).status() == 200
+
+    history = scenes.reviewer().get("/senders/acme/history")
+    expect history.int_at("items.1.from") == 100 and history.int_at("items.1.to") == 250
+    expect history.text_at("items.1.at") == midnight
+    expect history.text_at("items.0.at").contains("T09:00:")
+  })
+}
+
 test "small batches earn nothing, however many there are" {
   with_acme(() => {
     for i in 0..4 { expect ask("batch-{i}", 24).status() == 201 }

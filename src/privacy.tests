@@ -38,15 +38,6 @@ fn register_with_key(sender: Str) -> TestClient {
   with_new_key(sender)
 }
 
-// A rise's time says when the job came to it, which other work can delay by some milliseconds.
-// After a change, the store's time stands still through a small step back, so this takes that out.
-fn pass_and_judge_at_one_moment(time: Duration) {
-  scenarios.wait(500ms)  // This is between two of the job's looks at the clock.
-  move_clock(time + 30s)
-  expect scenes.register("late").status() == 201
-  pass(-30s)
-}
-
 test "no reply to a sender depends on another's mail, standing or history, or that it exists" {
   set_time_limit(5m)
   two_worlds.run(with_server, worlds => {
@@ -64,9 +55,30 @@ test "no reply to a sender depends on another's mail, standing or history, or th
     })
 
     _ = second_day("acm")
-    pass_and_judge_at_one_moment(day * 4)
+    pass(day * 4)
     lists = ["history", "providers", "providers/gmail/days"]
     worlds.also_get(lists.map(list => "/senders/acm/{list}?limit=1"))
+  })
+}
+
+test "a sender's rises don't tell what days another had due, even after an outage" {
+  set_time_limit(5m)
+  two_worlds.run(with_server, worlds => {
+    neighbor = register_with_key("acm")
+    _ = worlds.secretly(owner: reviewer(), outsiders: [neighbor], () => {
+      expect scenes.register("acme").status() == 201
+      first_day("acme")
+    })
+
+    move_clock(day)
+    _ = first_day("acm")
+    move_clock(day)
+    _ = post(mailer(), "/senders/acm/batches/a/release")
+    scenarios.kill()
+    move_clock(day * 4)
+    scenarios.start([])
+    scenarios.wait(3s)
+    expect neighbor.get("/senders/acm/history").int_at("items.size") == 2
   })
 }
 
