@@ -28,9 +28,11 @@ type Few = Int where 1 <= it <= 6
 // Feedback about `count` messages in a row.
 data Burst { provider: Provider, first: BatchSize, count: Few, is_bounce: Bool }
 
+data Terms { is_urgent: Bool = false }
+
 type Action =
-  | ask(Provider, BatchSize)
-  | ask_both(gmail: BatchSize, yahoo: BatchSize)
+  | ask(Provider, BatchSize, Terms)
+  | ask_both(gmail: BatchSize, yahoo: BatchSize, terms: Terms)
   | release(Pick)
   | cancel(Pick)
   | report(Pick, Burst)
@@ -43,9 +45,9 @@ type Steps = List<Step> where 10 <= it.size <= 30
 fn act(edit model: Model, sender: Sender, action: Action) {
   batches = "/senders/{sender.name}/batches"
   match action {
-    :ask(provider, size) => ask(edit model, sender, [(provider, size.messages)])
-    :ask_both(gmail, yahoo) =>
-      ask(edit model, sender, [(:yahoo, yahoo.messages), (:gmail, gmail.messages)])
+    :ask(provider, size, terms) => ask(edit model, sender, [(provider, size.messages)], terms)
+    :ask_both(gmail, yahoo, terms) =>
+      ask(edit model, sender, [(:yahoo, yahoo.messages), (:gmail, gmail.messages)], terms)
     :release(pick) => {
       batch = pick % model.batches
       model.release(batch)
@@ -70,13 +72,17 @@ fn act(edit model: Model, sender: Sender, action: Action) {
   compare(model, sender)
 }
 
-fn ask(edit model: Model, sender: Sender, sizes: [(Provider, Int)]) {
+fn ask(edit model: Model, sender: Sender, sizes: [(Provider, Int)], terms: Terms) {
   batch = model.batches
   messages: Map<Text, Int> = Map.of(sizes, ((provider, size)) => (copy provider.name, size))
-  body = json.object().put("name", batch_name(batch)).put("messages", messages).finish()
+  body = json.object()
+    .put("name", batch_name(batch))
+    .put("messages", messages)
+    .put("urgent", terms.is_urgent)
+    .finish()
   reply = mailer().post("/senders/{sender.name}/batches", body)
   expect reply.status() == 201
-  model.ask(sizes)
+  model.ask(sizes, terms.is_urgent)
   compare_batch(model, batch, reply)
 }
 
@@ -150,7 +156,7 @@ fn play(steps: [Step]) -> Model {
   var models = [Model(), Model()]
   for sender in Sender.all {
     expect scenes.register(sender.name).status() == 201
-    act(edit models[Int(sender)], sender, :ask(:gmail, :over))
+    act(edit models[Int(sender)], sender, :ask(:gmail, :over, Terms {}))
   }
 
   for step in steps {
@@ -191,7 +197,7 @@ test "they agree when one report makes several days bad, at two providers" {
   steps: List<Step> = [
     :by_both(:cancel(0)),
     :wait(4),
-    :by_both(:ask_both(gmail: :large, yahoo: :large)),
+    :by_both(:ask_both(gmail: :large, yahoo: :large, terms: Terms {})),
     :wait(4),
     :by_both(:release(1)),
     :wait(4),

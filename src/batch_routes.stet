@@ -9,7 +9,7 @@ import ./names { Name }
 import ./portion { Messages, Portion, Release }
 import ./schedule { Room, Run }
 import ./sending
-import ./state { database, Part, State }
+import ./state { database, Part, State, Terms }
 
 pub fn add_routes(edit router: http.Router<Text>) {
   router.write("POST /senders/:sender/batches", create)
@@ -20,18 +20,21 @@ pub fn add_routes(edit router: http.Router<Text>) {
 
 // A batch's reply reads the queue of each of its providers.
 type Sizes = Map<Name, Messages> where 1 <= it.size <= 20, "must have 1 to 20 providers"
-data NewBatch is Json { name: Name, messages: Sizes }
+data NewBatch is Json { name: Name, messages: Sizes, urgent: Bool = false }
 
 // A batch that's asked for again uses no more of the allowance, so a mailer can always retry.
 fn create(mailer: Mailer, request: Request, sender: Name, new: NewBatch) -> Response {
+  terms = Terms { is_urgent: new.urgent }
   saved = database.write(request, mailer.caller, (state, tx) => {
     _ = error.found(state.senders.get(sender))
     known = sending.parts_of(state, sender, new.name)
     is_same = known.size == new.messages.size
       and new.messages.all((provider, size) => known.get(provider)?.portion.whole == size)
+      and known.all((_, part) => part.terms == terms)
 
     if known.is_empty() {
-      sending.add_batch(edit state, sender, new.name, new.messages, tx.new_id(), time.date(tx.now))
+      today = time.date(tx.now)
+      sending.add_batch(edit state, sender, new.name, new.messages, tx.new_id(), today, terms)
     } else if not is_same {
       fail error.conflict("A different batch already has that name.", code: "batch_exists")
     }
@@ -72,7 +75,7 @@ fn read_batch(request: Request, sender: Str, batch: Str) -> BatchReply {
   database.read(request, state => describe(state, sender, batch, today))
 }
 
-data BatchReply is Json { name: Text, providers: Map<Text, PartReply> }
+data BatchReply is Json { name: Text, urgent: Bool, providers: Map<Text, PartReply> }
 
 data PartReply {
   messages: Int,
@@ -89,14 +92,15 @@ data RunReply { from: Date, through: Date, per_day: Int }
 
 // Fails with 404 if there's no such batch.
 fn describe(state: State, sender: Str, batch: Str, today: Date) -> BatchReply {
+  parts = sending.parts_of(state, sender, batch)
+  terms = error.found(parts.values().first()).terms
   var providers = Map<Text, PartReply>()
-  for provider, part in sending.parts_of(state, sender, batch) {
-    room = sending.room(state, sender, provider, part.place, today)
+  for provider, part in parts {
+    room = sending.room(state, sender, provider, part, today)
     providers[provider] = describe_part(part, state.is_dormant(part, today), room, today)
   }
 
-  if providers.is_empty() { fail error.not_found() }
-  BatchReply { name: batch, providers }
+  BatchReply { name: batch, urgent: terms.is_urgent, providers }
 }
 
 fn describe_part(part: Part, is_dormant: Bool, room: Room, today: Date) -> PartReply {

@@ -1,8 +1,9 @@
 // Scenes in which a mailer forgets a batch.
-import json { Json }
 import tasks
 import server/scenarios { Reply, day, kill, move_clock, start }
-import ./scenes { ask, cancel_batch, mailer, pass, release_batch, show_batch, split, with_acme }
+import ./scenes {
+  ask, cancel_batch, mailer, pass, queue, release_batch, schedule, show_batch, split, with_acme,
+}
 
 with scenarios
 
@@ -15,20 +16,6 @@ fn with_old_batch(scene: fn()) {
 }
 
 fn is_dormant(reply: Reply) -> Bool { reply.json_at("providers.gmail.dormant") == "true" }
-
-data Run is Json { from: Text, through: Text, per_day: Int }
-
-fn schedule(reply: Reply) -> List<Text> {
-  runs = json.decode<List<Run>>(reply.json_at("providers.gmail.schedule"))
-  runs.map(
-    run => "{run.per_day} on {run.from}"
-      + if run.through == run.from { "" } else { " to {run.through}" }
-  )
-}
-
-fn queue() -> Text {
-  mailer().get("/senders/acme/providers/gmail/queue").json_at("batches")
-}
 
 test "a batch is dormant after three whole days with no call, even if the server was down" {
   with_old_batch(() => {
@@ -65,7 +52,7 @@ test "a dormant batch holds up no other, keeps its own schedule, and wakes in it
     expect split(forgotten) == (100, 9_900) and is_dormant(forgotten)
     expect schedule(forgotten)
       == ["190 on 2027-03-05", "250 on 2027-03-06 to 2027-04-12", "210 on 2027-04-13"]
-    expect queue() == `[{"batch":"old","messages":9900,"dormant":true}]`
+    expect queue() == `[{"batch":"old","messages":9900,"dormant":true,"urgent":false}]`
 
     woken = release_batch("old")
     expect woken.json_at("providers.gmail.releases.1")

@@ -24,7 +24,7 @@ pub data Split {
 
 pub data Standing { provider: Text, rung: Int, allowance: Int, sent_today: Int }
 pub data Day { day: Date, sent: Int, sampled: Int, bounces: Int, complaints: Int, verdict: Text }
-pub data Waiting { batch: Text, messages: Int, dormant: Bool }
+pub data Waiting { batch: Text, messages: Int, dormant: Bool, urgent: Bool }
 
 pub data Entry {
   kind: Text,
@@ -43,6 +43,7 @@ pub Entry is Json { kind as "type" }
 data Message {
   batch: Int,
   number: Int,
+  is_urgent: Bool,
   sent_on: Int? = none,
   is_canceled: Bool = false,
   is_called_today: Bool = true,
@@ -87,12 +88,35 @@ fn Model.allowance(self, provider: Provider) -> Int {
   if @is_on_probation { 50 } else { ladder[@lanes[Int(provider)].rung] }
 }
 
+// The mail that waits, with the next to go first.
+fn Model.line(self, provider: Provider) -> List<Message> {
+  waiting = @lanes[Int(provider)].messages.filter(message => message.is_waiting())
+  waiting.filter(it => it.is_urgent) + waiting.filter(it => not it.is_urgent)
+}
+
+// The day on which each of a batch's messages will go, found by sending the whole queue in turn.
+fn Model.planned_days(self, batch: Int, provider: Provider) -> List<Int> {
+  var days = List<Int>(), day = @today, used = @lanes[Int(provider)].mail_of(@today).size
+  for message in @line(provider) {
+    if message.is_dormant() and message.batch != batch { continue }
+    if used >= @allowance(provider) {
+      day += 1
+      used = 0
+    }
+
+    used += 1
+    if message.batch == batch { days.push(day) }
+  }
+
+  days
+}
+
 // ## Changes
 
-pub fn Model.ask(edit self, sizes: [(Provider, Int)]) {
+pub fn Model.ask(edit self, sizes: [(Provider, Int)], is_urgent: Bool) {
   for (provider, size) in sizes {
     for number in 1..=size {
-      @lanes[Int(provider)].messages.push(Message { batch: @batches, number })
+      @lanes[Int(provider)].messages.push(Message { batch: @batches, number, is_urgent })
     }
   }
 
@@ -102,16 +126,17 @@ pub fn Model.ask(edit self, sizes: [(Provider, Int)]) {
 
 pub fn Model.release(edit self, batch: Int) {
   for provider in Provider.all {
-    var room = @allowance(provider) - @lanes[Int(provider)].mail_of(@today).size
     for edit message in @lanes[Int(provider)].messages {
-      if message.batch == batch {
-        message.is_called_today = true
-        message.quiet_days = 0
-      }
+      if message.batch != batch { continue }
+      message.is_called_today = true
+      message.quiet_days = 0
+    }
 
-      if room <= 0 or not message.is_waiting() or message.is_dormant() { continue }
-      room -= 1
-      if message.batch == batch { message.sent_on = @today }
+    var due = @planned_days(batch, provider).count(day => day == @today)
+    for edit message in @lanes[Int(provider)].messages {
+      if due == 0 or message.batch != batch or not message.is_waiting() { continue }
+      message.sent_on = @today
+      due -= 1
     }
   }
 }
@@ -226,30 +251,17 @@ pub fn Model.split(self, batch: Int, provider: Provider) -> Split? {
   }
 }
 
-// How many of a batch's messages will go on each day, found by sending the whole queue in turn.
+// How many of a batch's messages will go on each day.
 pub fn Model.schedule(self, batch: Int, provider: Provider) -> List<(Date, Int)> {
-  lane = @lanes[Int(provider)]
-  var days = List<Int>(), day = @today, used = lane.mail_of(@today).size
-  for message in lane.messages {
-    if not message.is_waiting() or (message.is_dormant() and message.batch != batch) { continue }
-    if used >= @allowance(provider) {
-      day += 1
-      used = 0
-    }
-
-    used += 1
-    if message.batch == batch { days.push(day) }
-  }
-
-  days.chunks_by(it => it).map(mail => (date(mail[0]), mail.size))
+  @planned_days(batch, provider).chunks_by(it => it).map(mail => (date(mail[0]), mail.size))
 }
 
 pub fn Model.queue(self, provider: Provider) -> List<Waiting> {
-  waiting = @lanes[Int(provider)].messages.filter(message => message.is_waiting())
-  waiting.chunks_by(it => it.batch).map(mail => Waiting {
+  @line(provider).chunks_by(it => it.batch).map(mail => Waiting {
     batch: batch_name(mail[0].batch),
     messages: mail.size,
     dormant: mail[0].is_dormant(),
+    urgent: mail[0].is_urgent,
   })
 }
 

@@ -41,6 +41,14 @@ pub fn ask(batch: Str, messages: Int, provider: Str = "gmail") -> Reply {
   mailer().post("/senders/acme/batches", body.finish())
 }
 
+// Asks for mail to gmail, with more members of the body, such as `"urgent":true`.
+pub fn ask_with(batch: Str, messages: Int, members: Str) -> Reply {
+  body = "\{\"name\":\"{batch}\",\"messages\":\{\"gmail\":{messages}\},{members}\}"
+  mailer().post("/senders/acme/batches", body)
+}
+
+pub fn ask_urgent(batch: Str, messages: Int) -> Reply { ask_with(batch, messages, `"urgent":true`) }
+
 pub fn release_batch(batch: Str) -> Reply {
   mailer().post("/senders/acme/batches/{batch}/release", "")
 }
@@ -54,6 +62,20 @@ pub fn show_batch(batch: Str) -> Reply { mailer().get("/senders/acme/batches/{ba
 // How many of a batch's messages for gmail are permitted, and how many deferred.
 pub fn split(reply: Reply) -> (Int, Int) {
   (reply.int_at("providers.gmail.permitted"), reply.int_at("providers.gmail.deferred"))
+}
+
+data Run is json.Json { from: Text, through: Text, per_day: Int }
+
+pub fn schedule(reply: Reply) -> List<Text> {
+  runs = json.decode<List<Run>>(reply.json_at("providers.gmail.schedule"))
+  runs.map(
+    run => "{run.per_day} on {run.from}"
+      + if run.through == run.from { "" } else { " to {run.through}" }
+  )
+}
+
+pub fn queue() -> Text {
+  mailer().get("/senders/acme/providers/gmail/queue").json_at("batches")
 }
 
 pub data SentEvent { provider: Text, message: Int, kind: Text }

@@ -1,4 +1,5 @@
-// How much mail may go today, and when the rest will. Mail goes in the order it was asked for.
+// How much mail may go today, and when the rest will. Urgent mail goes before ordinary mail, and
+// each kind in the order that it was asked for.
 import ./ladder { Allowance, DayCount }
 
 // The most messages that a sender may have waiting at one provider. At the lowest allowance, the
@@ -8,7 +9,7 @@ pub const max_waiting_messages = 100_000_000
 pub type Backlog = Int where 0 <= it <= max_waiting_messages
 
 // What a batch finds at a provider today. `sent` is over `allowance` if that was lowered today.
-// `ahead` is the mail of earlier batches that's still waiting, and isn't dormant.
+// `ahead` is the waiting mail that goes before it, and isn't dormant.
 pub data Room { allowance: Allowance, sent: DayCount, ahead: Backlog }
 
 // Each day has a slot for each message that it allows. This counts those that are spoken for, from

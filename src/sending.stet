@@ -6,7 +6,7 @@ import ./names { Name }
 import ./portion { Count, Messages, Portion }
 import ./schedule { Backlog, Room }
 import ./state {
-  DayKey, Part, PartKey, State, awake_from, has_equal_totals, has_fair_falls,
+  DayKey, Part, PartKey, State, Terms, awake_from, has_equal_totals, has_fair_falls,
   keeps_place_and_dates_calls, only_adds_releases, sample_of, undated,
 }
 
@@ -66,6 +66,10 @@ spec fn has_counted_batch(
   }
 }
 
+spec fn is_as_asked(stored: Part?, size: Messages, terms: Terms) -> Bool {
+  stored is some(part) and part.portion.whole == size and part.terms == terms
+}
+
 // Stores a new batch, and permits as much of it as may go today.
 pub fn add_batch(
   edit state: State,
@@ -74,11 +78,12 @@ pub fn add_batch(
   sizes: Map<Name, Messages>,
   place: Str,
   today: Date,
+  terms: Terms = Terms {},
 ) {
-  // The whole that its parts add up to is the one that the mailer asked for.
+  // Each part has the whole and the terms that the mailer asked for.
   claim if succeeds {
     every provider, size in sizes {
-      state.parts.row((sender, batch, provider))?.portion.whole == some(size)
+      is_as_asked(state.parts.row((sender, batch, provider)), size, terms)
     }
   }
 
@@ -90,7 +95,7 @@ pub fn add_batch(
 
   for provider, size in sizes {
     invariant every done, asked in sizes {
-      _rest.has(done) or state.parts.row((sender, batch, done))?.portion.whole == some(asked)
+      _rest.has(done) or is_as_asked(state.parts.row((sender, batch, done)), asked, terms)
     }
 
     invariant has_only_sent(old state, state, today)
@@ -103,6 +108,7 @@ pub fn add_batch(
       place,
       portion: Portion(size),
       called_on: today,
+      terms,
     })
 
     if not state.standings.has((sender, provider)) {
@@ -167,13 +173,18 @@ fn check_queue(state: State, sender: Str, provider: Str) {
   }
 }
 
-pub data Waiting { batch: Text, messages: Count, dormant: Bool }
+pub data Waiting { batch: Text, messages: Count, dormant: Bool, urgent: Bool }
 
 // The sender's batches that have mail waiting at a provider, with the next to go first.
 pub fn queue(state: State, sender: Str, provider: Str, today: Date) -> List<Waiting> {
   rows = state.parts.all_by(it => it.queue).under((sender, provider)).to_list()
-  rows.sorted_by(((_, part)) => part.place[..]).map(((key, part)) => {
-    Waiting { batch: key.1, messages: part.waiting(), dormant: state.is_dormant(part, today) }
+  rows.sorted_by(((_, part)) => (not part.terms.is_urgent, part.place[..])).map(((key, part)) => {
+    Waiting {
+      batch: key.1,
+      messages: part.waiting(),
+      dormant: state.is_dormant(part, today),
+      urgent: part.terms.is_urgent,
+    }
   })
 }
 
@@ -182,9 +193,9 @@ pub fn parts_of(state: State, sender: Str, batch: Str) -> Map<Text, Part> {
   Map.of(state.parts.all().under((sender, batch)).to_list(), ((key, part)) => (key.2, part))
 }
 
-// What the batch at `place` finds at a provider today.
-pub fn room(state: State, sender: Str, provider: Str, place: Str, today: Date) -> Room {
-  room_up_to(state, sender, provider, place, today, enough: schedule.max_waiting_messages)
+// What a batch's part finds at its provider today.
+pub fn room(state: State, sender: Str, provider: Str, part: Part, today: Date) -> Room {
+  room_up_to(state, sender, provider, part, today, enough: schedule.max_waiting_messages)
 }
 
 // The same, but it stops counting the mail ahead once it has found `enough`.
@@ -192,47 +203,63 @@ fn room_up_to(
   state: State,
   sender: Str,
   provider: Str,
-  place: Str,
+  part: Part,
   today: Date,
   enough: Backlog,
 ) -> Room {
   Room {
     allowance: state.allowance(sender, provider),
     sent: state.tally(sender, provider, today).sent,
-    ahead: mail_ahead(state, sender, provider, place, today, enough),
+    ahead: mail_ahead(state, sender, provider, part, today, enough),
   }
 }
 
-// Dormant mail is ahead of nobody. Its rows aren't even read, since a queue may be full of them.
+// Dormant mail is ahead of nobody, and ordinary mail of no urgent part. Their rows aren't even
+// read, since a queue may be full of them.
 fn mail_ahead(
   state: State,
   sender: Str,
   provider: Str,
-  place: Str,
+  part: Part,
   today: Date,
   enough: Backlog,
 ) -> Backlog {
   var ahead: Backlog = 0
-  for day in recent_call_days(state, sender, provider, today) {
-    rows = state.parts.all_by(it => it.queue).under((sender, provider, day))
-    for row in rows.before((sender, provider, day, place)) {
-      ahead += row.value().waiting()
-      if ahead >= enough { return ahead }
+  for is_urgent in [true, false] {
+    is_own_kind = is_urgent == part.terms.is_urgent
+    for day in recent_call_days(state, sender, provider, is_urgent, today) {
+      var rows = state.parts.all_by(it => it.queue).under((sender, provider, is_urgent, day))
+      if is_own_kind {
+        rows = rows.before((sender, provider, is_urgent, day, part.place))
+      }
+
+      for row in take rows {
+        ahead += row.value().waiting()
+        if ahead >= enough { return ahead }
+      }
     }
+
+    if is_own_kind { break }
   }
 
   ahead
 }
 
-// The days under which a queue may have mail that isn't dormant.
-fn recent_call_days(state: State, sender: Str, provider: Str, today: Date) -> List<Date> {
+// The days under which a queue may have mail of one kind that isn't dormant.
+fn recent_call_days(
+  state: State,
+  sender: Str,
+  provider: Str,
+  is_urgent: Bool,
+  today: Date,
+) -> List<Date> {
   var days = awake_from(today).through(today), last = today
   if state.is_recent(undated, today) { days.push(undated) }
 
   // There are later days only if the clock was set back.
   loop {
-    rows = state.parts.all_by(it => it.queue).under((sender, provider))
-    [part] = rows.after((sender, provider, last)).limit(1).values() else return days
+    rows = state.parts.all_by(it => it.queue).under((sender, provider, is_urgent))
+    [part] = rows.after((sender, provider, is_urgent, last)).limit(1).values() else return days
     last = part.called_on
     days.push(last)
   }
@@ -255,7 +282,7 @@ fn release(edit state: State, sender: Str, batch: Str, provider: Str, today: Dat
 
   // Nothing goes from behind a whole day's mail, so the rest of the queue makes no difference.
   enough = state.allowance(sender, provider)
-  messages = room_up_to(state, sender, provider, part.place, today, enough).permits(part.waiting())
+  messages = room_up_to(state, sender, provider, part, today, enough).permits(part.waiting())
   if messages == 0 { return }
 
   var tally = state.tally(sender, provider, today)

@@ -8,8 +8,8 @@ import ./state { database }
 with Fs, Disk, FileInfo, FileControl = FakeDisk.new()
 
 // The batch's name is its place in the queue too.
-fn State.ask(edit self, batch: Str, size: Messages, today: Date) {
-  add_batch(edit self, "acme", batch, Map.of_pairs([("gmail", size)]), batch, today)
+fn State.ask(edit self, batch: Str, size: Messages, today: Date, terms: Terms = Terms {}) {
+  add_batch(edit self, "acme", batch, Map.of_pairs([("gmail", size)]), batch, today, terms)
 }
 
 // Every other writer waits for a change, so its cost mustn't grow with the queue.
@@ -70,6 +70,26 @@ test "a change reads no other batch that's dormant" {
   }
 }
 
+test "a change for urgent mail reads no ordinary batch" {
+  var opened = saved_state_disk.open_in(database, "data")
+  with saved_state.Store = edit opened {
+    database.change(rules.no_caller(), (state, tx) => {
+      state.ask("a-unreadable", 1_000, time.date(tx.now))
+    })
+  }
+
+  opened.fail_reads("unreadable")
+  _ = tasks.sleep(24h)
+  with saved_state.Store = edit opened {
+    permitted = database.change(rules.no_caller(), (state, tx) => {
+      state.ask("b", 130, time.date(tx.now), Terms { is_urgent: true })
+      state.parts.get(("acme", "b", "gmail"))?.portion.permitted
+    })
+
+    expect permitted == some(100)
+  }
+}
+
 test "a batch that was saved with no call counts as called on the day that calls began" {
   var state = State {}
   saved = Part { place: "a", portion: Portion(1_000) }
@@ -83,9 +103,13 @@ test "a batch that was saved with no call counts as called on the day that calls
   expect parts_of(state, "acme", "b").get("gmail")?.portion.permitted
     == some(if is_dormant { 60 } else { 0 })
   expect queue(state, "acme", "gmail", today)[0]
-    == Waiting { batch: "a", messages: 1_000, dormant: is_dormant }
+    == Waiting { batch: "a", messages: 1_000, dormant: is_dormant, urgent: false }
 
   release_batch(edit state, "acme", "a", today)
-  expect queue(state, "acme", "gmail", today)[0]
-    == Waiting { batch: "a", messages: if is_dormant { 960 } else { 900 }, dormant: false }
+  expect queue(state, "acme", "gmail", today)[0] == Waiting {
+    batch: "a",
+    messages: if is_dormant { 960 } else { 900 },
+    dormant: false,
+    urgent: false,
+  }
 }

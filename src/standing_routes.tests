@@ -9,7 +9,8 @@ test "a sender's standing and queue are shown for each provider" with scenarios 
     expect reviewer().get("/senders/acme/providers").json_at("items")
       == `[{"provider":"gmail","rung":1,"allowance":100,"sent_today":100}]`
     expect reviewer().get("/senders/acme/providers/gmail/queue").json_at("batches")
-      == `[{"batch":"b","messages":40,"dormant":false},{"batch":"a","messages":70,"dormant":false}]`
+      == `[{"batch":"b","messages":40,"dormant":false,"urgent":false},`
+        + `{"batch":"a","messages":70,"dormant":false,"urgent":false}]`
     expect reviewer().get("/senders/nobody/providers/gmail").status() == 404
   })
 }

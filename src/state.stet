@@ -38,12 +38,16 @@ pub type Entry =
 
 pub Entry is Json { tag = :member("type") }
 
+// What an ask says of its whole batch.
+pub data Terms { is_urgent: Bool = false }
+
 // A batch has a part for each of its providers. `place` orders it among the sender's other batches.
 pub data Part {
   place: Text,
   portion: Portion,
   is_canceled: Bool = false,
   called_on: Date = undated,  // The day of the batch's latest release, or else of its first ask.
+  terms: Terms = Terms {},
 }
 
 // Stands for the day of a call that was made before calls were recorded.
@@ -67,8 +71,9 @@ pub Kind is Json
 pub data Report { kind: Kind, counted_in: DayKey }
 
 pub data PartIndexes {
-  // By sender, provider, day of the latest call and place, so a walk can leave out dormant mail.
-  queue: store.Index<(Text, Text, Date, Text)>,
+  // By sender, provider, urgency, day of the latest call and place, so a walk can leave out
+  // ordinary or dormant mail.
+  queue: store.Index<(Text, Text, Bool, Date, Text)>,
   backlog: store.Index<(Text, Text)>,  // a queue's totals, by sender and provider
 }
 
@@ -76,7 +81,7 @@ pub PartIndexes is store.Indexes<PartKey, Part> {
   fn add_keys(edit self, key: PartKey, part: Part) {
     (sender, _, provider) = key
     if part.waiting() == 0 { return }
-    @queue.add((sender, provider, part.called_on, part.place))
+    @queue.add((sender, provider, part.terms.is_urgent, part.called_on, part.place))
     @backlog.add_amount((sender, provider), part.waiting())
   }
 }
@@ -180,13 +185,13 @@ pub fn only_adds_releases(old_part: Part?, new_part: Part?, day: Date) -> Bool {
     and releases[kept..].all(release => release.day == day)
 }
 
-// Whether a part has the place that it had. It has to be called on `day` if it's new or has sent
-// more, and any other call has to be on `day` too.
+// Whether a part has the place and the terms that it had. It has to be called on `day` if it's new
+// or has sent more, and any other call has to be on `day` too.
 pub fn keeps_place_and_dates_calls(old_part: Part?, new_part: Part?, day: Date) -> Bool {
   part = new_part else return old_part is none
   was = old_part else return part.called_on == day
   is_uncalled = part.called_on == was.called_on and part.portion.permitted == was.portion.permitted
-  part.place == was.place and (is_uncalled or part.called_on == day)
+  part.place == was.place and part.terms == was.terms and (is_uncalled or part.called_on == day)
 }
 
 // What a part adds to a day's sample. It's written apart from `Tally.add_sent` and
@@ -434,7 +439,7 @@ pub State is saved_state.Stored {
     })
 
     kept_is_in_place =
-      tx.keeps_rule("a batch keeps its place, and a call is dated today", is_in_place)
+      tx.keeps_rule("a batch keeps its place and terms, and a call is dated today", is_in_place)
     proved require kept_is_in_place
 
     calls_begin_once = calls_began == before.calls_began

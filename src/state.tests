@@ -178,14 +178,19 @@ test "a new release is dated today, and earlier ones keep their days and their m
 
 fn State.edit_part(edit self, change: fn(edit Part)) { expect @parts.update(part_key, change) }
 
-test "a batch keeps its place, and a call is dated today" {
+test "a batch keeps its place and terms, and a call is dated today" {
   expect broken(state => state.edit_part(part => { part.place = "2" })).contains("keeps its place")
+  expect broken(state => state.edit_part(part => { part.terms.is_urgent = true })).contains("terms")
 
   for day in [undated, march(2), march(3), march(4)] {
     rule =
       broken_by(sample_state(), 48h, state => state.edit_part(part => { part.called_on = day }))
     expect rule
-      == if day == march(3) { "" } else { "a batch keeps its place, and a call is dated today" }
+      == if day == march(3) {
+        ""
+      } else {
+        "a batch keeps its place and terms, and a call is dated today"
+      }
   }
 }
 

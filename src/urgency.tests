@@ -1,0 +1,87 @@
+// Scenes in which some mail can't wait.
+import tasks
+import server/scenarios { day }
+import ./scenes {
+  allowance_at, ask, ask_urgent, ask_with, pass, queue, release_batch, schedule, show_batch, split,
+  with_acme,
+}
+
+with scenarios
+
+test "urgent mail goes ahead of ordinary mail, until it's dormant" {
+  with_acme(() => {
+    expect split(ask("news", 1_000)) == (100, 900)
+    alert = ask_urgent("alert", 130)
+    expect split(alert) == (0, 130) and schedule(alert) == ["100 on 2027-03-02", "30 on 2027-03-03"]
+    expect schedule(show_batch("news"))
+      == ["70 on 2027-03-03", "100 on 2027-03-04 to 2027-03-11", "30 on 2027-03-12"]
+
+    pass(day)
+    expect split(release_batch("news")) == (100, 900)
+    pass(day * 3)
+    expect show_batch("alert").json_at("providers.gmail.dormant") == "true"
+    expect release_batch("news").json_at("providers.gmail.releases.1")
+      == `{"day":"2027-03-05","first":101,"last":350}`
+    woken = release_batch("alert")
+    expect split(woken) == (0, 130) and schedule(woken) == ["130 on 2027-03-06"]
+    expect schedule(show_batch("news"))[0] == "120 on 2027-03-06"
+  })
+}
+
+test "each kind of mail keeps the order of asking" {
+  with_acme(() => {
+    expect split(ask("d", 110)) == (100, 10) and split(ask_urgent("c", 80)) == (0, 80)
+    expect split(ask("b", 20)) == (0, 20) and split(ask_urgent("a", 30)) == (0, 30)
+    expect queue()
+      == `[{"batch":"c","messages":80,"dormant":false,"urgent":true},`
+        + `{"batch":"a","messages":30,"dormant":false,"urgent":true},`
+        + `{"batch":"d","messages":10,"dormant":false,"urgent":false},`
+        + `{"batch":"b","messages":20,"dormant":false,"urgent":false}]`
+
+    pass(day)
+    expect ["b", "d", "a", "c"].map(batch => split(release_batch(batch)))
+      == [(0, 20), (100, 10), (20, 10), (80, 0)]
+  })
+}
+
+test "urgent mail gets the same however much ordinary mail waits, even if their releases race" {
+  with_acme(() => {
+    expect split(ask("news", each(100, 101, 50_000))).0 == 100
+    pass(day)
+    codes = ask_urgent("codes", 130)
+    expect split(codes) == (100, 30) and schedule(codes) == ["30 on 2027-03-03"]
+    pass(day)
+    _ = simulate(only: [], () => tasks.map(["news", "codes"], batch => release_batch(batch)))
+    expect split(show_batch("codes")) == (130, 0)
+  })
+}
+
+test "a batch's urgency never changes, and has to be true or false" {
+  with_acme(() => {
+    expect ask("news", 10).json_at("urgent") == "false"
+    expect ask_urgent("reset", 1).json_at("urgent") == "true"
+    expect ask_with("news", 10, `"urgent":false`).status() == 200
+    expect ask_urgent("reset", 1).status() == 200
+    expect ask_urgent("news", 10).text_at("error") == "batch_exists"
+    expect ask("reset", 1).text_at("error") == "batch_exists"
+
+    for value in [`"yes"`, `"true"`, "1", "null"] {
+      expect ask_with("bad", 1, `"urgent":` + value).status() == 400
+    }
+
+    expect show_batch("bad").status() == 404
+  })
+}
+
+test "tiny urgent batches earn no rise, and their complaints still count" {
+  with_acme(() => {
+    for i in 0..60 { expect split(ask_urgent("reset-{i}", 1)) == (1, 0) }
+    pass(day * 4)
+    expect allowance_at("gmail") == 100
+    for i in 0..2 {
+      expect scenes.send_feedback("reset-{i}", "complaint", [1]).status() == 200
+    }
+
+    expect allowance_at("gmail") == 50
+  })
+}
