@@ -40,6 +40,7 @@ fn set_up_customer(name: Str) -> Customer {
   grounds = json.object().put("reason", "{name} was reviewed").finish()
 
   expect scenes.register(name).status() == 201
+  expect scenes.set_reserve(10, name).status() == 200
   expect mailer().post("{path}/batches", batch.finish()).status() == 201
   expect mailer().post("{path}/batches/{name}-news/release", "").status() == 200
   expect mailer().post("{path}/batches/{name}-news/feedback", events).status() == 200

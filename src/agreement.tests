@@ -23,6 +23,7 @@ table BatchSize | messages: Int {
 type Sender = acme | acme2
 
 type Pick = Int where 0 <= it <= 7
+type Percent = Int where 0 <= it <= 50
 type Few = Int where 1 <= it <= 6
 
 // Feedback about `count` messages in a row.
@@ -38,6 +39,7 @@ type Action =
   | report(Pick, Burst)
   | report_several(Pick, Burst, Burst, Burst)
   | toggle_probation
+  | set_reserve(Percent)
 
 type Step = by_acme(Action) | by_acme2(Action) | by_both(Action) | wait(days: Few) | crash
 type Steps = List<Step> where 10 <= it.size <= 30
@@ -66,6 +68,10 @@ fn act(edit model: Model, sender: Sender, action: Action) {
         "/senders/{sender.name}/probation/{if model.is_on_probation { "lift" } else { "impose" }}"
       expect reviewer().post(path, `{"reason":"reviewed"}`).status() == 200
       model.toggle_probation()
+    }
+    :set_reserve(percent) => {
+      expect scenes.set_reserve(percent, sender.name).int_at("reserve_percent") == percent
+      model.reserve_percent = percent
     }
   }
 

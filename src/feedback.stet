@@ -20,6 +20,7 @@ spec fn has_only_lowered(before: State, after: State, now: Moment) -> Bool {
     (was, tally) = (before.tally_at(key), after.tally_at(key))
     tally.sent == was.sent
       and tally.sampled == was.sampled
+      and tally.urgent == was.urgent
       and (tally.verdict == was.verdict or tally.verdict == :lowered)
   }
 

@@ -55,7 +55,7 @@ fn list_days(
   database.read(request, state => {
     rows = state.tallies.all().under((viewer.sender, provider)).reversed()
     page = rows.page(wanted.from, wanted.limit, ((_, _, day), tally) => {
-      Tally { sent, sampled, bounces, complaints, verdict } = tally
+      Tally { sent, sampled, bounces, complaints, verdict, urgent: _ } = tally
       DayReply { day, sent, sampled, bounces, complaints, verdict }
     })
 

@@ -41,16 +41,19 @@ pub data Tally {
   bounces: DayCount = 0,
   complaints: DayCount = 0,
   verdict: Verdict = :pending,
+  urgent: DayCount = 0,  // The part of `sent` that's from urgent batches.
 }
 
 // Counts `messages` more from a batch that had already sent `earlier` on this day.
-pub fn Tally.add_sent(edit self, messages: DayCount, earlier: DayCount) {
+pub fn Tally.add_sent(edit self, messages: DayCount, earlier: DayCount, is_urgent: Bool) {
   claim @sent == old @sent + messages
+  claim @urgent == old @urgent + if is_urgent { messages } else { 0 }
   claim if earlier + messages < 25 { @sampled == old @sampled }
   claim if earlier < 25 <= earlier + messages { @sampled == old @sampled + earlier + messages }
   claim if earlier >= 25 { @sampled == old @sampled + messages }
 
   @sent += messages
+  if is_urgent { @urgent += messages }
   @sampled += sample(earlier + messages) - sample(earlier)
 }
 

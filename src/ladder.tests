@@ -68,12 +68,12 @@ test "a day that a fall has set aside stays aside, even if the clock is set back
 
 test "a batch is sampled once it has sent 25 in a day, and each message only once" {
   var tally = Tally {}
-  tally.add_sent(24, earlier: 0)
+  tally.add_sent(24, earlier: 0, is_urgent: false)
   expect tally == Tally { sent: 24 }
-  tally.add_sent(1, earlier: 24)
+  tally.add_sent(1, earlier: 24, is_urgent: false)
   expect tally == Tally { sent: 25, sampled: 25 }
-  tally.add_sent(5, earlier: 25)
-  tally.add_sent(7, earlier: 0)
+  tally.add_sent(5, earlier: 25, is_urgent: false)
+  tally.add_sent(7, earlier: 0, is_urgent: false)
   expect tally == Tally { sent: 37, sampled: 30 }
 }
 

@@ -22,7 +22,7 @@ pub data Split {
   releases: List<Release>,
 }
 
-pub data Standing { provider: Text, rung: Int, allowance: Int, sent_today: Int }
+pub data Standing { provider: Text, rung: Int, allowance: Int, sent_today: Int, reserve: Int }
 pub data Day { day: Date, sent: Int, sampled: Int, bounces: Int, complaints: Int, verdict: Text }
 pub data Waiting { batch: Text, messages: Int, dormant: Bool, urgent: Bool }
 
@@ -72,6 +72,7 @@ pub type Model {
   pub readonly is_on_probation: Bool = false,
   pub readonly batches: Int = 0,
   pub readonly history: List<Entry> = [],  // with the latest first
+  pub reserve_percent: Int = 0,
   today: Int = 0,
   lanes: List<Lane> = [Lane {}, Lane {}],  // by provider
 }
@@ -88,24 +89,40 @@ fn Model.allowance(self, provider: Provider) -> Int {
   if @is_on_probation { 50 } else { ladder[@lanes[Int(provider)].rung] }
 }
 
+fn Model.reserve(self, provider: Provider) -> Int { @allowance(provider) * @reserve_percent / 100 }
+
 // The mail that waits, with the next to go first.
 fn Model.line(self, provider: Provider) -> List<Message> {
   waiting = @lanes[Int(provider)].messages.filter(message => message.is_waiting())
   waiting.filter(it => it.is_urgent) + waiting.filter(it => not it.is_urgent)
 }
 
+// A day's mail, permitted plus scheduled.
+data Load { urgent: Int = 0, ordinary: Int = 0 }
+
+fn Model.has_room(self, provider: Provider, load: Load, is_urgent: Bool) -> Bool {
+  kept = if is_urgent { load.urgent } else { max(@reserve(provider), load.urgent) }
+  load.ordinary < @allowance(provider) - kept
+}
+
 // The day on which each of a batch's messages will go, found by sending the whole queue in turn.
 fn Model.planned_days(self, batch: Int, provider: Provider) -> List<Int> {
-  var days = List<Int>(), day = @today, used = @lanes[Int(provider)].mail_of(@today).size
-  for message in @line(provider) {
-    if message.is_dormant() and message.batch != batch { continue }
-    if used >= @allowance(provider) {
-      day += 1
-      used = 0
-    }
+  sent = @lanes[Int(provider)].mail_of(@today)
+  urgent = sent.count(message => message.is_urgent)
+  var loads: List<Load> = [Load { urgent, ordinary: sent.size - urgent }]  // from today on
+  var days = List<Int>()
+  for mail in @line(provider).chunks_by(it => it.batch) {
+    if mail[0].is_dormant() and mail[0].batch != batch { continue }
+    var at = 0
+    for message in mail {
+      while not @has_room(provider, loads[at], message.is_urgent) {
+        at += 1
+        if at == loads.size { loads.push(Load {}) }
+      }
 
-    used += 1
-    if message.batch == batch { days.push(day) }
+      if message.is_urgent { loads[at].urgent += 1 } else { loads[at].ordinary += 1 }
+      if message.batch == batch { days.push(@today + at) }
+    }
   }
 
   days
@@ -272,6 +289,7 @@ pub fn Model.standing(self, provider: Provider) -> Standing {
     rung: lane.rung,
     allowance: @allowance(provider),
     sent_today: lane.mail_of(@today).size,
+    reserve: @reserve(provider),
   }
 }
 

@@ -101,6 +101,10 @@ pub fn pass(time: Duration) {
   scenarios.wait(3s)
 }
 
+pub fn set_reserve(percent: Int, sender: Str = "acme") -> Reply {
+  mailer().post("/senders/{sender}/reserve", json.object().put("percent", percent).finish())
+}
+
 // `action` is "impose" or "lift".
 pub fn probation(action: Str) -> Reply {
   reviewer().post("/senders/acme/probation/{action}", `{"reason":"reviewed"}`)

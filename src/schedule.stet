@@ -1,6 +1,6 @@
 // How much mail may go today, and when the rest will. Urgent mail goes before ordinary mail, and
 // each kind in the order that it was asked for.
-import ./ladder { Allowance, DayCount }
+import ./ladder { DayCount }
 
 // The most messages that a sender may have waiting at one provider. At the lowest allowance, the
 // last of them still has a date before the year 9999.
@@ -8,9 +8,12 @@ pub const max_waiting_messages = 100_000_000
 
 pub type Backlog = Int where 0 <= it <= max_waiting_messages
 
+// How many messages of one kind may go in a day.
+type PerDay = Int where 1 <= it <= ladder.highest_allowance
+
 // What a batch finds at a provider today. `sent` is over `allowance` if that was lowered today.
-// `ahead` is the waiting mail that goes before it, and isn't dormant.
-pub data Room { allowance: Allowance, sent: DayCount, ahead: Backlog }
+// `ahead` is the room that's taken by waiting mail that goes before it, and isn't dormant.
+pub data Room { allowance: PerDay, sent: DayCount, ahead: Size }
 
 // Each day has a slot for each message that it allows. This counts those that are spoken for, from
 // the start of today.
@@ -81,6 +84,36 @@ pub fn Room.plan(self, waiting: Backlog) -> List<Run> {
   }
 
   runs
+}
+
+// How many more messages the day has room for, once the mail ahead has had its turn.
+spec fn Room.left_on(self, day: Int) -> Int {
+  (if day == 0 { max(@allowance - @sent, 0) } else { @allowance }) - @share_of(@ahead, day)
+}
+
+// The room for ordinary mail, if all that's ahead in this one is the urgent mail that's scheduled.
+// Ordinary mail has an allowance of its own, without the reserve, and urgent mail takes from that
+// only what doesn't fit in a day's reserve.
+pub fn Room.for_ordinary(self, reserve: DayCount, urgent_sent: DayCount) -> Room {
+  require reserve < @allowance and urgent_sent <= @sent
+  claim result.allowance == @allowance - reserve and result.sent == @sent - urgent_sent
+
+  // A day's ordinary mail gets the allowance less the larger of the reserve and its urgent mail.
+  claim every day: Size {
+    urgent = @share_of(@ahead, day) + if day == 0 { urgent_sent } else { 0 }
+    ordinary_sent = if day == 0 { @sent - urgent_sent } else { 0 }
+    result.left_on(day) == max(@allowance - max(reserve, urgent) - ordinary_sent, 0)
+  }
+
+  (allowance, sent) = (@allowance - reserve, @sent - urgent_sent)
+  (full_days, rest) = (@taken_slots() / @allowance, @taken_slots() % @allowance)
+  ahead = if full_days == 0 {
+    max(urgent_sent + @ahead - reserve, 0)
+  } else {
+    max(allowance - sent, 0) + (full_days - 1) * allowance + max(rest - reserve, 0)
+  }
+
+  Room { allowance, sent, ahead }
 }
 
 // A schedule has as much for today as a release would permit.

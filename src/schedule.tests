@@ -35,3 +35,20 @@ test "a schedule agrees with placing the messages one at a time" {
   expect planned == expected
   expect room.permits(waiting) == expected.count(offset => offset == 0)
 }
+
+test "ordinary mail gets each day's allowance less the larger of the reserve and its urgent mail" {
+  (ordinary, urgent) = (each(0, 10, 38, 45, 120), each(0, 5, 12, 30))
+  (reserve, waiting) = (each(0, 12, 25), each(0, 1, 7, 20, 50, 62, 63, 170))
+  urgent_room = Room { allowance: 50, sent: ordinary + urgent, ahead: 0 }
+  urgent_runs = urgent_room.plan(waiting)
+  runs = Room { ..urgent_room, ahead: waiting }.for_ordinary(reserve, urgent).plan(1_000)
+
+  expect on_day(runs, 0) == max(50 - max(reserve, urgent + on_day(urgent_runs, 0)) - ordinary, 0)
+  for day in 1..10 {
+    expect on_day(runs, day) == 50 - max(reserve, on_day(urgent_runs, day))
+  }
+}
+
+fn on_day(runs: [Run], day: Int) -> Int {
+  runs.first_where(run => run.start <= day < run.start + run.days)?.per_day else 0
+}

@@ -1,4 +1,4 @@
-// The routes that register and show senders.
+// The routes that register and show senders, and set their reserves.
 import codec
 import error
 import json { Json }
@@ -8,11 +8,12 @@ import server/verbs { Verbs }
 import ./access { Viewer }
 import ./names { Name }
 import ./paging { Listing, Wanted }
-import ./state { database, Decision, Entry, Sender, State }
+import ./state { database, Decision, Entry, ReservePercent, Sender, State }
 
 pub fn add_routes(edit router: http.Router<Text>) {
   router.write("POST /senders", register)
   router.write("POST /senders/:sender/key", issue_key)
+  router.write("POST /senders/:sender/reserve", set_reserve)
   router.read("GET /senders", list)
   router.read("GET /senders/:sender", show)
   router.read("GET /senders/:sender/history", list_history)
@@ -20,11 +21,16 @@ pub fn add_routes(edit router: http.Router<Text>) {
 
 data NewSender is Json { name: Name }
 
-pub data SenderReply { name: Text, joined_at: Moment, probation: Decision? }
+pub data SenderReply { name: Text, joined_at: Moment, probation: Decision?, reserve_percent: Int }
 SenderReply is Json { writes_null = true }
 
 fn describe(name: Str, sender: Sender) -> SenderReply {
-  SenderReply { name, joined_at: sender.joined_at, probation: sender.probation }
+  SenderReply {
+    name,
+    joined_at: sender.joined_at,
+    probation: sender.probation,
+    reserve_percent: sender.reserve_percent,
+  }
 }
 
 fn register(caller: Staff<Text>, request: Request, new: NewSender) -> Response {
@@ -47,6 +53,17 @@ fn issue_key(caller: Staff<Text>, request: Request, sender: Name) -> Response {
     row.key_hash = codec.hex(token.hash)
     state.senders.put(sender, row)
     http.json(201, json.object().put("sender", sender).finish()).with_token("key", token)
+  })
+}
+
+data NewReserve is Json { percent: ReservePercent }
+
+fn set_reserve(caller: Staff<Text>, request: Request, sender: Name, new: NewReserve) -> Response {
+  database.write(request, caller, (state, _) => {
+    var row = error.found(state.senders.get(sender))
+    row.reserve_percent = new.percent
+    state.senders.put(sender, row)
+    http.json_of(200, describe(sender, row))
   })
 }
 

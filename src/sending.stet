@@ -1,19 +1,20 @@
 // Takes batches in, and lets their mail go as the allowances permit.
 import error
 import time { Date }
-import ./ladder { Standing }
+import ./ladder { Standing, Tally }
 import ./names { Name }
 import ./portion { Count, Messages, Portion }
 import ./schedule { Backlog, Room }
 import ./state {
   DayKey, Part, PartKey, State, Terms, awake_from, has_equal_totals, has_fair_falls,
-  keeps_place_and_dates_calls, only_adds_releases, sample_of, undated,
+  keeps_place_and_dates_calls, only_adds_releases, sample_of, spares_reserve, undated, urgent_of,
 }
 
 // A batch's schedule takes a walk through its providers' queues, so their length is limited.
 const max_waiting_batches = 1_000
 
-// No standing has changed, and no tally except by more mail today within the allowance.
+// No standing has changed, and no tally except by more mail today within the allowance, of which
+// none that's ordinary is from the reserve.
 spec fn has_only_sent(before: State, after: State, today: Date) -> Bool {
   keeps_standings = every sender: Text, provider: Text {
     after.standing(sender, provider) == before.standing(sender, provider)
@@ -27,6 +28,8 @@ spec fn has_only_sent(before: State, after: State, today: Date) -> Bool {
       and tally.complaints == was.complaints
       and tally.verdict == was.verdict
       and after.allowance(sender, provider) == allowance
+      and after.reserve(sender, provider) == before.reserve(sender, provider)
+      and spares_reserve(was, tally, allowance, before.reserve(sender, provider))
       and (tally.sent == was.sent or (day == today and was.sent < tally.sent <= allowance))
   }
 }
@@ -57,6 +60,7 @@ spec fn has_counted_batch(
     if key.0 == sender and key.2 == today {
       tally.sent - was.sent
           == (part?.portion.permitted else 0) - (old_part?.portion.permitted else 0)
+        and tally.urgent - was.urgent == urgent_of(part) - urgent_of(old_part)
         and tally.sampled - was.sampled == sample_of(part, today) - sample_of(old_part, today)
         and (tally.sampled == was.sampled
           or (tally.sampled > was.sampled and tally.sent > was.sent))
@@ -207,39 +211,49 @@ fn room_up_to(
   today: Date,
   enough: Backlog,
 ) -> Room {
-  Room {
-    allowance: state.allowance(sender, provider),
-    sent: state.tally(sender, provider, today).sent,
-    ahead: mail_ahead(state, sender, provider, part, today, enough),
+  Tally { sent, urgent, .. } = state.tally(sender, provider, today)
+  ahead = mail_ahead(state, sender, provider, is_urgent: true, part, today, enough)
+  urgent_room = Room { allowance: state.allowance(sender, provider), sent, ahead }
+  if part.terms.is_urgent { return urgent_room }
+
+  var ordinary_room = urgent_room.for_ordinary(state.reserve(sender, provider), urgent)
+  if ahead < enough {
+    ordinary_room.ahead += mail_ahead(
+      state,
+      sender,
+      provider,
+      is_urgent: false,
+      part,
+      today,
+      enough - ahead,
+    )
   }
+
+  ordinary_room
 }
 
-// Dormant mail is ahead of nobody, and ordinary mail of no urgent part. Their rows aren't even
-// read, since a queue may be full of them.
+// The mail of one kind that's ahead of a part. Dormant mail is ahead of nobody. Its rows aren't
+// even read, since a queue may be full of them.
 fn mail_ahead(
   state: State,
   sender: Str,
   provider: Str,
+  is_urgent: Bool,
   part: Part,
   today: Date,
   enough: Backlog,
 ) -> Backlog {
   var ahead: Backlog = 0
-  for is_urgent in [true, false] {
-    is_own_kind = is_urgent == part.terms.is_urgent
-    for day in recent_call_days(state, sender, provider, is_urgent, today) {
-      var rows = state.parts.all_by(it => it.queue).under((sender, provider, is_urgent, day))
-      if is_own_kind {
-        rows = rows.before((sender, provider, is_urgent, day, part.place))
-      }
-
-      for row in take rows {
-        ahead += row.value().waiting()
-        if ahead >= enough { return ahead }
-      }
+  for day in recent_call_days(state, sender, provider, is_urgent, today) {
+    var rows = state.parts.all_by(it => it.queue).under((sender, provider, is_urgent, day))
+    if is_urgent == part.terms.is_urgent {
+      rows = rows.before((sender, provider, is_urgent, day, part.place))
     }
 
-    if is_own_kind { break }
+    for row in take rows {
+      ahead += row.value().waiting()
+      if ahead >= enough { return ahead }
+    }
   }
 
   ahead
@@ -286,7 +300,7 @@ fn release(edit state: State, sender: Str, batch: Str, provider: Str, today: Dat
   if messages == 0 { return }
 
   var tally = state.tally(sender, provider, today)
-  tally.add_sent(messages, earlier: part.portion.sent_on(today))
+  tally.add_sent(messages, earlier: part.portion.sent_on(today), part.terms.is_urgent)
   part.portion.release(today, messages)
   state.tallies.put((sender, provider, today), tally)
   state.parts.put((sender, batch, provider), part)

@@ -15,7 +15,13 @@ pub fn add_routes(edit router: http.Router<Text>) {
   router.read("GET /senders/:sender/providers/:provider/queue", show_queue)
 }
 
-pub data StandingReply is Json { provider: Text, rung: Int, allowance: Int, sent_today: Int }
+pub data StandingReply is Json {
+  provider: Text,
+  rung: Int,
+  allowance: Int,
+  sent_today: Int,
+  reserve: Int,
+}
 
 pub fn describe(state: State, sender: Str, provider: Str, today: Date) -> StandingReply {
   StandingReply {
@@ -23,6 +29,7 @@ pub fn describe(state: State, sender: Str, provider: Str, today: Date) -> Standi
     rung: state.standing(sender, provider).rung,
     allowance: state.allowance(sender, provider),
     sent_today: state.tally(sender, provider, today).sent,
+    reserve: state.reserve(sender, provider),
   }
 }
 

@@ -7,7 +7,7 @@ test "a sender's standing and queue are shown for each provider" with scenarios 
     for batch in ["c", "b", "a"] { expect ask(batch, 70).status() == 201 }
 
     expect reviewer().get("/senders/acme/providers").json_at("items")
-      == `[{"provider":"gmail","rung":1,"allowance":100,"sent_today":100}]`
+      == `[{"provider":"gmail","rung":1,"allowance":100,"sent_today":100,"reserve":0}]`
     expect reviewer().get("/senders/acme/providers/gmail/queue").json_at("batches")
       == `[{"batch":"b","messages":40,"dormant":false,"urgent":false},`
         + `{"batch":"a","messages":70,"dormant":false,"urgent":false}]`

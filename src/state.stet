@@ -5,7 +5,7 @@ import time { Date }
 import server/saved_state { Tx }
 import server/store
 import ./access
-import ./ladder { Allowance, Standing, Tally, Verdict }
+import ./ladder { Allowance, DayCount, Standing, Tally, Verdict }
 import ./portion { Count, Messages, Portion, max_messages }
 
 pub type Reason = Text
@@ -15,7 +15,15 @@ pub type Reason = Text
 pub data Decision { by: Text, at: Moment, reason: Reason }
 pub Decision is Json
 
-pub data Sender { joined_at: Moment, probation: Decision? = none, key_hash: Text? = none }
+// The share of each allowance that's kept for urgent mail.
+pub type ReservePercent = Int where 0 <= it <= 50
+
+pub data Sender {
+  joined_at: Moment,
+  probation: Decision? = none,
+  key_hash: Text? = none,
+  reserve_percent: ReservePercent = 0,
+}
 
 pub data SenderIndexes { key_hash: store.Index<Text> }
 
@@ -138,6 +146,16 @@ pub fn State.allowance(self, sender: Str, provider: Str) -> Allowance {
   ladder.allowance(@standing(sender, provider).rung, @is_on_probation(sender))
 }
 
+// How many of a day's messages are kept for urgent mail.
+pub fn State.reserve(self, sender: Str, provider: Str) -> DayCount {
+  // It's the stored percentage of the allowance, rounded down. The rules use this too.
+  spec share = @allowance(sender, provider) * (@senders.row(sender)?.reserve_percent else 0)
+  claim result * 100 <= share < (result + 1) * 100
+  claim result * 2 <= @allowance(sender, provider)
+
+  @allowance(sender, provider) * (@senders.get(sender)?.reserve_percent else 0) / 100
+}
+
 // Only the first start counts, so that a restart wakes no batch.
 pub fn State.begin_calls(edit self, today: Date) {
   if @calls_began is none { @calls_began = today }
@@ -205,6 +223,19 @@ pub fn sample_of(part: Part?, day: Date) -> Int {
   })
 
   if 25 <= sent <= max_messages { Int(sent) } else { 0 }
+}
+
+// How many of a part's messages have been permitted as urgent mail.
+pub fn urgent_of(part: Part?) -> Count {
+  if part is some(found) and found.terms.is_urgent { found.portion.permitted } else { 0 }
+}
+
+// Whether a day's urgent and ordinary mail have only grown, and any more ordinary mail leaves the
+// whole reserve.
+pub fn spares_reserve(was: Tally, tally: Tally, allowance: Allowance, reserve: DayCount) -> Bool {
+  (old_ordinary, ordinary) = (was.sent - was.urgent, tally.sent - tally.urgent)
+  tally.urgent >= was.urgent
+    and (ordinary == old_ordinary or old_ordinary < ordinary <= allowance - reserve)
 }
 
 // The tallies have grown by just as much as the parts have, in all.
@@ -441,6 +472,27 @@ pub State is saved_state.Stored {
     kept_is_in_place =
       tx.keeps_rule("a batch keeps its place and terms, and a call is dated today", is_in_place)
     proved require kept_is_in_place
+
+    urgent_is_counted = parts.all_changes(
+      before.parts,
+      ((sender, _, provider), old_part, new_part) => {
+        (was, tally) = (before.tally(sender, provider, today), after.tally(sender, provider, today))
+        urgent_of(new_part) - urgent_of(old_part) == tally.urgent - was.urgent
+      },
+    )
+
+    kept_urgent_is_counted =
+      tx.keeps_rule("a day's urgent mail is that of its urgent batches", urgent_is_counted)
+    proved require kept_urgent_is_counted
+
+    reserve_is_spared = tallies.all_changes(before.tallies, ((sender, provider, _), was, tally) => {
+      (allowance, reserve) = (before.allowance(sender, provider), before.reserve(sender, provider))
+      spares_reserve(was else Tally {}, tally else Tally {}, allowance, reserve)
+    })
+
+    kept_reserve_is_spared =
+      tx.keeps_rule("ordinary mail stays out of the reserve", reserve_is_spared)
+    proved require kept_reserve_is_spared
 
     calls_begin_once = calls_began == before.calls_began
       or (before.calls_began is none and calls_began == some(today))
