@@ -3,7 +3,7 @@
 import json { Json }
 import time { Date }
 import server/scenarios { Reply, day, kill, start }
-import ./model { Day, Entry, Model, Provider, Release, Split, Standing, Waiting, batch_name }
+import ./model { Day, Entry, Model, Provider, Release, Split, Standing, Waiting, batch_name, date }
 import ./scenes { SentEvent, mailer, pass, reviewer, with_server }
 
 with scenarios
@@ -29,7 +29,8 @@ type Few = Int where 1 <= it <= 6
 // Feedback about `count` messages in a row.
 data Burst { provider: Provider, first: BatchSize, count: Few, is_bounce: Bool }
 
-data Terms { is_urgent: Bool = false }
+// A last day is given in days from the ask.
+data Terms { is_urgent: Bool = false, last_day: Pick? = none }
 
 type Action =
   | ask(Provider, BatchSize, Terms)
@@ -78,17 +79,22 @@ fn act(edit model: Model, sender: Sender, action: Action) {
   compare(model, sender)
 }
 
+data NewBatch is Json { name: Text, messages: Map<Text, Int>, urgent: Bool, last_day: Date? }
+
 fn ask(edit model: Model, sender: Sender, sizes: [(Provider, Int)], terms: Terms) {
   batch = model.batches
   messages: Map<Text, Int> = Map.of(sizes, ((provider, size)) => (copy provider.name, size))
-  body = json.object()
-    .put("name", batch_name(batch))
-    .put("messages", messages)
-    .put("urgent", terms.is_urgent)
-    .finish()
-  reply = mailer().post("/senders/{sender.name}/batches", body)
+  last_day = terms.last_day.map(days => model.today + days)
+  new = NewBatch {
+    name: batch_name(batch),
+    messages,
+    urgent: terms.is_urgent,
+    last_day: last_day.map(it => date(it)),
+  }
+
+  reply = mailer().post("/senders/{sender.name}/batches", json.encode(new))
   expect reply.status() == 201
-  model.ask(sizes, terms.is_urgent)
+  model.ask(sizes, terms.is_urgent, last_day)
   compare_batch(model, batch, reply)
 }
 
@@ -116,7 +122,7 @@ fn compare_batch(model: Model, batch: Int, reply: Reply) {
     if not splits.has(provider.name) { continue }
 
     runs = json.decode<List<Run>>(reply.json_at("providers.{provider.name}.schedule"))
-    expect runs.flat_map(run => run.from.through(run.through).map(date => (date, run.per_day)))
+    expect runs.flat_map(run => run.from.through(run.through).map(it => (it, run.per_day)))
       == model.schedule(batch, provider)
   }
 }

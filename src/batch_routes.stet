@@ -20,11 +20,11 @@ pub fn add_routes(edit router: http.Router<Text>) {
 
 // A batch's reply reads the queue of each of its providers.
 type Sizes = Map<Name, Messages> where 1 <= it.size <= 20, "must have 1 to 20 providers"
-data NewBatch is Json { name: Name, messages: Sizes, urgent: Bool = false }
+data NewBatch is Json { name: Name, messages: Sizes, urgent: Bool = false, last_day: Date? = none }
 
 // A batch that's asked for again uses no more of the allowance, so a mailer can always retry.
 fn create(mailer: Mailer, request: Request, sender: Name, new: NewBatch) -> Response {
-  terms = Terms { is_urgent: new.urgent }
+  terms = Terms { is_urgent: new.urgent, last_day: new.last_day }
   saved = database.write(request, mailer.caller, (state, tx) => {
     _ = error.found(state.senders.get(sender))
     known = sending.parts_of(state, sender, new.name)
@@ -34,6 +34,7 @@ fn create(mailer: Mailer, request: Request, sender: Name, new: NewBatch) -> Resp
 
     if known.is_empty() {
       today = time.date(tx.now)
+      if terms.final_day() < today { fail error.bad_request("That last day has passed.") }
       sending.add_batch(edit state, sender, new.name, new.messages, tx.new_id(), today, terms)
     } else if not is_same {
       fail error.conflict("A different batch already has that name.", code: "batch_exists")
@@ -75,7 +76,8 @@ fn read_batch(request: Request, sender: Str, batch: Str) -> BatchReply {
   database.read(request, state => describe(state, sender, batch, today))
 }
 
-data BatchReply is Json { name: Text, urgent: Bool, providers: Map<Text, PartReply> }
+data BatchReply { name: Text, urgent: Bool, last_day: Date?, providers: Map<Text, PartReply> }
+BatchReply is Json { writes_null = true }
 
 data PartReply {
   messages: Int,
@@ -83,6 +85,8 @@ data PartReply {
   deferred: Int,
   canceled: Bool,
   dormant: Bool,
+  expired: Bool,
+  unscheduled: Int,
   releases: List<ReleaseReply>,
   schedule: List<RunReply>,
 }
@@ -100,15 +104,15 @@ fn describe(state: State, sender: Str, batch: Str, today: Date) -> BatchReply {
     providers[provider] = describe_part(part, state.is_dormant(part, today), room, today)
   }
 
-  BatchReply { name: batch, urgent: terms.is_urgent, providers }
+  BatchReply { name: batch, urgent: terms.is_urgent, last_day: terms.last_day, providers }
 }
 
 fn describe_part(part: Part, is_dormant: Bool, room: Room, today: Date) -> PartReply {
   claim result.permitted + result.deferred == result.messages == part.portion.whole
   claim result.permitted == part.portion.permitted
 
-  // The reply's schedule is the plan for the mail that waits, with its days counted from today.
-  spec plan = room.plan(part.waiting())
+  // The reply's schedule is the plan for the mail that fits, with its days counted from today.
+  spec plan = room.plan(room.fitting(part.waiting(today), part.terms.days_left(today)))
   claim result.schedule.size == plan.size
   claim every at, run in plan {
     shown = result.schedule[at]
@@ -117,14 +121,18 @@ fn describe_part(part: Part, is_dormant: Bool, room: Room, today: Date) -> PartR
       and shown.through.day_number() == today.day_number() + run.start + run.days - 1
   }
 
+  waiting = part.waiting(today)
+  scheduled = room.fitting(waiting, part.terms.days_left(today))
   PartReply {
     messages: part.portion.whole,
     permitted: part.portion.permitted,
     deferred: part.portion.deferred,
     canceled: part.is_canceled,
     dormant: is_dormant,
+    expired: part.is_expired(today),
+    unscheduled: waiting - scheduled,
     releases: describe_releases(part.portion),
-    schedule: room.plan(part.waiting()).map(run => describe_run(run, today)),
+    schedule: room.plan(scheduled).map(run => describe_run(run, today)),
   }
 }
 
@@ -147,5 +155,5 @@ fn describe_run(run: Run, today: Date) -> RunReply {
 }
 
 fn days_after(today: Date, days: Int) -> Date {
-  today.plus_days(days) else panic("the longest queue ends before the year 9999")
+  today.plus_days(days) else panic("a schedule stops at its final day")
 }

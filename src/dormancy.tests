@@ -24,7 +24,7 @@ test "a batch is dormant after three whole days with no call, even if the server
     start([])
     expect not is_dormant(show_batch("old"))
     pass(1m)
-    expect show_batch("old").body.contains(`"canceled":false,"dormant":true,"releases"`)
+    expect show_batch("old").body.contains(`"canceled":false,"dormant":true,"expired"`)
   })
 }
 

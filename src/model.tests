@@ -19,6 +19,8 @@ pub data Split {
   deferred: Int,
   canceled: Bool,
   dormant: Bool,
+  expired: Bool,
+  unscheduled: Int,
   releases: List<Release>,
 }
 
@@ -44,15 +46,17 @@ data Message {
   batch: Int,
   number: Int,
   is_urgent: Bool,
+  last_day: Int?,
   sent_on: Int? = none,
   is_canceled: Bool = false,
+  is_expired: Bool = false,
   is_called_today: Bool = true,
   quiet_days: Int = 0,  // the whole days that have passed with no call
   has_bounced: Bool = false,
   has_complaint: Bool = false,
 }
 
-fn Message.is_waiting(self) -> Bool { @sent_on is none and not @is_canceled }
+fn Message.is_waiting(self) -> Bool { @sent_on is none and not @is_canceled and not @is_expired }
 fn Message.is_dormant(self) -> Bool { @is_waiting() and @quiet_days >= 3 }
 
 // The sender's mail for one provider, and its place on that provider's ladder.
@@ -73,7 +77,7 @@ pub type Model {
   pub readonly batches: Int = 0,
   pub readonly history: List<Entry> = [],  // with the latest first
   pub reserve_percent: Int = 0,
-  today: Int = 0,
+  pub readonly today: Int = 0,
   lanes: List<Lane> = [Lane {}, Lane {}],  // by provider
 }
 
@@ -81,7 +85,7 @@ pub fn Model.new() -> Model { Model {} }
 
 pub fn batch_name(batch: Int) -> Text { "batch-{batch}" }
 
-fn date(day: Int) -> Date {
+pub fn date(day: Int) -> Date {
   Date { year: 2027, month: 3, day: 1 }.plus_days(day) else panic("no test is that long")
 }
 
@@ -120,6 +124,7 @@ fn Model.planned_days(self, batch: Int, provider: Provider) -> List<Int> {
         if at == loads.size { loads.push(Load {}) }
       }
 
+      if message.last_day is some(last_day) and @today + at > last_day { continue }
       if message.is_urgent { loads[at].urgent += 1 } else { loads[at].ordinary += 1 }
       if message.batch == batch { days.push(@today + at) }
     }
@@ -130,10 +135,10 @@ fn Model.planned_days(self, batch: Int, provider: Provider) -> List<Int> {
 
 // ## Changes
 
-pub fn Model.ask(edit self, sizes: [(Provider, Int)], is_urgent: Bool) {
+pub fn Model.ask(edit self, sizes: [(Provider, Int)], is_urgent: Bool, last_day: Int?) {
   for (provider, size) in sizes {
     for number in 1..=size {
-      @lanes[Int(provider)].messages.push(Message { batch: @batches, number, is_urgent })
+      @lanes[Int(provider)].messages.push(Message { batch: @batches, number, is_urgent, last_day })
     }
   }
 
@@ -203,6 +208,7 @@ pub fn Model.begin_next_day(edit self) {
     for edit message in lane.messages {
       if not message.is_called_today { message.quiet_days += 1 }
       message.is_called_today = false
+      if message.last_day == @today and message.is_waiting() { message.is_expired = true }
     }
   }
 
@@ -264,6 +270,8 @@ pub fn Model.split(self, batch: Int, provider: Provider) -> Split? {
     deferred: own.count(message => message.sent_on is none),
     canceled: first.is_canceled,
     dormant: own.any(message => message.is_dormant()),
+    expired: own.any(message => message.is_expired and not message.is_canceled),
+    unscheduled: own.count(message => message.is_waiting()) - @planned_days(batch, provider).size,
     releases,
   }
 }

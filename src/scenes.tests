@@ -49,6 +49,10 @@ pub fn ask_with(batch: Str, messages: Int, members: Str) -> Reply {
 
 pub fn ask_urgent(batch: Str, messages: Int) -> Reply { ask_with(batch, messages, `"urgent":true`) }
 
+pub fn ask_until(batch: Str, messages: Int, last_day: Str, is_urgent: Bool = false) -> Reply {
+  ask_with(batch, messages, "\"urgent\":{is_urgent},\"last_day\":\"{last_day}\"")
+}
+
 pub fn release_batch(batch: Str) -> Reply {
   mailer().post("/senders/acme/batches/{batch}/release", "")
 }

@@ -2,8 +2,7 @@
 // each kind in the order that it was asked for.
 import ./ladder { DayCount }
 
-// The most messages that a sender may have waiting at one provider. At the lowest allowance, the
-// last of them still has a date before the year 9999.
+// The most messages that a sender may have waiting at one provider.
 pub const max_waiting_messages = 100_000_000
 
 pub type Backlog = Int where 0 <= it <= max_waiting_messages
@@ -12,7 +11,7 @@ pub type Backlog = Int where 0 <= it <= max_waiting_messages
 type PerDay = Int where 1 <= it <= ladder.highest_allowance
 
 // What a batch finds at a provider today. `sent` is over `allowance` if that was lowered today.
-// `ahead` is the room that's taken by waiting mail that goes before it, and isn't dormant.
+// `ahead` is the room that's taken by the schedules of the mail that goes before it.
 pub data Room { allowance: PerDay, sent: DayCount, ahead: Size }
 
 // Each day has a slot for each message that it allows. This counts those that are spoken for, from
@@ -84,6 +83,25 @@ pub fn Room.plan(self, waiting: Backlog) -> List<Run> {
   }
 
   runs
+}
+
+// How many of `waiting` messages there's room for in the first `days` days, counting today.
+pub fn Room.fitting(self, waiting: Backlog, days: Size) -> Backlog {
+  claim result <= waiting
+
+  min(waiting, max(days * @allowance - @taken_slots(), 0))
+}
+
+// Another batch's waiting mail, which has `days` days left to go in.
+pub data Queued { place: Text, waiting: Backlog, days: Size }
+
+// The room that's left once these have had their turns. What doesn't fit in its days takes none.
+pub fn Room.behind(self, queue: [Queued]) -> Room {
+  claim result.allowance == @allowance and result.sent == @sent
+
+  var room = self
+  for mail in queue { room.ahead += room.fitting(mail.waiting, mail.days) }
+  room
 }
 
 // How many more messages the day has room for, once the mail ahead has had its turn.

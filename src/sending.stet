@@ -4,10 +4,11 @@ import time { Date }
 import ./ladder { Standing, Tally }
 import ./names { Name }
 import ./portion { Count, Messages, Portion }
-import ./schedule { Backlog, Room }
+import ./schedule { Queued, Room }
 import ./state {
   DayKey, Part, PartKey, State, Terms, awake_from, has_equal_totals, has_fair_falls,
-  keeps_place_and_dates_calls, only_adds_releases, sample_of, spares_reserve, undated, urgent_of,
+  is_sent_in_time, keeps_place_and_dates_calls, only_adds_releases, sample_of, spares_reserve,
+  undated, urgent_of,
 }
 
 // A batch's schedule takes a walk through its providers' queues, so their length is limited.
@@ -38,6 +39,7 @@ spec fn has_dated_releases(before: State, after: State, today: Date) -> Bool {
   every key: PartKey {
     only_adds_releases(before.parts.row(key), after.parts.row(key), today)
       and keeps_place_and_dates_calls(before.parts.row(key), after.parts.row(key), today)
+      and is_sent_in_time(before.parts.row(key), after.parts.row(key), today)
   }
 }
 
@@ -181,11 +183,15 @@ pub data Waiting { batch: Text, messages: Count, dormant: Bool, urgent: Bool }
 
 // The sender's batches that have mail waiting at a provider, with the next to go first.
 pub fn queue(state: State, sender: Str, provider: Str, today: Date) -> List<Waiting> {
-  rows = state.parts.all_by(it => it.queue).under((sender, provider)).to_list()
+  rows = state.parts
+    .all_by(it => it.final_day)
+    .under((sender, provider))
+    .from((sender, provider, today))
+    .to_list()
   rows.sorted_by(((_, part)) => (not part.terms.is_urgent, part.place[..])).map(((key, part)) => {
     Waiting {
       batch: key.1,
-      messages: part.waiting(),
+      messages: part.waiting(today),
       dormant: state.is_dormant(part, today),
       urgent: part.terms.is_urgent,
     }
@@ -199,7 +205,7 @@ pub fn parts_of(state: State, sender: Str, batch: Str) -> Map<Text, Part> {
 
 // What a batch's part finds at its provider today.
 pub fn room(state: State, sender: Str, provider: Str, part: Part, today: Date) -> Room {
-  room_up_to(state, sender, provider, part, today, enough: schedule.max_waiting_messages)
+  room_up_to(state, sender, provider, part, today, enough: Int.max_value())
 }
 
 // The same, but it stops counting the mail ahead once it has found `enough`.
@@ -209,31 +215,21 @@ fn room_up_to(
   provider: Str,
   part: Part,
   today: Date,
-  enough: Backlog,
+  enough: Int,
 ) -> Room {
   Tally { sent, urgent, .. } = state.tally(sender, provider, today)
-  ahead = mail_ahead(state, sender, provider, is_urgent: true, part, today, enough)
-  urgent_room = Room { allowance: state.allowance(sender, provider), sent, ahead }
+  urgent_room = Room { allowance: state.allowance(sender, provider), sent, ahead: 0 }.behind(
+    mail_ahead(state, sender, provider, is_urgent: true, part, today, enough)
+  )
   if part.terms.is_urgent { return urgent_room }
 
-  var ordinary_room = urgent_room.for_ordinary(state.reserve(sender, provider), urgent)
-  if ahead < enough {
-    ordinary_room.ahead += mail_ahead(
-      state,
-      sender,
-      provider,
-      is_urgent: false,
-      part,
-      today,
-      enough - ahead,
-    )
-  }
-
-  ordinary_room
+  more = enough - urgent_room.ahead
+  urgent_room.for_ordinary(state.reserve(sender, provider), urgent)
+    .behind(mail_ahead(state, sender, provider, is_urgent: false, part, today, enough: more))
 }
 
-// The mail of one kind that's ahead of a part. Dormant mail is ahead of nobody. Its rows aren't
-// even read, since a queue may be full of them.
+// The mail of one kind that's ahead of a part, with the next to go first. Dormant and expired mail
+// is ahead of nobody. Its rows aren't even read, since there may be a great many.
 fn mail_ahead(
   state: State,
   sender: Str,
@@ -241,26 +237,29 @@ fn mail_ahead(
   is_urgent: Bool,
   part: Part,
   today: Date,
-  enough: Backlog,
-) -> Backlog {
-  var ahead: Backlog = 0
-  for day in recent_call_days(state, sender, provider, is_urgent, today) {
+  enough: Int,
+) -> List<Queued> {
+  var ahead = List<Queued>(), found = 0
+  for day in recent_days(state, sender, provider, is_urgent, today) {
     var rows = state.parts.all_by(it => it.queue).under((sender, provider, is_urgent, day))
     if is_urgent == part.terms.is_urgent {
       rows = rows.before((sender, provider, is_urgent, day, part.place))
     }
 
-    for row in take rows {
-      ahead += row.value().waiting()
-      if ahead >= enough { return ahead }
+    while found < enough and rows.next() is some(row) {
+      other = row.value()
+      waiting = other.waiting(today)
+      ahead.push(Queued { place: other.place, waiting, days: other.terms.days_left(today) })
+      found += waiting
     }
   }
 
+  ahead.sort_by(mail => mail.place[..])
   ahead
 }
 
-// The days under which a queue may have mail of one kind that isn't dormant.
-fn recent_call_days(
+// The days under which a queue may have mail of one kind that isn't dormant or expired.
+fn recent_days(
   state: State,
   sender: Str,
   provider: Str,
@@ -274,7 +273,7 @@ fn recent_call_days(
   loop {
     rows = state.parts.all_by(it => it.queue).under((sender, provider, is_urgent))
     [part] = rows.after((sender, provider, is_urgent, last)).limit(1).values() else return days
-    last = part.called_on
+    last = part.queue_day()
     days.push(last)
   }
 }
@@ -296,7 +295,7 @@ fn release(edit state: State, sender: Str, batch: Str, provider: Str, today: Dat
 
   // Nothing goes from behind a whole day's mail, so the rest of the queue makes no difference.
   enough = state.allowance(sender, provider)
-  messages = room_up_to(state, sender, provider, part, today, enough).permits(part.waiting())
+  messages = room_up_to(state, sender, provider, part, today, enough).permits(part.waiting(today))
   if messages == 0 { return }
 
   var tally = state.tally(sender, provider, today)

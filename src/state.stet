@@ -47,7 +47,17 @@ pub type Entry =
 pub Entry is Json { tag = :member("type") }
 
 // What an ask says of its whole batch.
-pub data Terms { is_urgent: Bool = false }
+pub data Terms { is_urgent: Bool = false, last_day: Date? = none }
+
+// Dates stop here, so even the schedule of a batch with no last day has to.
+const last_date = Date { year: 9999, month: 12, day: 31 }
+
+pub fn Terms.final_day(self) -> Date { @last_day else last_date }
+
+// How many days are left for its mail to go, counting today.
+pub fn Terms.days_left(self, today: Date) -> Size {
+  max(@final_day().day_number() - today.day_number() + 1, 0)
+}
 
 // A batch has a part for each of its providers. `place` orders it among the sender's other batches.
 pub data Part {
@@ -61,9 +71,28 @@ pub data Part {
 // Stands for the day of a call that was made before calls were recorded.
 pub const undated = Date { year: 0, month: 1, day: 1 }
 
-// How many of its messages are in line to be sent. A canceled batch's stay deferred for good.
-pub fn Part.waiting(self) -> Count {
+// How many of its messages are waiting or expired. A canceled batch's are neither.
+fn Part.outstanding(self) -> Count {
   if @is_canceled { 0 } else { @portion.deferred }
+}
+
+pub fn Part.is_expired(self, today: Date) -> Bool {
+  // Some of its mail is left, and the midnight that ends its last day has come.
+  spec is_over = @terms.last_day is some(day) and today.start_of_day() >= day.start_of_day() + 24h
+  claim result == (@portion.deferred > 0 and not @is_canceled and is_over)
+
+  @outstanding() > 0 and today > @terms.final_day()
+}
+
+// How many of its messages are in line to be sent. Canceled and expired ones stay deferred.
+pub fn Part.waiting(self, today: Date) -> Count {
+  if @is_expired(today) { 0 } else { @outstanding() }
+}
+
+// The day that the queue's index has it under. That's the day of its latest call, or an earlier one
+// if it will expire before it's dormant. Either way it's ahead of others just while this is recent.
+pub fn Part.queue_day(self) -> Date {
+  if @terms.last_day is some(day) { min(@called_on, awake_from(day)) } else { @called_on }
 }
 
 pub type PartKey = (Text, Text, Text)  // sender, batch and provider
@@ -79,18 +108,21 @@ pub Kind is Json
 pub data Report { kind: Kind, counted_in: DayKey }
 
 pub data PartIndexes {
-  // By sender, provider, urgency, day of the latest call and place, so a walk can leave out
-  // ordinary or dormant mail.
+  // By sender, provider, urgency, `queue_day` and place, so a walk can leave out ordinary, dormant
+  // or expired mail.
   queue: store.Index<(Text, Text, Bool, Date, Text)>,
   backlog: store.Index<(Text, Text)>,  // a queue's totals, by sender and provider
+  final_day: store.Index<(Text, Text, Date)>,
 }
 
 pub PartIndexes is store.Indexes<PartKey, Part> {
   fn add_keys(edit self, key: PartKey, part: Part) {
     (sender, _, provider) = key
-    if part.waiting() == 0 { return }
-    @queue.add((sender, provider, part.terms.is_urgent, part.called_on, part.place))
-    @backlog.add_amount((sender, provider), part.waiting())
+    messages = part.outstanding()
+    if messages == 0 { return }
+    @queue.add((sender, provider, part.terms.is_urgent, part.queue_day(), part.place))
+    @backlog.add_amount((sender, provider), messages)
+    @final_day.add((sender, provider, part.terms.final_day()))
   }
 }
 
@@ -177,12 +209,13 @@ pub fn State.is_dormant(self, part: Part, today: Date) -> Bool {
   spec latest = if part.called_on == undated { @calls_began } else { some(part.called_on) }
   spec is_forgotten =
     latest is some(day) and today.start_of_day() - (day.start_of_day() + 24h) >= 72h
-  claim result == (part.portion.deferred > 0 and not part.is_canceled and is_forgotten)
+  spec waits = part.portion.deferred > 0 and not part.is_canceled and not part.is_expired(today)
+  claim result == (waits and is_forgotten)
 
   // A mailer that calls every day never finds its batch dormant.
   claim if latest is some(day) and today.day_number() <= day.day_number() + 1 { not result }
 
-  part.waiting() > 0 and not @is_recent(part.called_on, today)
+  part.waiting(today) > 0 and not @is_recent(part.called_on, today)
 }
 
 // A page's cursor shows an entry's id, so each sender's entries are numbered on their own. An id
@@ -210,6 +243,12 @@ pub fn keeps_place_and_dates_calls(old_part: Part?, new_part: Part?, day: Date) 
   was = old_part else return part.called_on == day
   is_uncalled = part.called_on == was.called_on and part.portion.permitted == was.portion.permitted
   part.place == was.place and part.terms == was.terms and (is_uncalled or part.called_on == day)
+}
+
+// Whether a part has been permitted no more, or else `day` isn't after its last day.
+pub fn is_sent_in_time(old_part: Part?, new_part: Part?, day: Date) -> Bool {
+  (new_part?.portion.permitted else 0) == (old_part?.portion.permitted else 0)
+    or not (new_part?.terms.last_day is some(last_day) and day > last_day)
 }
 
 // What a part adds to a day's sample. It's written apart from `Tally.add_sent` and
@@ -472,6 +511,11 @@ pub State is saved_state.Stored {
     kept_is_in_place =
       tx.keeps_rule("a batch keeps its place and terms, and a call is dated today", is_in_place)
     proved require kept_is_in_place
+
+    is_in_time =
+      parts.all_changes(before.parts, (_, was, part) => is_sent_in_time(was, part, today))
+    kept_is_in_time = tx.keeps_rule("nothing is permitted after its last day", is_in_time)
+    proved require kept_is_in_time
 
     urgent_is_counted = parts.all_changes(
       before.parts,

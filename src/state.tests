@@ -222,6 +222,18 @@ test "a batch keeps its place and terms, and a call is dated today" {
   }
 }
 
+test "a batch keeps its last day, and nothing is permitted after it" {
+  var before = sample_state()
+  terms = Terms { last_day: each(none, sent_on, march(2), sent_on.plus_days(-1)) }
+  before.parts.put(("acme", "b", "gmail"), Part { place: "b", portion: Portion(100), terms })
+  is_late = terms.last_day is some(day) and day < sent_on
+  expect broken_by(before, 23h, state => state.send("b", 1, sampled: 0))
+    == if is_late { "nothing is permitted after its last day" } else { "" }
+
+  expect broken(state => state.edit_part(part => { part.terms.last_day = march(9) }))
+    .contains("terms")
+}
+
 test "no batch is stored or permitted more without a call" {
   var before = State {}
   if each(false, true) { before.set_releases([], sent_on) }

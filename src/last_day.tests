@@ -1,0 +1,122 @@
+// Scenes in which a batch's mail is only worth sending until some day.
+import server/scenarios { Reply, day, kill, move_clock, start }
+import ./scenes {
+  ask, ask_until, ask_with, cancel_batch, mailer, pass, queue, release_batch, schedule, set_reserve,
+  show_batch, split, with_acme,
+}
+
+with scenarios
+
+fn unscheduled(reply: Reply) -> Int { reply.int_at("providers.gmail.unscheduled") }
+fn is_expired(reply: Reply) -> Bool { reply.json_at("providers.gmail.expired") == "true" }
+
+test "a schedule stops at the last day, and what still waits expires at the next midnight" {
+  with_acme(() => {
+    sale = ask_until("sale", 1_000, "2027-03-03")
+    expect sale.body.starts_with(
+      `{"name":"sale","urgent":false,"last_day":"2027-03-03","providers"`
+    )
+    expect split(sale) == (100, 900) and unscheduled(sale) == 700
+    expect schedule(sale) == ["100 on 2027-03-02 to 2027-03-03"]
+    next = ask("next", 150)
+    expect next.json_at("last_day") == "null"
+    expect schedule(next) == ["100 on 2027-03-04", "50 on 2027-03-05"]
+    flash = ask_until("flash", 10, "2027-03-02")
+    expect flash.status() == 201 and schedule(flash).is_empty() and unscheduled(flash) == 10
+
+    pass(day * 2 + 14h + 59m)
+    last = release_batch("sale")
+    expect last.json_at("providers.gmail.releases.1")
+      == `{"day":"2027-03-03","first":101,"last":200}`
+    expect unscheduled(last) == 800 and not is_expired(last)
+
+    pass(1m)
+    late = release_batch("sale")
+    expect late.status() == 200 and split(late) == (200, 800) and schedule(late).is_empty()
+    expect late.body.contains(`"dormant":false,"expired":true,"unscheduled":0,"releases"`)
+    expect queue() == `[{"batch":"next","messages":150,"dormant":false,"urgent":false}]`
+    expect split(release_batch("next")) == (100, 50)
+    expect scenes.send_feedback("sale", "complaint", [150]).text_at("outcomes.0") == "counted"
+    days = scenes.gmail_days()
+    expect days.text_at("items.1.day") == "2027-03-03" and days.int_at("items.1.complaints") == 1
+  })
+}
+
+test "unscheduled urgent mail takes no ordinary room, and a last day never changes" {
+  with_acme(() => {
+    expect set_reserve(20).status() == 200 and split(ask("news", 300)) == (80, 220)
+    alert = ask_until("alert", 500, "2027-03-03", is_urgent: true)
+    expect split(alert) == (20, 480) and unscheduled(alert) == 280
+    expect schedule(alert) == ["100 on 2027-03-02 to 2027-03-03"]
+    expect schedule(show_batch("news")) == ["80 on 2027-03-04 to 2027-03-05", "60 on 2027-03-06"]
+
+    pass(day * 3)
+    again = ask_until("alert", 500, "2027-03-03", is_urgent: true)
+    expect again.status() == 200 and is_expired(again)
+    for members in [
+      `"last_day":"2027-03-03"`,
+      `"urgent":true`,
+      `"urgent":true,"last_day":"2027-03-09"`,
+      `"urgent":true,"last_day":"2027-03-02"`,
+    ] {
+      expect ask_with("alert", 500, members).text_at("error") == "batch_exists"
+    }
+
+    expect ask_with("news", 300, `"urgent":false,"last_day":null`).status() == 200
+    expect ask_until("news", 300, "9999-12-31").text_at("error") == "batch_exists"
+  })
+}
+
+test "a new batch's last day has to be a date that hasn't passed" {
+  with_acme(() => {
+    for last_day in [
+      "2027-02-28", "0000-01-01", "2027-04-31", "2027-3-9", "20270309", "2027-03-09T00:00:00Z", "",
+      " 2027-03-09", "10000-01-01",
+    ] {
+      expect ask_until("bad", 1, last_day).status() == 400
+    }
+
+    expect ask_with("bad", 1, `"last_day":20270309`).status() == 400
+    expect show_batch("bad").status() == 404
+    expect split(ask_until("today", 101, "2027-03-01")) == (100, 1)
+    expect schedule(ask_until("far", 1, "9999-12-31")) == ["1 on 2027-03-02"]
+  })
+}
+
+test "unscheduled mail keeps its place, and takes room that opens" {
+  with_acme(() => {
+    expect split(ask("first", 300)) == (100, 200)
+    expect unscheduled(ask_until("sale", 150, "2027-03-02")) == 150
+    expect schedule(ask("later", 50)) == ["50 on 2027-03-04"]
+    pass(day)
+    expect cancel_batch("first").status() == 200
+    expect split(release_batch("later")) == (0, 50) and split(release_batch("sale")) == (100, 50)
+  })
+}
+
+test "mail expires though the server was down, but only where it waits and isn't canceled" {
+  with_acme(() => {
+    body = `{"name":"sale","messages":{"gmail":2000,"yahoo":100},"last_day":"2027-03-06"}`
+    expect mailer().post("/senders/acme/batches", body).status() == 201
+    pass(day * 5)
+    expect show_batch("sale").body.contains(`"dormant":true,"expired":false,"unscheduled":1650`)
+
+    kill()
+    move_clock(day)
+    start([])
+    sale = show_batch("sale")
+    expect sale.body.count(`"dormant":false`) == 2 and is_expired(sale) and queue() == "[]"
+    expect sale.json_at("providers.yahoo.expired") == "false"
+    expect cancel_batch("sale").body.contains(`"canceled":true,"dormant":false,"expired":false`)
+  })
+}
+
+test "mail that's too far back to have a date is unscheduled" {
+  with_acme(() => {
+    expect set_reserve(50).status() == 200 and scenes.probation("impose").status() == 200
+    replies = List.filled_by(10, i => ask("batch-{i}", 10_000_000))
+    expect replies.all(reply => reply.status() == 201)
+    expect unscheduled(replies[6]) == 0 and schedule(replies[7])[0].ends_with("to 9999-12-31")
+    expect schedule(replies[9]).is_empty() and unscheduled(replies[9]) == 10_000_000
+  })
+}
