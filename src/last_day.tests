@@ -1,8 +1,8 @@
 // Scenes in which a batch's mail is only worth sending until some day.
 import server/scenarios { Reply, day, kill, move_clock, start }
 import ./scenes {
-  ask, ask_until, ask_with, cancel_batch, mailer, pass, queue, release_batch, schedule, set_reserve,
-  show_batch, split, with_acme,
+  ask, ask_until, ask_urgent, ask_with, cancel_batch, mailer, pass, queue, release_batch, schedule,
+  set_reserve, show_batch, split, with_acme,
 }
 
 with scenarios
@@ -108,6 +108,49 @@ test "mail expires though the server was down, but only where it waits and isn't
     expect sale.body.count(`"dormant":false`) == 2 and is_expired(sale) and queue() == "[]"
     expect sale.json_at("providers.yahoo.expired") == "false"
     expect cancel_batch("sale").body.contains(`"canceled":true,"dormant":false,"expired":false`)
+  })
+}
+
+test "unscheduled batches count toward a queue's limit until they expire" {
+  set_time_limit(5m)
+  with_acme(() => {
+    expect set_reserve(20).status() == 200
+    for i in 0..1_000 {
+      expect ask_until("batch-{i}", 500, "2027-03-01").status() == 201
+    }
+
+    reset = ask_urgent("reset", 1)
+    expect reset.status() == 201 and split(reset) == (1, 0)
+    refused = ask_urgent("codes", 130)
+    expect refused.status() == 409 and refused.text_at("error") == "queue_full"
+
+    kill()
+    move_clock(day)
+    start([])
+    expect queue() == "[]"
+    codes = ask_urgent("codes", 130)
+    expect codes.status() == 201 and split(codes) == (100, 30)
+    expect schedule(codes) == ["30 on 2027-03-03"]
+  })
+}
+
+test "unscheduled messages count too, and wait again if the clock is set back" {
+  with_acme(() => {
+    expect set_reserve(20).status() == 200
+    for i in 0..10 {
+      expect ask_until("sale-{i}", 10_000_000, "2027-03-01").status() == 201
+    }
+
+    expect ask("news", 81).text_at("error") == "queue_full"
+
+    pass(day)
+    for i in 0..10 { expect ask("news-{i}", 10_000_000).status() == 201 }
+    expect ask("more", 81).text_at("error") == "queue_full" and ask("more", 80).status() == 201
+
+    pass(-day)
+    expect unscheduled(show_batch("sale-9")) == 10_000_000 and unscheduled(show_batch("more")) == 0
+    expect ask("another", 1).text_at("error") == "queue_full"
+    expect split(ask_urgent("reset", 1)) == (1, 0)
   })
 }
 

@@ -4,15 +4,13 @@ import time { Date }
 import ./ladder { Standing, Tally }
 import ./names { Name }
 import ./portion { Count, Messages, Portion }
+import ./queue_limits
 import ./schedule { Queued, Room }
 import ./state {
   DayKey, Part, PartKey, State, Terms, awake_from, has_equal_totals, has_fair_falls,
   is_sent_in_time, keeps_place_and_dates_calls, only_adds_releases, sample_of, spares_reserve,
   undated, urgent_of,
 }
-
-// A batch's schedule takes a walk through its providers' queues, so their length is limited.
-const max_waiting_batches = 1_000
 
 // No standing has changed, and no tally except by more mail today within the allowance, of which
 // none that's ordinary is from the reserve.
@@ -122,7 +120,7 @@ pub fn add_batch(
     }
 
     release(edit state, sender, batch, provider, today)
-    check_queue(state, sender, provider)
+    queue_limits.check(state, (sender, batch, provider), today)
   }
 }
 
@@ -169,14 +167,6 @@ pub fn cancel_batch(edit state: State, sender: Str, batch: Str) {
 
 pub fn check_batch(state: State, sender: Str, batch: Str) {
   if state.parts.count_under((sender, batch)) == 0 { fail error.not_found() }
-}
-
-fn check_queue(state: State, sender: Str, provider: Str) {
-  batches = state.parts.count_by(it => it.backlog, (sender, provider))
-  messages = state.parts.sum_by(it => it.backlog, (sender, provider))
-  if batches > max_waiting_batches or messages > schedule.max_waiting_messages {
-    fail error.conflict("Too much of this sender's mail is already waiting.", code: "queue_full")
-  }
 }
 
 pub data Waiting { batch: Text, messages: Count, dormant: Bool, urgent: Bool }

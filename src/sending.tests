@@ -70,6 +70,33 @@ test "a change reads no other batch that's dormant" {
   }
 }
 
+test "a change reads no other batch that has expired, even one that was called since" {
+  var opened = saved_state_disk.open_in(database, "data")
+  with saved_state.Store = edit opened {
+    for batch, is_urgent in Map.of_pairs([("a-unreadable", false), ("b-unreadable", true)]) {
+      database.change(rules.no_caller(), (state, tx) => {
+        today = time.date(tx.now)
+        state.ask(batch, 170, today, Terms { is_urgent, last_day: today })
+      })
+    }
+
+    _ = tasks.sleep(24h)
+    database.change(rules.no_caller(), (state, tx) => {
+      release_batch(edit state, "acme", "a-unreadable", time.date(tx.now))
+    })
+  }
+
+  opened.fail_reads("unreadable")
+  with saved_state.Store = edit opened {
+    permitted = database.change(rules.no_caller(), (state, tx) => {
+      state.ask("c", 170, time.date(tx.now))
+      state.parts.get(("acme", "c", "gmail"))?.portion.permitted
+    })
+
+    expect permitted == some(100)
+  }
+}
+
 test "a change for urgent mail reads no ordinary batch" {
   var opened = saved_state_disk.open_in(database, "data")
   with saved_state.Store = edit opened {

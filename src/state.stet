@@ -111,8 +111,13 @@ pub data PartIndexes {
   // By sender, provider, urgency, `queue_day` and place, so a walk can leave out ordinary, dormant
   // or expired mail.
   queue: store.Index<(Text, Text, Bool, Date, Text)>,
-  backlog: store.Index<(Text, Text)>,  // a queue's totals, by sender and provider
+
+  // A queue's totals, by sender and provider. They include expired mail, since no row changes when
+  // it expires, so the next three total the mail by when it does.
+  backlog: store.Index<(Text, Text)>,
   final_day: store.Index<(Text, Text, Date)>,
+  last_month: store.Index<(Text, Text, Int, Int)>,
+  last_year: store.Index<(Text, Text, Int)>,
 }
 
 pub PartIndexes is store.Indexes<PartKey, Part> {
@@ -122,7 +127,11 @@ pub PartIndexes is store.Indexes<PartKey, Part> {
     if messages == 0 { return }
     @queue.add((sender, provider, part.terms.is_urgent, part.queue_day(), part.place))
     @backlog.add_amount((sender, provider), messages)
-    @final_day.add((sender, provider, part.terms.final_day()))
+    @final_day.add_amount((sender, provider, part.terms.final_day()), messages)
+    if part.terms.last_day is some(day) {
+      @last_month.add_amount((sender, provider, day.year, day.month), messages)
+      @last_year.add_amount((sender, provider, day.year), messages)
+    }
   }
 }
 
