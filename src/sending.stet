@@ -256,6 +256,10 @@ fn recent_days(
   is_urgent: Bool,
   today: Date,
 ) -> List<Date> {
+  // Most queues have no urgent mail, and one look costs less than one for each day.
+  any_rows = state.parts.all_by(it => it.queue).under((sender, provider, is_urgent))
+  if is_urgent and any_rows.limit(1).keys().is_empty() { return [] }
+
   var days = awake_from(today).through(today), last = today
   if state.is_recent(undated, today) { days.push(undated) }
 
