@@ -1,5 +1,6 @@
 #!/usr/bin/env python3
 """Fills one sender's queues at 20 providers, and checks that its writes don't hold up another's."""
+import datetime
 import http.client
 import json
 import os
@@ -9,6 +10,7 @@ import time
 from concurrent.futures import ThreadPoolExecutor
 
 TOKEN = secrets.token_hex(16)
+TODAY = datetime.datetime.now(datetime.timezone.utc).date()
 SIZES = {f"p{number}": 1000 for number in range(20)}
 
 
@@ -23,7 +25,10 @@ def post(path, status, body=None):
 
 
 def ask(number, status=201):
-    post("/senders/busy/batches", status, {"name": f"b{number}", "messages": SIZES})
+    """A third of the batches are urgent, and every other one has a last day of its own."""
+    last_day = str(TODAY + datetime.timedelta(days=2 + number * 5)) if number % 2 else None
+    terms = {"urgent": number % 3 == 0, "last_day": last_day}
+    post("/senders/busy/batches", status, {"name": f"b{number}", "messages": SIZES} | terms)
 
 
 def check_others_go_on(write):

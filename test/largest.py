@@ -30,8 +30,9 @@ def call(method, path, status, body=None):
     return reply
 
 
-def ask(name, providers, size, status=201):
-    return call("POST", BATCHES, status, {"name": name, "messages": dict.fromkeys(providers, size)})
+def ask(name, providers, size, status=201, **terms):
+    body = {"name": name, "messages": dict.fromkeys(providers, size)}
+    return call("POST", BATCHES, status, body | terms)
 
 
 def complain():
@@ -67,6 +68,15 @@ try:
     call("POST", f"{BATCHES}/last/release", 200)
     call("POST", f"{BATCHES}/last/cancel", 200)
     ask("one-more", PROVIDERS[:1], 1)
+
+    # Half of the lowest allowance doesn't get through a full queue by the last date there is.
+    call("POST", f"{BATCHES}/one-more/cancel", 200)
+    call("POST", f"/senders/{SENDER}/reserve", 200, {"percent": 50})
+    part = call("GET", f"{BATCHES}/batch-997", 200)["providers"][PROVIDERS[0]]
+    assert (part["schedule"], part["unscheduled"]) == ([], 90_000)
+    urgent = ask("urgent", PROVIDERS, 180_100, urgent=True, last_day="9999-12-31")["providers"]
+    assert all(part["schedule"][0]["per_day"] == 50 for part in urgent.values())
+    assert all(part["unscheduled"] == 0 for part in urgent.values())
 
     server.terminate()
     assert server.wait(30) == 0, "the server didn't stop cleanly"
