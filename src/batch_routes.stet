@@ -121,8 +121,16 @@ fn describe_part(part: Part, is_dormant: Bool, room: Room, today: Date) -> PartR
       and shown.through.day_number() == today.day_number() + run.start + run.days - 1
   }
 
+  // The schedule and the unscheduled mail cover all that waits, and no date is past the last day.
+  claim result.unscheduled >= 0
+  claim result.unscheduled + plan.sum(run => run.days * run.per_day) == part.waiting(today)
+  claim if part.terms.last_day is some(last_day) {
+    every shown in result.schedule { shown.through.day_number() <= last_day.day_number() }
+  }
+
   waiting = part.waiting(today)
   scheduled = room.fitting(waiting, part.terms.days_left(today))
+  proof schedule.no_run_ends_late(room, waiting, part.terms.days_left(today))
   PartReply {
     messages: part.portion.whole,
     permitted: part.portion.permitted,

@@ -99,6 +99,13 @@ pub data Queued { place: Text, waiting: Backlog, days: Size }
 pub fn Room.behind(self, queue: [Queued]) -> Room {
   claim result.allowance == @allowance and result.sent == @sent
 
+  // Even unscheduled mail keeps its place: later mail gets none of today's room while it waits.
+  spec total = queue.sum(mail => mail.waiting)
+  claim @ahead <= result.ahead <= @ahead + total
+  claim if queue.all(mail => mail.days >= 1) {
+    result.ahead == @ahead + total or result.taken_slots() >= @allowance
+  }
+
   var room = self
   for mail in queue { room.ahead += room.fitting(mail.waiting, mail.days) }
   room
@@ -137,6 +144,16 @@ pub fn Room.for_ordinary(self, reserve: DayCount, urgent_sent: DayCount) -> Room
 // A schedule has as much for today as a release would permit.
 pub proof fn today_goes_as_planned(room: Room, waiting: Backlog) {
   claim planned_on(room.plan(waiting), 0) == room.permits(waiting)
+}
+
+// A last day cuts a schedule off, and changes nothing of it until then.
+pub proof fn a_schedule_stops_at_its_last_day(room: Room, waiting: Backlog, days: Size, day: Int) {
+  claim planned_on(room.plan(room.fitting(waiting, days)), day)
+    == if day < days { planned_on(room.plan(waiting), day) } else { 0 }
+}
+
+pub proof fn no_run_ends_late(room: Room, waiting: Backlog, days: Size) {
+  claim every run in room.plan(room.fitting(waiting, days)) { run.start + run.days <= days }
 }
 
 // A batch is never told to use the room of one that's ahead of it, or to go before it.
