@@ -67,6 +67,8 @@ test "a sender's rises don't tell what days another had due, even after an outag
     neighbor = register_with_key("acm")
     _ = worlds.secretly(owner: reviewer(), outsiders: [neighbor], () => {
       expect scenes.register("acme").status() == 201
+      expect scenes.set_reserve(20).status() == 200
+      expect scenes.ask_until("b", 200, "2027-03-03", is_urgent: true).status() == 201
       first_day("acme")
     })
 

@@ -57,3 +57,15 @@ test "an older batch counts as called on the day that this version first runs" w
     expect split(release_batch("old")) == (40, 9_960)
   })
 }
+
+test "an older batch is ordinary, with no last day" with scenarios {
+  scenarios.run(either_build, autostart: false, settings: scenes.staff_settings(), () => {
+    expect scenarios.start_command("old").wait_for_exit(10s) == 0
+    start([])
+    again = ask("old", 10_000)
+    expect again.status() == 200 and again.body.contains(`"urgent":false,"last_day":null`)
+    expect scenes.queue() == `[{"batch":"old","messages":10000,"dormant":false,"urgent":false}]`
+    expect split(scenes.ask_urgent("reset", 1)) == (1, 0)
+    expect split(release_batch("old")) == (99, 9_901)
+  })
+}
