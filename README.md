@@ -10,9 +10,9 @@ An HTTP service that raises or lowers each sender's daily email allowance at eac
 
 Those two settings are lists of `name:token`, separated by commas. It listens on `HOST` and `PORT` (127.0.0.1:8080), and keeps its data in the folder `DATA` (data). Set `HOSTS` to the names that it's called by.
 
-- **Keep the clock right, because it's trusted.** If it's set ahead, days are judged early and batches go dormant early. A sender that moves meanwhile can't rise again until that date really comes, and nobody can reset a standing. A batch that's called meanwhile stays awake until after that date, unless it's called again.
+- **Keep the clock right, because it's trusted.** If it's set ahead, days are judged early, and batches go dormant and expire early. A sender that moves meanwhile can't rise again until that date really comes, and nobody can reset a standing. A batch that's called meanwhile stays awake until after that date, unless it's called again.
 - **An outage counts as time for feedback.** After a long one, a day can earn a rise before the mailers deliver the feedback that they held, and only a fall takes a rise back.
-- **Back up `DATA` before you upgrade from a version without dormant batches,** which won't start on the data afterward. Its batches count as called on the day that this version first runs.
+- **Back up `DATA` before you upgrade from a version without urgent batches,** which won't start on the data afterward. The first start rebuilds the queues' indexes. If that version had no dormant batches either, its batches count as called on that day.
 
 To register a sender and ask for a batch:
 
@@ -21,8 +21,9 @@ To register a sender and ask for a batch:
     api $MAILER /senders/acme/batches --json '{"name":"spring","messages":{"gmail":330}}'
 
 ```json
-{"name": "spring", "providers": {"gmail": {
-  "messages": 330, "permitted": 100, "deferred": 230, "canceled": false, "dormant": false,
+{"name": "spring", "urgent": false, "last_day": null, "providers": {"gmail": {
+  "messages": 330, "permitted": 100, "deferred": 230,
+  "canceled": false, "dormant": false, "expired": false, "unscheduled": 0,
   "releases": [{"day": "2027-01-06", "first": 1, "last": 100}],
   "schedule": [{"from": "2027-01-07", "through": "2027-01-08", "per_day": 100},
                {"from": "2027-01-09", "through": "2027-01-09", "per_day": 30}]}}}
@@ -36,6 +37,17 @@ The mailer numbers a batch's messages for each provider from 1, and sends those 
     api $MAILER /senders/acme/batches/spring/feedback --json '{"events":[{"provider":"gmail","message":7,"kind":"complaint"}]}'
     api $REVIEWER /senders/acme/probation/impose --json '{"reason":"Bought a list"}'
 
+### Getting a password reset through
+
+Set a reserve before the newsletter is asked for, so that it can't spend the whole day's allowance. Then ask for the reset as urgent.
+
+    api $MAILER /senders --json '{"name":"shop"}'
+    api $MAILER /senders/shop/reserve --json '{"percent":20}'
+    api $MAILER /senders/shop/batches --json '{"name":"news","messages":{"gmail":50000}}'
+    api $MAILER /senders/shop/batches --json '{"name":"reset-1","messages":{"gmail":1},"urgent":true}'
+
+`news` is permitted 80 of the day's 100, and `reset-1` is permitted at once. With no reserve it would be first in line, but for tomorrow. If a late reset is of no use, also give today's date as its `"last_day"`.
+
 ## Routes
 
 Staff are mailers and reviewers, and `…` stands for `/senders/:sender`.
@@ -44,14 +56,15 @@ Staff are mailers and reviewers, and `…` stands for `/senders/:sender`.
 |-|-|-|
 | `POST /senders`, `GET /senders` | staff | Registers a sender, or lists them |
 | `POST …/key` | staff | Issues the sender's read-only bearer key, in place of any earlier one |
-| `POST …/batches` | mailer | Splits a new batch into permitted and deferred parts |
+| `POST …/reserve` | staff | Sets the `percent` of each allowance that's kept for urgent mail, from 0 to 50 |
+| `POST …/batches` | mailer | Splits a new batch into permitted and deferred parts. It may be `urgent`, and have a `last_day` |
 | `POST …/batches/:batch/release` | mailer | Wakes the batch if it's dormant, and permits what may go today of the remainder |
 | `POST …/batches/:batch/cancel` | staff | Takes the remainder out of the queue |
 | `POST …/batches/:batch/feedback` | mailer | Takes events of kind `bounce` or `complaint`. Each is `counted`, `duplicate` or `not_sent` |
 | `POST …/probation/impose`, `…/probation/lift` | reviewer | Each takes a `reason` |
-| `GET …`, `…/history` | staff, that sender | Its probation, and every rise, fall and decision |
+| `GET …`, `…/history` | staff, that sender | Its probation and reserve, and every rise, fall and decision |
 | `GET …/batches/:batch` | staff, that sender | The batch, with its schedule as of now |
-| `GET …/providers`, `…/providers/:provider` | staff, that sender | The rung, the allowance and today's mail |
+| `GET …/providers`, `…/providers/:provider` | staff, that sender | The rung, the allowance, today's mail and the reserve in messages |
 | `GET …/providers/:provider/days`, `…/providers/:provider/queue` | staff, that sender | How each day fared, and the batches that wait |
 
 Lists other than the queue are `{"items": […], "next": …}`, and take `?limit=` and `?from=NEXT`. An error is `{"error": CODE, "message": …}`.
@@ -60,7 +73,7 @@ A batch has up to 20 providers, with 10 million messages for each, and feedback 
 
 ## The ladder
 
-The allowances are 50, 100, 250, 500, 1,000, 2,500 and so on, up to 1,000,000 for each UTC day. A sender starts at 100 at each provider. Waiting mail goes in the order that it was asked for.
+The allowances are 50, 100, 250, 500, 1,000, 2,500 and so on, up to 1,000,000 for each UTC day. A sender starts at 100 at each provider. Urgent mail goes before ordinary mail, and each kind in the order that it was asked for.
 
 - **A rise.** A day is judged 72 hours after it ends. Its *sample* is the mail of the batches that each sent at least 25 messages to that provider on that day. It earns one rung if the sample is at least half the allowance, the day's bounces are at most 2% of the sample and its complaints at most 0.1%, and the sender hasn't moved on that ladder since. History dates it 00:00 UTC of the day when it's made.
 - **A fall.** A day costs one rung as soon as 5% of its mail has bounced (and at least 5 messages), or 0.3% has drawn complaints (and at least 2). If it had earned a rise, it costs two.
@@ -74,12 +87,23 @@ A batch is *called* when it's first asked for, and by each release, even one tha
 - It stays deferred, keeps its place, and counts toward the queue's limits. The batch can be canceled, and takes feedback. Its own schedule is the one that it would have if it were awake, so it may overlap others'.
 - A release wakes it in its old place, and permits what it may then have of today's remaining room. What others were permitted meanwhile stands, but their waiting mail is behind it again.
 
+## Urgent mail, the reserve and a last day
+
+A batch's urgency and last day cover all of its providers, and never change.
+
+- **Urgent mail** is ahead of all ordinary mail, and may use the whole allowance. Dormancy, the queue's limits, probation and the ladder treat both kinds alike. So a full queue refuses an urgent batch that can't all go now.
+- **The reserve** is a percentage of the allowance now in force at each provider, rounded down. It starts at 0, and a change applies at once, taking back nothing. A day's ordinary mail gets the allowance less the larger of the reserve and that day's urgent mail, permitted plus scheduled. Unused reserve is lost.
+- **A last day,** such as `"2027-03-03"`, is the last UTC day when a batch's mail may be permitted. A new batch gets 400 if that has passed.
+- **Unscheduled mail** is what waits but doesn't fit by the last day, or by 9999-12-31 if there's none. It keeps its place and counts toward the queue's limits, since room may open, but takes no room from others' schedules.
+- **Expired mail** is what still waited when the last day ended, even if the server was down. It stays deferred, leaves the queue and its limits, and is neither dormant nor unscheduled. A release permits nothing, and feedback still counts.
+
 ## What's checked
 
 **Proved for every route and job.** These are the rules in src/state.stet, which are also checked on every change.
 - A batch's permitted and deferred parts add up to the whole. Nothing changes the whole, or takes back what was permitted. A new release is dated today, and earlier ones keep their days.
-- A batch keeps its place. It's never stored or permitted more without a call, and a call is dated today. The day that stands for older batches' calls is set only once.
+- A batch keeps its place, its urgency and its last day, and is permitted nothing after that day. It's never stored or permitted more without a call, and a call is dated today. The day that stands for older batches' calls is set only once.
 - A day's count of mail grows only on that day, by what its batches were permitted, and never past the allowance then in force. Its sample is the mail of the batches that sent at least 25 that day.
+- A day's count of urgent mail grows by what its urgent batches were permitted. The rest, which is ordinary, never grows past the allowance less the reserve then in force.
 - A bounce or a complaint is saved once and for good, and only for a message that was permitted. It adds exactly one to the day that the message was sent, and nothing else changes that day's feedback.
 - A rise is one rung, never on probation, and takes a day that's old, large and clean enough. No day earns two. A rise sets aside the mail of all earlier days for good, so that it can't earn another. A fall sets aside today's too, even on the lowest rung. Neither sets aside a later day. A day is marked `held` only once it's old enough, and only if it has earned nothing.
 - A day is marked `lowered` exactly when feedback takes it to a threshold, and only once. It costs that provider a rung, or two if it had earned one, down to the lowest. Nobody falls without such a day, or further than those days cost.
@@ -88,10 +112,11 @@ A batch is *called* when it's first asked for, and by each release, even one tha
 It's also proved that the two functions that walk a whole queue run only in a read, which no writer waits for (src/main.stet).
 
 **Proved of single functions**
-- A new batch is stored with the sizes that were asked for, and the record that a reply is made from has the stored split.
-- A release records a call at all of the batch's providers. The function that says whether a part is dormant does so just when its mail waits and three whole days have passed since its recorded call.
-- An allowance is that of the stored rung, or 50 on probation, and a higher rung allows more.
-- Given today's count and the mail that's ahead in the queue, the function that splits a batch defers nothing while there's room. A schedule adds up to the mail that waits, and takes just the room that the mail ahead leaves on each day. So no two entries share a day, and no batch shares room with the mail that's ahead of it. The reply's record has those dates.
+- A new batch is stored with the sizes, urgency and last day that it's given, and the record that a reply is made from has the stored split.
+- A release records a call at all of the batch's providers. The function that says whether a part is dormant does so just when its mail waits and three whole days have passed since its recorded call. The one that says whether it's expired does so just when its last day has ended, and it has deferred mail that wasn't canceled.
+- An allowance is that of the stored rung, or 50 on probation, and a higher rung allows more. A reserve is the stored percentage of that, rounded down.
+- Given today's count and the mail that's ahead in the queue, the function that splits a batch defers nothing while there's room. A schedule and the unscheduled mail add up to the mail that waits. A last day cuts a schedule off, and changes nothing before it. A schedule takes just the room that the mail ahead leaves on each day. So no two entries share a day, and no batch shares room with the mail that's ahead of it. The reply's record has those dates, and none after the last day.
+- Given the urgent mail that's permitted and scheduled, each day's room for ordinary mail is the allowance less the larger of that and the reserve, less any ordinary mail that's been sent. Mail that's ahead keeps today's room from later mail, even if it's partly unscheduled.
 - An event is refused only if it's a repeat or its message never went, and none of a request's events is passed over.
 - A sender's key is let in only to its own sender. No row of another sender affects whether it's refused, how it's refused, or what it's told by `GET …` and `GET …/providers/:provider` (src/privacy.stet).
 
@@ -102,9 +127,10 @@ It's also proved that the two functions that walk a whole queue run only in a re
 
 **Only tested**
 - Sign-in, which staff may call which route, the ladder's values, and turning a reply's record into JSON.
-- Finding the mail that's ahead in the queue, and so that dormant mail delays nothing and that a batch which is released every day isn't overtaken. Also that nothing but a first ask or a release is a call, that replies pass on whether a part is dormant, and a start on older data.
-- Permitting what the split allows, the message numbers in a reply's `releases`, that the job comes to each day that's due, and that each move is recorded in history.
+- Finding the mail that's ahead in the queue, and so that dormant and expired mail delay nothing, that ordinary mail never delays urgent mail, that unscheduled mail takes no room from others' schedules, and that a batch which is released every day is overtaken only by urgent mail. Also that nothing but a first ask or a release is a call, that replies pass on whether a part is dormant or expired, and a start on older data.
+- Permitting what the split allows, the message numbers in a reply's `releases`, that the job comes to each day that's due, and that each move is recorded in history, with a rise at the start of its day.
+- The queue's limits, and that expired mail leaves them. Refusing a past last day, or a repeated ask that differs, and setting the reserve.
 - That the other replies (batches, queues, days, history and the list of providers, with their paging) don't depend on another sender. A scene is played with and without that sender's data, and every reply has to be the same.
-- Behavior under races and crashes, the largest requests, and that one sender's full queues don't hold up another's writes. For dormant queues, the test is that a change reads none of their other rows.
+- Behavior under races and crashes, the largest requests, and that one sender's full queues don't hold up another's writes. For dormant and expired mail, the test is that finding a batch's room reads none of those rows.
 
-The server is also compared with a plain model that keeps every message, for two senders at two providers. That covers splits, releases, schedules, dormancy, queues, standings, each day's counts and the history.
+The server is also compared with a plain model that keeps every message, for two senders at two providers. That covers splits, releases, schedules, dormancy, urgency, reserves, last days, queues, standings, each day's counts and the history.
