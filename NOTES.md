@@ -1,7 +1,7 @@
 # Notes
 
 ## Open questions
-- **What becomes of mail that wouldn't go before the year 10000?** It's unscheduled, as if its last day were 9999-12-31, which is the last date that a reply can show. A reserve makes that possible: at 25 ordinary messages a day, a full queue takes almost 11,000 years. No ask is refused for it.
+- **Should a canceled batch that was already permitted some mail be correctable?** For now it isn't: if it was permitted even one message, at any provider, it keeps its name, and a corrected ask gets 409 `batch_exists`. The ticket makes no such exception, but rule 4 needs it. Feedback names a message only by batch, provider and number, and may come at any time. If the name meant a new batch numbered from 1, a complaint about the old mail would be dropped, or counted against the wrong day. To allow it, feedback would have to say which ask it's about, or the new batch's numbers would have to go on from the old one's.
 
 ## Rules that must always hold
 1. The permitted and deferred parts of my batch always add up to the whole, and my schedule and my unscheduled mail together cover all that waits.
@@ -18,10 +18,14 @@
 12. Ordinary mail is never permitted out of my reserve, and urgent mail never takes me past my allowance.
 13. No message is permitted after its batch's last day.
 14. Waiting ordinary mail never delays my urgent mail.
+15. Retrying the ask that I just canceled never brings it back.
+16. A corrected batch gets no better place in line than it would under a new name.
 
 ## Other rules
 - Names are 1 to 64 of a-z, 0-9, `.`, `_` and `-`, and begin with a letter or a digit. Mailers decide which provider an address belongs to, and each provider's name has its own allowance.
-- A batch's name is its sender's for good. Asking again with the same counts, urgency and last day gets 200 and the batch as it stands, even after expiry. With any of them different it gets 409 `batch_exists`, even if the last day that's given has passed.
+- Asking again with the same counts, providers, urgency and last day gets 200 and the batch as it stands, even after expiry or a cancel. With any of them different it gets 409 `batch_exists`, even if the last day that's given has passed, unless the batch is canceled and was permitted nothing. Then it's a correction, which replaces the batch or is refused as a new batch would be.
+- An ask is compared only with the batch that has the name now. So once a correction is canceled in its turn, the first ask corrects it. A late release or cancel acts on the correction too, unless it's a repeat under its `idempotency-key`.
+- A provider that a correction leaves out stays in the sender's list of providers. A correction isn't recorded in history.
 - An ask's `"last_day": null` means that there's none, as in a reply. `"urgent": null` gets 400.
 - A batch that was saved before there were urgent batches is ordinary, with no last day.
 - The reply to an ask, a release or a cancel shows the batch as it stands once that's saved, even for a repeat under an `idempotency-key`. So one that gets 503 may have been saved, and should be repeated.
@@ -31,13 +35,14 @@
 - A release that's repeated under its `idempotency-key`, which lasts a day, changes nothing, so it isn't another call.
 - A batch that was saved before calls were recorded counts as called on the day that a version which records them first ran.
 - A batch that would overfill any provider's queue is refused whole, with 409 `queue_full`, even if it's urgent. One that leaves nothing waiting there is never refused for it.
+- Mail that wouldn't go by 9999-12-31 is unscheduled, and no ask is refused for it.
 - A schedule holds a place in line, and isn't a promise of dates. It moves when the allowance or the reserve does, when urgent mail is asked for, and when mail ahead goes dormant or wakes.
 - A message is sent on the UTC day that it's permitted, even if its mailer holds it past midnight.
 - Unused allowance isn't carried over, and mail that was permitted before a fall isn't taken out of the next day's.
 - A canceled batch's remainder stays `deferred`, with no schedule. What it was permitted still counts, and still takes feedback.
 - A part shows as expired only if mail was still waiting there. It can be canceled afterward, and then shows as canceled instead.
 - A message can have one bounce and one complaint. Every reported bounce counts, so mailers should report only hard ones.
-- Feedback is never too late. It counts, and can lower an allowance, whenever it comes, so nothing is ever deleted.
+- Feedback is never too late. It counts, and can lower an allowance, whenever it comes, so no batch that was permitted mail is ever deleted.
 - What's judged is one day's mail at one provider, by README.md's ladder and thresholds. A sender of nothing but tiny batches never rises.
 - A fall is judged on the mail that has been sent so far that day, so a day may fall on its first few messages. Clean mail later in the day doesn't undo it.
 - After a fall, even at the lowest rung, only mail from the next day on can earn a rise. After a rise, that day's can. Setting the clock back doesn't bring an earlier day back.
