@@ -31,16 +31,14 @@ fn create(mailer: Mailer, request: Request, sender: Name, new: NewBatch) -> Resp
     is_same = known.size == new.messages.size
       and new.messages.all((provider, size) => known.get(provider)?.portion.whole == size)
       and known.all((_, part) => part.terms == terms)
+    if is_same { return http.empty(200) }
 
-    if known.is_empty() {
-      today = time.date(tx.now)
-      if terms.final_day() < today { fail error.bad_request("That last day has passed.") }
-      sending.add_batch(edit state, sender, new.name, new.messages, tx.new_id(), today, terms)
-    } else if not is_same {
-      fail error.conflict("A different batch already has that name.", code: "batch_exists")
-    }
-
-    http.empty(if is_same { 200 } else { 201 })
+    // If the new batch is refused, the change fails as a whole, and a canceled one stays.
+    sending.free_name(edit state, sender, new.name)
+    today = time.date(tx.now)
+    if terms.final_day() < today { fail error.bad_request("That last day has passed.") }
+    sending.add_batch(edit state, sender, new.name, new.messages, tx.new_id(), today, terms)
+    http.empty(201)
   })
 
   http.json_of(saved.status, read_batch(request, sender, new.name))

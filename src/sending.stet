@@ -165,6 +165,26 @@ pub fn cancel_batch(edit state: State, sender: Str, batch: Str) {
   }
 }
 
+// Removes the batch that has this name, if any, so that a corrected one can have it. Fails with 409
+// unless it's canceled and was permitted nothing.
+pub fn free_name(edit state: State, sender: Str, batch: Str) {
+  for key in state.parts.keys_in(:under((sender, batch))) {
+    part = state.parts.get(key) else panic("this key was just listed")
+    if not part.is_canceled {
+      fail error.conflict("A different batch already has that name.", code: "batch_exists")
+    }
+
+    if not part.is_replaceable() {
+      fail error.conflict(
+        "The canceled batch keeps that name, to take feedback on the mail that it was permitted.",
+        code: "batch_exists",
+      )
+    }
+
+    state.parts.remove(key)
+  }
+}
+
 pub fn check_batch(state: State, sender: Str, batch: Str) {
   if state.parts.count_under((sender, batch)) == 0 { fail error.not_found() }
 }

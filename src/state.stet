@@ -89,6 +89,10 @@ pub fn Part.waiting(self, today: Date) -> Count {
   if @is_expired(today) { 0 } else { @outstanding() }
 }
 
+// Whether a correction may take its key. Feedback finds a message by that key and its number, and
+// is never too late, so a part that was permitted any mail has to stay.
+pub fn Part.is_replaceable(self) -> Bool { @is_canceled and @portion.permitted == 0 }
+
 // The day that the queue's index has it under. That's the day of its latest call, or an earlier one
 // if it will expire before it's dormant. Either way it's ahead of others just while this is recent.
 pub fn Part.queue_day(self) -> Date {
@@ -232,6 +236,15 @@ pub fn State.is_dormant(self, part: Part, today: Date) -> Bool {
 // which are in hex, so the "n" sorts the numbered ones after them.
 pub fn State.add_to_history(edit self, sender: Str, take entry: Entry) {
   @history.insert((sender, "n{@history.count_under(sender).zero_pad(19)}"), entry)
+}
+
+// What a part was before a change, or none if it's new. One that's canceled with nothing permitted
+// may be removed, or give way to a new one. That's written apart from `Part.is_replaceable`, so
+// that a slip there can't pass the rules.
+pub fn unless_replaced(old_part: Part?, new_part: Part?) -> Part? {
+  was = try old_part
+  is_still_canceled = new_part is some(part) and part.is_canceled
+  if was.is_canceled and was.portion.permitted == 0 and not is_still_canceled { none } else { was }
 }
 
 // Whether a part has all of the releases that it had, and any others are on `day`.
@@ -452,7 +465,7 @@ pub State is saved_state.Stored {
 
     // Portion's own claim says that the permitted and deferred messages add up to this whole.
     whole_is_fixed = parts.all_changes(before.parts, (_, old_part, new_part) => {
-      was = old_part?.portion else return true
+      was = unless_replaced(old_part, new_part)?.portion else return true
       new_part is some(part)
         and part.portion.whole == was.whole
         and part.portion.permitted >= was.permitted
@@ -464,7 +477,7 @@ pub State is saved_state.Stored {
 
     // A report's day is read from the releases.
     is_dated = parts.all_changes(before.parts, (_, old_part, new_part) => {
-      only_adds_releases(old_part, new_part, today)
+      only_adds_releases(unless_replaced(old_part, new_part), new_part, today)
     })
 
     kept_is_dated = tx.keeps_rule("a release is dated today, and keeps its day", is_dated)
@@ -514,7 +527,7 @@ pub State is saved_state.Stored {
     proved require kept_has_no_other_mail
 
     is_in_place = parts.all_changes(before.parts, (_, old_part, new_part) => {
-      keeps_place_and_dates_calls(old_part, new_part, today)
+      keeps_place_and_dates_calls(unless_replaced(old_part, new_part), new_part, today)
     })
 
     kept_is_in_place =

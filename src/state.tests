@@ -95,6 +95,42 @@ test "senders, batches and history can't be removed or rewritten" {
   expect broken_by(before, 1h, state => state.history.remove(("acme", "1"))).contains("history")
 }
 
+// Adds a batch "b" that's canceled, and was permitted `sent` messages at gmail.
+fn with_canceled(sent: Count) -> State {
+  var state = sample_state()
+  var portion = Portion(100)
+  if sent > 0 { portion.release(sent_on, sent) }
+  canceled = Part { place: "2", portion, is_canceled: true, called_on: sent_on }
+  state.parts.insert(("acme", "b", "gmail"), canceled)
+  state
+}
+
+test "a part gives way to a new one only if it's canceled and was permitted nothing" {
+  (sent, is_canceled) = (each(0, 1), each(false, true))
+  var before = with_canceled(sent)
+  expect before.parts.update(("acme", "b", "gmail"), part => { part.is_canceled = is_canceled })
+  rule = broken_by(before, 24h, state => {
+    state.parts.remove(("acme", "b", "gmail"))
+    corrected = Part { place: "3", portion: Portion(50), called_on: march(2) }
+    state.parts.insert(("acme", "b", each("gmail", "yahoo")), corrected)
+  })
+
+  expect rule
+    == if is_canceled and sent == 0 { "" } else { "a batch keeps its size and what was permitted" }
+}
+
+test "a part that stays canceled keeps its size and place, and its replacement is called today" {
+  key: PartKey = ("acme", "b", "gmail")
+  canceled = with_canceled(0).parts.get(key) else panic("it was just added")
+  for (part, rule) in [
+    (Part { ..canceled, portion: Portion(50) }, "keeps its size"),
+    (Part { ..canceled, place: "3" }, "keeps its place"),
+    (Part { place: "3", portion: Portion(50), called_on: sent_on }, "a call is dated today"),
+  ] {
+    expect broken_by(with_canceled(0), 24h, state => state.parts.put(key, part)).contains(rule)
+  }
+}
+
 test "what's permitted is counted, today and within the allowance" {
   var portion = Portion(10)
   portion.release(sent_on, 10)

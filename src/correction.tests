@@ -1,0 +1,181 @@
+// Scenes in which a canceled batch is asked for again.
+import server/scenarios { Reply, day, kill, start }
+import ./scenes {
+  allowance_at, ask, ask_until, ask_urgent, cancel_batch, gmail_days, mailer, pass, queue,
+  release_batch, schedule, send_feedback, set_reserve, show_batch, split, with_acme,
+}
+
+with scenarios
+
+// Runs a scene in which `news` has taken all of the first day's room at gmail.
+fn after_news(scene: fn()) {
+  with_acme(() => {
+    expect split(ask("news", 250)) == (100, 150)
+    scene()
+  })
+}
+
+fn ask_at(batch: Str, messages: Str) -> Reply {
+  mailer().post("/senders/acme/batches", "\{\"name\":\"{batch}\",\"messages\":{messages}\}")
+}
+
+fn is_marked(reply: Reply, flag: Str) -> Bool { reply.json_at("providers.gmail.{flag}") == "true" }
+
+fn is_refused(reply: Reply, code: Str) -> Bool {
+  reply.status() == 409 and reply.text_at("error") == code
+}
+
+// Leaves `sale` canceled, with 500 messages and none permitted.
+fn cancel_sale() -> Reply {
+  expect split(ask("sale", 500)) == (0, 500)
+  canceled = cancel_batch("sale")
+  expect is_marked(canceled, "canceled") and canceled.int_at("providers.gmail.messages") == 500
+  canceled
+}
+
+test "a corrected ask takes the canceled batch's name, at the back of the line" {
+  after_news(() => {
+    expect split(ask("sale", 5_000)) == (0, 5_000) and split(ask("next", 30)) == (0, 30)
+    expect is_refused(ask("sale", 500), "batch_exists")
+    expect cancel_batch("sale").status() == 200
+
+    sale = ask("sale", 500)
+    expect sale.status() == 201 and sale.int_at("providers.gmail.messages") == 500
+    expect split(sale) == (0, 500) and not is_marked(sale, "canceled")
+    expect schedule(sale)
+      == ["20 on 2027-03-03", "100 on 2027-03-04 to 2027-03-07", "80 on 2027-03-08"]
+    expect queue()
+      == `[{"batch":"news","messages":150,"dormant":false,"urgent":false},`
+        + `{"batch":"next","messages":30,"dormant":false,"urgent":false},`
+        + `{"batch":"sale","messages":500,"dormant":false,"urgent":false}]`
+
+    kill()
+    start([])
+    again = ask("sale", 500)
+    expect again.status() == 200 and again.body == sale.body
+    expect is_refused(ask("sale", 5_000), "batch_exists")
+  })
+}
+
+test "a correction can make a batch urgent" {
+  with_acme(() => {
+    expect set_reserve(20).status() == 200 and split(ask("news", 250)) == (80, 170)
+    expect split(ask("reset", 1)) == (0, 1) and cancel_batch("reset").status() == 200
+    reset = ask_urgent("reset", 1)
+    expect reset.status() == 201
+    expect reset.json_at("providers.gmail.releases") == `[{"day":"2027-03-01","first":1,"last":1}]`
+    expect mailer().get("/senders/acme/providers/gmail").int_at("sent_today") == 81
+  })
+}
+
+test "a correction replaces the batch at the providers that it leaves out" {
+  with_acme(() => {
+    expect ask_at("news", `{"gmail":250,"yahoo":250}`).status() == 201
+    first = ask_at("sale", `{"gmail":40,"yahoo":40}`)
+    expect split(first) == (0, 40) and first.int_at("providers.yahoo.permitted") == 0
+    expect cancel_batch("sale").status() == 200
+
+    sale = ask_at("sale", `{"gmail":40,"aol":30}`)
+    expect sale.status() == 201 and sale.int_at("providers.aol.permitted") == 30
+    expect schedule(sale) == ["40 on 2027-03-03"]
+    expect not sale.body.contains("yahoo") and show_batch("sale").body == sale.body
+  })
+}
+
+test "a retry or a bad correction leaves the batch canceled" {
+  after_news(() => {
+    canceled = cancel_sale()
+    again = ask("sale", 500)
+    expect again.status() == 200 and again.body == canceled.body
+    expect scenes.ask_with("sale", 500, `"urgent":false,"last_day":null`).status() == 200
+    expect ask_until("sale", 400, "2027-02-28").status() == 400
+    expect show_batch("sale").body == canceled.body
+    expect queue() == `[{"batch":"news","messages":150,"dormant":false,"urgent":false}]`
+  })
+}
+
+test "an expired batch keeps its name until it's canceled" {
+  after_news(() => {
+    expect split(ask_until("sale", 40, "2027-03-01")) == (0, 40)
+    pass(day)
+    expect is_marked(show_batch("sale"), "expired")
+    expect is_refused(ask_until("sale", 40, "2027-03-09"), "batch_exists")
+    expect cancel_batch("sale").status() == 200
+    expect ask_until("sale", 40, "2027-03-01").status() == 200
+
+    sale = ask_until("sale", 40, "2027-03-09")
+    expect sale.status() == 201 and not is_marked(sale, "expired")
+    expect schedule(sale) == ["40 on 2027-03-03"]
+  })
+}
+
+test "a correction that would overfill a queue leaves the canceled batch as it was" {
+  set_time_limit(5m)
+  after_news(() => {
+    canceled = cancel_sale()
+    for i in 0..999 { expect ask("batch-{i}", 10).status() == 201 }
+    expect is_refused(ask("sale", 400), "queue_full")
+    expect is_refused(ask_at("sale", `{"aol":30,"gmail":400}`), "queue_full")
+    expect show_batch("sale").body == canceled.body
+    expect mailer().get("/senders/acme/providers/aol").int_at("sent_today") == 0
+  })
+}
+
+test "a correction counts as called today, and a dormant batch keeps its name" {
+  after_news(() => {
+    _ = cancel_sale()
+    expect split(ask("idle", 10)) == (0, 10)
+    pass(day * 4)
+    expect allowance_at("gmail") == 250 and is_marked(show_batch("news"), "dormant")
+    expect is_marked(show_batch("idle"), "dormant") and is_refused(ask("idle", 9), "batch_exists")
+
+    sale = ask("sale", 300)
+    expect sale.status() == 201 and not is_marked(sale, "dormant")
+    expect sale.json_at("providers.gmail.releases") == `[{"day":"2027-03-05","first":1,"last":250}]`
+    expect schedule(sale) == ["50 on 2027-03-06"]
+  })
+}
+
+test "a canceled batch that was permitted mail keeps its name, so its complaints count on their day" {
+  with_acme(() => {
+    expect split(ask("sale", 500)) == (100, 400)
+    expect send_feedback("sale", "complaint", [1]).text_at("outcomes.0") == "counted"
+    canceled = cancel_batch("sale")
+    pass(day)
+    for provider in ["gmail", "yahoo"] {
+      expect is_refused(ask("sale", 50, provider), "batch_exists")
+    }
+
+    expect ask("sale", 500).status() == 200 and show_batch("sale").body == canceled.body
+    expect send_feedback("sale", "complaint", [1, 100]).json_at("outcomes")
+      == `["duplicate","counted"]`
+    days = gmail_days()
+    expect days.text_at("items.0.day") == "2027-03-01" and days.int_at("items.0.complaints") == 2
+  })
+}
+
+test "one message that was permitted at any provider keeps the whole batch" {
+  after_news(() => {
+    other = each("aol", "yahoo")
+    expect split(ask_at("sale", "\{\"gmail\":40,\"{other}\":1\}")) == (0, 40)
+    canceled = cancel_batch("sale")
+    expect is_refused(ask("sale", 30), "batch_exists") and show_batch("sale").body == canceled.body
+    expect send_feedback("sale", "bounce", [1], other).text_at("outcomes.0") == "counted"
+  })
+}
+
+test "a correction can be corrected, and feedback is about the batch that has the name" {
+  after_news(() => {
+    _ = cancel_sale()
+    expect send_feedback("sale", "complaint", [1]).text_at("outcomes.0") == "not_sent"
+    expect ask("sale", 400).status() == 201 and cancel_batch("sale").status() == 200
+    expect is_marked(ask("sale", 400), "canceled")
+    expect ask("sale", 500).status() == 201
+
+    pass(day * 2)
+    expect cancel_batch("news").status() == 200 and split(release_batch("sale")) == (100, 400)
+    expect send_feedback("sale", "complaint", [1]).text_at("outcomes.0") == "counted"
+    days = gmail_days()
+    expect days.text_at("items.0.day") == "2027-03-03" and days.int_at("items.0.complaints") == 1
+  })
+}
