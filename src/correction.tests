@@ -1,4 +1,5 @@
 // Scenes in which a canceled batch is asked for again.
+import tasks
 import server/scenarios { Reply, day, kill, start }
 import ./scenes {
   allowance_at, ask, ask_until, ask_urgent, cancel_batch, gmail_days, mailer, pass, queue,
@@ -177,5 +178,76 @@ test "a correction can be corrected, and feedback is about the batch that has th
     expect send_feedback("sale", "complaint", [1]).text_at("outcomes.0") == "counted"
     days = gmail_days()
     expect days.text_at("items.0.day") == "2027-03-03" and days.int_at("items.0.complaints") == 1
+  })
+}
+
+test "a correction goes to the back of the line even if the clock was set back" {
+  after_news(() => {
+    _ = cancel_sale()
+    expect split(ask("next", 50)) == (0, 50)
+    kill()
+    scenarios.move_clock(-2h)
+    start([])
+    expect schedule(ask("sale", 10)) == ["10 on 2027-03-04"]
+  })
+}
+
+test "a repeat under an idempotency key neither restores the old ask nor cancels the new one" {
+  after_news(() => {
+    (path, body) = ("/senders/acme/batches", `{"name":"sale","messages":{"gmail":500}}`)
+    asker = mailer().with_header("idempotency-key", "ask")
+    canceler = mailer().with_header("idempotency-key", "cancel")
+    expect asker.post(path, body).status() == 201
+    expect is_marked(canceler.post("{path}/sale/cancel", ""), "canceled")
+    expect is_marked(asker.post(path, body), "canceled")
+
+    sale = ask("sale", 400)
+    expect sale.status() == 201
+    expect canceler.post("{path}/sale/cancel", "").body == sale.body
+    expect asker.post(path, body).body == sale.body
+  })
+}
+
+test "of two corrections and a retry at the same time, just one correction gets the name" {
+  after_news(() => {
+    _ = cancel_sale()
+    replies = simulate(only: [], () => tasks.map([300, 400, 500], size => ask("sale", size)))
+    winner = if replies[0].status() == 201 { 0 } else { 1 }
+    expect replies[winner].status() == 201 and is_refused(replies[1 - winner], "batch_exists")
+    expect replies[2].status() == 200 or is_refused(replies[2], "batch_exists")
+    expect split(show_batch("sale")) == (0, [300, 400][winner])
+  })
+}
+
+test "a release that races a cancel and a correction never has its mail replaced" {
+  after_news(() => {
+    expect split(ask("sale", 500)) == (0, 500) and cancel_batch("news").status() == 200
+    pass(day)
+    replies = simulate(only: [], () => tasks.map([true, false], is_release => {
+      if is_release { return release_batch("sale") }
+      expect cancel_batch("sale").status() == 200
+      ask("sale", 30)
+    }))
+
+    is_kept = is_refused(replies[1], "batch_exists")
+    expect is_kept or replies[1].status() == 201
+    expect split(show_batch("sale")) == if is_kept { (100, 400) } else { (30, 0) }
+    expect gmail_days().int_at("items.0.sent") == if is_kept { 100 } else { 30 }
+  })
+}
+
+test "whatever fails during a correction, the name has one whole batch, and a retry sends once" {
+  set_time_limit(120s)
+  after_news(() => {
+    canceled = cancel_sale()
+    reply = simulate(() => ask("sale", 30, "aol"))
+    shown = show_batch("sale")
+    is_saved = shown.body != canceled.body
+    if reply.end is :status(201) { expect is_saved }
+
+    again = ask("sale", 30, "aol")
+    expect again.status() == if is_saved { 200 } else { 201 }
+    expect not again.body.contains("gmail")
+    expect mailer().get("/senders/acme/providers/aol").int_at("sent_today") == 30
   })
 }

@@ -347,6 +347,28 @@ fn each_tally_matches_its_parts(before: State, after: State, today: Date) -> Boo
   uncounted.all((_, messages) => messages == 0)
 }
 
+// Each batch that's no longer canceled has given way, as a whole, to a different ask that's further
+// back in line.
+fn only_corrections_return(before: State, after: State) -> Bool {
+  var returned = Set<(Text, Text)>()
+  _ = after.parts.all_changes(before.parts, ((sender, batch, _), was, part) => {
+    if was?.is_canceled == true and part?.is_canceled != true { returned.add((sender, batch)) }
+    true
+  })
+
+  returned.all(batch => {
+    canceled = before.parts.all().under(batch).to_list()
+    corrected = after.parts.all().under(batch).to_list()
+    not corrected.is_empty()
+      and asked_for(corrected) != asked_for(canceled)
+      and corrected.all(((_, part)) => canceled.all(((_, was)) => part.place > was.place))
+  })
+}
+
+fn asked_for(parts: [(PartKey, Part)]) -> List<(PartKey, Messages, Terms)> {
+  parts.map(((key, part)) => (key, part.portion.whole, part.terms))
+}
+
 // Each day's count of this kind of feedback has gone up by its new reports.
 pub spec fn has_counted_reports(before: State, after: State, kind: Kind) -> Bool {
   after.tallies.has_same_origin(before.tallies) and every day: DayKey {
@@ -710,6 +732,12 @@ pub State is saved_state.Stored {
     tx.guard_rule(
       "each ladder moves by what its own days are worth",
       each_ladder_matches_its_days(before, after),
+    )
+
+    // The proved rules see one part at a time, and a correction is of a whole batch.
+    tx.guard_rule(
+      "a canceled batch returns only corrected, and further back",
+      only_corrections_return(before, after),
     )
   }
 }

@@ -131,6 +131,43 @@ test "a part that stays canceled keeps its size and place, and its replacement i
   }
 }
 
+test "a canceled batch returns only as a whole, different ask that's further back" {
+  (gmail, yahoo): (PartKey, PartKey) = (("acme", "b", "gmail"), ("acme", "b", "yahoo"))
+  var before = with_canceled(0)
+  before.parts.insert(yahoo, before.parts.get(gmail) else panic("it was just added"))
+  same = Part { place: "3", portion: Portion(100), called_on: sent_on }
+  smaller = Part { ..same, portion: Portion(50) }
+  urgent = Part { ..same, terms: Terms { is_urgent: true } }
+  cases: List<(Part?, Part?, Bool)> = [
+    (smaller, same, true),
+    (urgent, urgent, true),
+    (same, none, true),
+    (same, same, false),
+    (none, none, false),
+    (smaller, before.parts.get(yahoo), false),
+    (Part { ..smaller, place: "2" }, none, false),
+  ]
+
+  for (at_gmail, at_yahoo, is_allowed) in cases {
+    rule = broken_by(before, 1h, state => {
+      for (key, part) in [(gmail, at_gmail), (yahoo, at_yahoo)] {
+        if part is some(found) { state.parts.put(key, found) } else { state.parts.remove(key) }
+      }
+    })
+
+    expect rule
+      == if is_allowed { "" } else { "a canceled batch returns only corrected, and further back" }
+  }
+}
+
+test "a canceled batch that was permitted mail never returns" {
+  rule = broken_by(with_canceled(1), 1h, state => {
+    expect state.parts.update(("acme", "b", "gmail"), part => { part.is_canceled = false })
+  })
+
+  expect rule.contains("returns only corrected")
+}
+
 test "what's permitted is counted, today and within the allowance" {
   var portion = Portion(10)
   portion.release(sent_on, 10)
