@@ -3,7 +3,9 @@
 import json { Json }
 import time { Date }
 import server/scenarios { Reply, day, kill, start }
-import ./model { Day, Entry, Model, Provider, Release, Split, Standing, Waiting, batch_name, date }
+import ./model {
+  Ask, Day, Entry, Model, Provider, Release, Split, Standing, Waiting, batch_name, date,
+}
 import ./scenes { SentEvent, mailer, pass, reviewer, with_server }
 
 with scenarios
@@ -35,6 +37,9 @@ data Terms { is_urgent: Bool = false, last_day: Pick? = none }
 type Action =
   | ask(Provider, BatchSize, Terms)
   | ask_both(gmail: BatchSize, yahoo: BatchSize, terms: Terms)
+  | retry(Pick)
+  | ask_again(Pick, Provider, BatchSize, Terms)
+  | cancel_and_ask_again(Pick, Provider, BatchSize, Terms)
   | release(Pick)
   | cancel(Pick)
   | report(Pick, Burst)
@@ -48,9 +53,22 @@ type Steps = List<Step> where 10 <= it.size <= 30
 fn act(edit model: Model, sender: Sender, action: Action) {
   batches = "/senders/{sender.name}/batches"
   match action {
-    :ask(provider, size, terms) => ask(edit model, sender, [(provider, size.messages)], terms)
-    :ask_both(gmail, yahoo, terms) =>
-      ask(edit model, sender, [(:yahoo, yahoo.messages), (:gmail, gmail.messages)], terms)
+    :ask(provider, size, terms) =>
+      ask(edit model, sender, model.batches, new_ask(model, [(provider, size)], terms))
+    :ask_both(gmail, yahoo, terms) => {
+      asked = new_ask(model, [(:yahoo, yahoo), (:gmail, gmail)], terms)
+      ask(edit model, sender, model.batches, asked)
+    }
+    :retry(pick) => {
+      batch = pick % model.batches
+      ask(edit model, sender, batch, model.ask_of(batch))
+    }
+    :ask_again(pick, provider, size, terms) =>
+      ask(edit model, sender, pick % model.batches, new_ask(model, [(provider, size)], terms))
+    :cancel_and_ask_again(pick, provider, size, terms) => {
+      act(edit model, sender, :cancel(pick))
+      return act(edit model, sender, :ask_again(pick, provider, size, terms))
+    }
     :release(pick) => {
       batch = pick % model.batches
       model.release(batch)
@@ -81,21 +99,25 @@ fn act(edit model: Model, sender: Sender, action: Action) {
 
 data NewBatch is Json { name: Text, messages: Map<Text, Int>, urgent: Bool, last_day: Date? }
 
-fn ask(edit model: Model, sender: Sender, sizes: [(Provider, Int)], terms: Terms) {
-  batch = model.batches
-  messages: Map<Text, Int> = Map.of(sizes, ((provider, size)) => (copy provider.name, size))
-  last_day = terms.last_day.map(days => model.today + days)
+fn new_ask(model: Model, sizes: [(Provider, BatchSize)], terms: Terms) -> Ask {
+  Ask {
+    sizes: Map.of(sizes, ((provider, size)) => (provider, size.messages)),
+    is_urgent: terms.is_urgent,
+    last_day: terms.last_day.map(days => model.today + days),
+  }
+}
+
+fn ask(edit model: Model, sender: Sender, batch: Int, asked: Ask) {
   new = NewBatch {
     name: batch_name(batch),
-    messages,
-    urgent: terms.is_urgent,
-    last_day: last_day.map(it => date(it)),
+    messages: Map.of_pairs(asked.sizes.map((provider, size) => (copy provider.name, size))),
+    urgent: asked.is_urgent,
+    last_day: asked.last_day.map(it => date(it)),
   }
 
   reply = mailer().post("/senders/{sender.name}/batches", json.encode(new))
-  expect reply.status() == 201
-  model.ask(sizes, terms.is_urgent, last_day)
-  compare_batch(model, batch, reply)
+  expect reply.status() == model.ask(batch, asked)
+  if reply.status() != 409 { compare_batch(model, batch, reply) }
 }
 
 fn report(edit model: Model, sender: Sender, batch: Int, bursts: [Burst]) {
@@ -226,5 +248,24 @@ test "they agree when one report makes several days bad, at two providers" {
       (some("yahoo"), some(500), some(100)),
       (some("gmail"), some(1000), some(250)),
     ]
+  })
+}
+
+test "they agree when one sender corrects a batch that the other has under the same name" {
+  steps: List<Step> = [
+    :by_both(:ask(:yahoo, :full, Terms {})),
+    :by_both(:ask_both(gmail: :half, yahoo: :half, terms: Terms {})),
+    :by_both(:ask(:gmail, :over, Terms {})),
+    :by_both(:cancel(2)),
+    :by_both(:retry(2)),
+    :by_acme(:ask_again(2, :gmail, :too_small, Terms {})),
+    :by_acme2(:cancel_and_ask_again(0, :gmail, :tiny, Terms {})),
+    :crash,
+    :wait(1),
+    :by_both(:release(2)),
+  ]
+
+  with_server(() => {
+    expect play(steps).queue(:gmail).map(it => it.batch) == ["batch-0", "batch-3", "batch-2"]
   })
 }

@@ -62,6 +62,7 @@ fn Message.is_dormant(self) -> Bool { @is_waiting() and @quiet_days >= 3 }
 // The sender's mail for one provider, and its place on that provider's ladder.
 data Lane {
   messages: List<Message> = [],  // in the order that they were asked for
+  has_had_batch: Bool = false,
   rung: Int = 1,
   first_day_on_rung: Int = 0,
   raising_days: List<Int> = [],
@@ -135,15 +136,42 @@ fn Model.planned_days(self, batch: Int, provider: Provider) -> List<Int> {
 
 // ## Changes
 
-pub fn Model.ask(edit self, sizes: [(Provider, Int)], is_urgent: Bool, last_day: Int?) {
-  for (provider, size) in sizes {
+pub data Ask { sizes: Map<Provider, Int>, is_urgent: Bool, last_day: Int? }
+
+// Returns the reply's status. A name that hasn't been used is `@batches`.
+pub fn Model.ask(edit self, batch: Int, asked: Ask) -> Int {
+  if batch < @batches and @ask_of(batch) == asked { return 200 }
+  if @messages_of(batch).any(it => not it.is_canceled or it.sent_on is not none) { return 409 }
+
+  for edit lane in @lanes { lane.messages.retain(message => message.batch != batch) }
+  Ask { sizes, is_urgent, last_day } = asked
+  for provider, size in sizes {
+    edit lane = @lanes[Int(provider)]
+    lane.has_had_batch = true
     for number in 1..=size {
-      @lanes[Int(provider)].messages.push(Message { batch: @batches, number, is_urgent, last_day })
+      lane.messages.push(Message { batch, number, is_urgent, last_day })
     }
   }
 
-  @release(@batches)
-  @batches += 1
+  @release(batch)
+  if batch == @batches { @batches += 1 }
+  201
+}
+
+fn Model.messages_of(self, batch: Int) -> List<Message> {
+  @lanes.flat_map(lane => lane.messages.filter(message => message.batch == batch))
+}
+
+// The ask that made the batch which now has this name.
+pub fn Model.ask_of(self, batch: Int) -> Ask {
+  var sizes = Map<Provider, Int>()
+  for provider in Provider.all {
+    size = @lanes[Int(provider)].messages.count(message => message.batch == batch)
+    if size > 0 { sizes[provider] = size }
+  }
+
+  Message { is_urgent, last_day, .. } = @messages_of(batch)[0]
+  Ask { sizes, is_urgent, last_day }
 }
 
 pub fn Model.release(edit self, batch: Int) {
@@ -303,7 +331,7 @@ pub fn Model.standing(self, provider: Provider) -> Standing {
 
 // The standings at the providers that the sender has had a batch for.
 pub fn Model.standings(self) -> List<Standing> {
-  Provider.all.filter(it => not @lanes[Int(it)].messages.is_empty()).map(it => @standing(it))
+  Provider.all.filter(it => @lanes[Int(it)].has_had_batch).map(it => @standing(it))
 }
 
 // The days on which mail went, with the latest first.
