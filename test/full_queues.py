@@ -24,11 +24,11 @@ def post(path, status, body=None):
     assert response.status == status, (path, response.status, reply)
 
 
-def ask(number, status=201):
+def ask(number, status=201, sizes=SIZES):
     """A third of the batches are urgent, and every other one has a last day of its own."""
     last_day = str(TODAY + datetime.timedelta(days=2 + number * 5)) if number % 2 else None
     terms = {"urgent": number % 3 == 0, "last_day": last_day}
-    post("/senders/busy/batches", status, {"name": f"b{number}", "messages": SIZES} | terms)
+    post("/senders/busy/batches", status, {"name": f"b{number}", "messages": sizes} | terms)
 
 
 def check_others_go_on(write):
@@ -67,5 +67,6 @@ try:
     check_others_go_on(lambda number: ask(number, status=200))
     check_others_go_on(lambda number: post(f"/senders/busy/batches/b{number}/release", 200))
     check_others_go_on(lambda number: post(f"/senders/busy/batches/b{number}/cancel", 200))
+    check_others_go_on(lambda number: ask(number, sizes=dict.fromkeys(SIZES, 999)))
 finally:
     server.kill()

@@ -78,6 +78,19 @@ try:
     assert all(part["schedule"][0]["per_day"] == 50 for part in urgent.values())
     assert all(part["unscheduled"] == 0 for part in urgent.values())
 
+    # The widest corrections: one overfills a queue, and one trades 20 providers for 20 others.
+    assert ask("last", PROVIDERS, 10_000_000, status=409)["error"] == "queue_full"
+    kept = ask("last", PROVIDERS, 180_100, status=200)["providers"]
+    assert all(part["canceled"] for part in kept.values())
+    others = [provider.replace("p", "q") for provider in PROVIDERS]
+    corrected = ask("last", others, 10_000_000)["providers"]
+    assert {name: part["permitted"] for name, part in corrected.items()} == dict.fromkeys(others, 50)
+
+    # A batch that was permitted mail keeps its name and its feedback.
+    call("POST", f"{BATCHES}/widest/cancel", 200)
+    assert ask("widest", PROVIDERS, 1, status=409)["error"] == "batch_exists"
+    assert complain() == ["duplicate"] * 1000
+
     server.terminate()
     assert server.wait(30) == 0, "the server didn't stop cleanly"
 finally:
