@@ -74,6 +74,10 @@ spec fn is_as_asked(stored: Part?, size: Messages, terms: Terms) -> Bool {
   stored is some(part) and part.portion.whole == size and part.terms == terms
 }
 
+spec fn is_in_line(stored: Part?, place: Str) -> Bool {
+  stored is some(part) and part.place == place and not part.is_canceled
+}
+
 // Stores a new batch, and permits as much of it as may go today.
 pub fn add_batch(
   edit state: State,
@@ -84,10 +88,11 @@ pub fn add_batch(
   today: Date,
   terms: Terms = Terms {},
 ) {
-  // Each part has the whole and the terms that the mailer asked for.
+  // Each part has the whole and the terms that the mailer asked for, and the place that it's given.
   claim if succeeds {
     every provider, size in sizes {
       is_as_asked(state.parts.row((sender, batch, provider)), size, terms)
+        and is_in_line(state.parts.row((sender, batch, provider)), place)
     }
   }
 
@@ -99,7 +104,8 @@ pub fn add_batch(
 
   for provider, size in sizes {
     invariant every done, asked in sizes {
-      _rest.has(done) or is_as_asked(state.parts.row((sender, batch, done)), asked, terms)
+      stored = state.parts.row((sender, batch, done))
+      _rest.has(done) or (is_as_asked(stored, asked, terms) and is_in_line(stored, place))
     }
 
     invariant has_only_sent(old state, state, today)
@@ -168,7 +174,35 @@ pub fn cancel_batch(edit state: State, sender: Str, batch: Str) {
 // Removes the batch that has this name, if any, so that a corrected one can have it. Fails with 409
 // unless it's canceled and was permitted nothing.
 pub fn free_name(edit state: State, sender: Str, batch: Str) {
-  for key in state.parts.keys_in(:under((sender, batch))) {
+  claim succeeds == every provider: Text {
+    if (old state).parts.row((sender, batch, provider)) is some(part) {
+      part.is_canceled and part.portion.permitted == 0
+    }
+  }
+
+  // Nothing is left of it at any provider, and no other batch is touched.
+  claim if succeeds {
+    every key: PartKey {
+      state.parts.row(key)
+        == if key.0 == sender and key.1 == batch { none } else { (old state).parts.row(key) }
+    }
+  }
+
+  claim every today: Date { has_equal_totals(old state, state, today) }
+
+  keys = state.parts.keys_in(:under((sender, batch)))
+  for at, key in keys {
+    invariant every done in 0..at {
+      state.parts.row(keys[done]) is none
+        and (old state).parts.row(keys[done]) is some(was)
+        and was.is_replaceable()
+    }
+
+    invariant every other: PartKey {
+      state.parts.row(other) == (old state).parts.row(other)
+        or (state.parts.row(other) is none and other.0 == sender and other.1 == batch)
+    }
+
     part = state.parts.get(key) else panic("this key was just listed")
     if not part.is_canceled {
       fail error.conflict("A different batch already has that name.", code: "batch_exists")
