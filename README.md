@@ -48,6 +48,22 @@ Set a reserve before the newsletter is asked for, so that it can't spend the who
 
 `news` is permitted 80 of the day's 100, and `reset-1` is permitted at once. With no reserve it would be first in line, but for tomorrow. If a late reset is of no use, also give today's date as its `"last_day"`.
 
+### Correcting a batch
+
+Cancel it, and ask again under the same name with different counts, providers, urgency or last day. Here `spring` has had all of today's allowance, so `sale` is permitted nothing.
+
+    api $MAILER /senders/acme/batches --json '{"name":"sale","messages":{"gmail":5000}}'
+    api $MAILER /senders/acme/batches/sale/cancel -X POST
+    api $MAILER /senders/acme/batches --json '{"name":"sale","messages":{"gmail":500}}'
+
+The corrected ask gets 201, and is a new batch: it's called today, joins the back of the line for its kind, and numbers its messages from 1. It replaces the canceled batch at every provider, and the name means the new one from then on.
+
+- **A batch that was permitted any mail can't be corrected,** even at just one of its providers. Feedback on that mail still comes under its name, so the ask gets 409 `batch_exists`. The cancel's reply shows what was permitted. Ask for the rest under a new name.
+- A batch that isn't canceled keeps its name too, even if it's dormant or expired.
+- An ask that's the same as the canceled batch is a retry. It gets 200, and the batch stays canceled.
+- A correction can be refused as any new batch can, and the canceled batch then stays as it was.
+- A cancel that's repeated after the correction cancels the new batch, unless both cancels have the same `idempotency-key`.
+
 ## Routes
 
 Staff are mailers and reviewers, and `…` stands for `/senders/:sender`.
@@ -57,7 +73,7 @@ Staff are mailers and reviewers, and `…` stands for `/senders/:sender`.
 | `POST /senders`, `GET /senders` | staff | Registers a sender, or lists them |
 | `POST …/key` | staff | Issues the sender's read-only bearer key, in place of any earlier one |
 | `POST …/reserve` | staff | Sets the `percent` of each allowance that's kept for urgent mail, from 0 to 50 |
-| `POST …/batches` | mailer | Splits a new batch into permitted and deferred parts. It may be `urgent`, and have a `last_day` |
+| `POST …/batches` | mailer | Splits a new batch into permitted and deferred parts. It may be `urgent`, have a `last_day`, and correct a canceled batch |
 | `POST …/batches/:batch/release` | mailer | Wakes the batch if it's dormant, and permits what may go today of the remainder |
 | `POST …/batches/:batch/cancel` | staff | Takes the remainder out of the queue |
 | `POST …/batches/:batch/feedback` | mailer | Takes events of kind `bounce` or `complaint`. Each is `counted`, `duplicate` or `not_sent` |
@@ -99,7 +115,7 @@ A batch's urgency and last day cover all of its providers, and never change.
 
 ## What's checked
 
-**Proved for every route and job.** These are the rules in src/state.stet, which are also checked on every change.
+**Proved for every route and job.** These are the rules in src/state.stet, which are also checked on every change. A batch's part at a provider is removed or replaced only if it's canceled and was permitted nothing, and a replacement counts below as a new batch.
 - A batch's permitted and deferred parts add up to the whole. Nothing changes the whole, or takes back what was permitted. A new release is dated today, and earlier ones keep their days.
 - A batch keeps its place, its urgency and its last day, and is permitted nothing after that day. It's never stored or permitted more without a call, and a call is dated today. The day that stands for older batches' calls is set only once.
 - A day's count of mail grows only on that day, by what its batches were permitted, and never past the allowance then in force. Its sample is the mail of the batches that sent at least 25 that day.
@@ -112,7 +128,8 @@ A batch's urgency and last day cover all of its providers, and never change.
 It's also proved that the two functions that walk a whole queue run only in a read, which no writer waits for (src/main.stet).
 
 **Proved of single functions**
-- A new batch is stored with the sizes, urgency and last day that it's given, and the record that a reply is made from has the stored split.
+- A new batch is stored with the sizes, urgency, last day and place that it's given, and isn't canceled. The record that a reply is made from has the stored split.
+- A name is freed for a correction just when its batch is canceled and was permitted nothing, at all of its providers. Nothing is then left of that batch, and no other is touched.
 - A release records a call at all of the batch's providers. The function that says whether a part is dormant does so just when its mail waits and three whole days have passed since its recorded call. The one that says whether it's expired does so just when its last day has ended, and it has deferred mail that wasn't canceled.
 - An allowance is that of the stored rung, or 50 on probation, and a higher rung allows more. A reserve is the stored percentage of that, rounded down.
 - Given today's count and the mail that's ahead in the queue, the function that splits a batch defers nothing while there's room. A schedule and the unscheduled mail add up to the mail that waits. A last day cuts a schedule off, and changes nothing before it. A schedule takes just the room that the mail ahead leaves on each day. So no two entries share a day, and no batch shares room with the mail that's ahead of it. The reply's record has those dates, and none after the last day.
@@ -123,6 +140,7 @@ It's also proved that the two functions that walk a whole queue run only in a re
 **Where the proofs stop**
 - They take the store's word for its tables, and the clock's for the time. They're about each change, so they trust the rows that were saved before a rule was added.
 - The limits on how far falls go, and on mail that no batch sent, are rules about a whole change's totals. That each provider gets just its own share is proved of the functions that count an event and release a batch. For any other code it isn't proved, but it's checked on every change.
+- That a canceled batch returns only as a whole, as a different ask and further back in line than it was, isn't proved. It's checked on every change.
 - The proof of privacy trusts sign-in to name the caller, and each handler to pass on the sender that was let in. Nothing checks how long a reply or the job takes.
 
 **Only tested**
@@ -130,7 +148,8 @@ It's also proved that the two functions that walk a whole queue run only in a re
 - Finding the mail that's ahead in the queue, and so that dormant and expired mail delay nothing, that ordinary mail never delays urgent mail, that unscheduled mail takes no room from others' schedules, and that a batch which is released every day is overtaken only by urgent mail. Also that nothing but a first ask or a release is a call, that replies pass on whether a part is dormant or expired, and a start on older data.
 - Permitting what the split allows, the message numbers in a reply's `releases`, that the job comes to each day that's due, and that each move is recorded in history, with a rise at the start of its day.
 - The queue's limits, and that expired mail leaves them. Refusing a past last day, or a repeated ask that differs, and setting the reserve.
+- Telling a retry from a correction, that a correction's place is the very back of its line, and that a refused one leaves the canceled batch as it was.
 - That the other replies (batches, queues, days, history and the list of providers, with their paging) don't depend on another sender. A scene is played with and without that sender's data, and every reply has to be the same.
 - Behavior under races and crashes, the largest requests, and that one sender's full queues don't hold up another's writes. For dormant and expired mail, the test is that finding a batch's room reads none of those rows.
 
-The server is also compared with a plain model that keeps every message, for two senders at two providers. That covers splits, releases, schedules, dormancy, urgency, reserves, last days, queues, standings, each day's counts and the history.
+The server is also compared with a plain model that keeps every message, for two senders at two providers. That covers splits, releases, schedules, dormancy, urgency, reserves, last days, retries, corrections, queues, standings, each day's counts and the history.
