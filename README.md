@@ -115,41 +115,51 @@ A batch's urgency and last day cover all of its providers, and never change.
 
 ## What's checked
 
-**Proved for every route and job.** These are the rules in src/state.stet, which are also checked on every change. A batch's part at a provider is removed or replaced only if it's canceled and was permitted nothing, and a replacement counts below as a new batch.
-- A batch's permitted and deferred parts add up to the whole. Nothing changes the whole, or takes back what was permitted. A new release is dated today, and earlier ones keep their days.
-- A batch keeps its place, its urgency and its last day, and is permitted nothing after that day. It's never stored or permitted more without a call, and a call is dated today. The day that stands for older batches' calls is set only once.
+**Proved for every route and job.** These are the rules in src/state.stet, which are also checked on every change. A *part* is a batch's mail for one provider.
+- A part is removed or replaced only if it's canceled and was permitted nothing. Below, its replacement counts as a new batch.
+- A batch's permitted and deferred mail add up to the whole. Nothing changes the whole, or takes back what was permitted. A new release is dated today, and earlier ones keep their days.
+- A batch keeps its place, its urgency and its last day, and is permitted nothing after that day.
+- A batch counts as called today whenever it's first stored or is permitted more, and no call is given another date. Batches from before calls were recorded share one date, which is set only once.
 - A day's count of mail grows only on that day, by what its batches were permitted, and never past the allowance then in force. Its sample is the mail of the batches that sent at least 25 that day.
-- A day's count of urgent mail grows by what its urgent batches were permitted. The rest, which is ordinary, never grows past the allowance less the reserve then in force.
+- A day's count of urgent mail grows by what its urgent batches were permitted. Its ordinary mail never grows past the allowance less the reserve then in force.
 - A bounce or a complaint is saved once and for good, and only for a message that was permitted. It adds exactly one to the day that the message was sent, and nothing else changes that day's feedback.
-- A rise is one rung, never on probation, and takes a day that's old, large and clean enough. No day earns two. A rise sets aside the mail of all earlier days for good, so that it can't earn another. A fall sets aside today's too, even on the lowest rung. Neither sets aside a later day. A day is marked `held` only once it's old enough, and only if it has earned nothing.
+- A rise is one rung, never on probation, and takes a day that's old, large and clean enough. No day earns two. A day is marked `held` only once it's old enough, and only if it has earned nothing.
+- After a rise, only mail from that day on can earn another. After a fall, even on the lowest rung, only mail from the next day on can. Neither rules out any later day.
 - A day is marked `lowered` exactly when feedback takes it to a threshold, and only once. It costs that provider a rung, or two if it had earned one, down to the lowest. Nobody falls without such a day, or further than those days cost.
 - Only a change made in the reviewer's role imposes or lifts probation, and history is never rewritten.
 
-It's also proved that the two functions that walk a whole queue run only in a read, which no writer waits for (src/main.stet).
+It's also proved that a reply's schedules and the listing of a queue are worked out in a read, which no writer waits for (src/main.stet). That doesn't cover deciding what an ask or a release permits. Other writers do wait for that, and it can walk a whole queue.
 
-**Proved of single functions**
-- A new batch is stored with the sizes, urgency, last day and place that it's given, and isn't canceled. The record that a reply is made from has the stored split.
+**Proved of single functions.** That the routes give them the right inputs, and pass their answers on, is only tested.
+- A new batch is stored with the sizes, urgency, last day and place that it's given, and isn't canceled. A reply is made from the stored counts of permitted and deferred mail.
 - A name is freed for a correction just when its batch is canceled and was permitted nothing, at all of its providers. Nothing is then left of that batch, and no other is touched.
-- A release records a call at all of the batch's providers. The function that says whether a part is dormant does so just when its mail waits and three whole days have passed since its recorded call. The one that says whether it's expired does so just when its last day has ended, and it has deferred mail that wasn't canceled.
+- A release records a call at all of the batch's providers.
+- A part is dormant just when its mail waits and three whole days have passed since its recorded call. It's expired just when its last day has ended, and it has deferred mail that wasn't canceled.
 - An allowance is that of the stored rung, or 50 on probation, and a higher rung allows more. A reserve is the stored percentage of that, rounded down.
-- Given today's count and the mail that's ahead in the queue, the function that splits a batch defers nothing while there's room. A schedule and the unscheduled mail add up to the mail that waits. A last day cuts a schedule off, and changes nothing before it. A schedule takes just the room that the mail ahead leaves on each day. So no two entries share a day, and no batch shares room with the mail that's ahead of it. The reply's record has those dates, and none after the last day.
-- Given the urgent mail that's permitted and scheduled, each day's room for ordinary mail is the allowance less the larger of that and the reserve, less any ordinary mail that's been sent. Mail that's ahead keeps today's room from later mail, even if it's partly unscheduled.
-- An event is refused only if it's a repeat or its message never went, and none of a request's events is passed over.
-- A sender's key is let in only to its own sender. No row of another sender affects whether it's refused, how it's refused, or what it's told by `GET …` and `GET …/providers/:provider` (src/privacy.stet).
+- Given today's count and the mail that's ahead in the queue, nothing is deferred while there's room for it. Mail that's ahead keeps today's room from later mail, even if it's partly unscheduled.
+- Given how much mail waits, the schedule and the unscheduled mail add up to it. On each day, a schedule takes just the room that the mail ahead leaves, and no two of its entries share a day.
+- No schedule has a date after its batch's last day, and cutting one short changes none of its earlier days.
+- Given the urgent mail that's permitted and scheduled, each day's room for ordinary mail is the allowance less the larger of that and the reserve, less any ordinary mail that's been sent.
+- Every event of a well-formed feedback request is counted, unless it's a repeat or its message never went. One malformed event, such as message 0, gets the whole request a 400, and then none is counted.
+- The check on a sender's key lets it in only to its own sender. No other sender's data affects whether it's refused, how it's refused, or what it's told by `GET …` and `GET …/providers/:provider` (src/privacy.stet).
 
 **Where the proofs stop**
 - They take the store's word for its tables, and the clock's for the time. They're about each change, so they trust the rows that were saved before a rule was added.
-- The limits on how far falls go, and on mail that no batch sent, are rules about a whole change's totals. That each provider gets just its own share is proved of the functions that count an event and release a batch. For any other code it isn't proved, but it's checked on every change.
-- That a canceled batch returns only as a whole, as a different ask and further back in line than it was, isn't proved. It's checked on every change.
-- The proof of privacy trusts sign-in to name the caller, and each handler to pass on the sender that was let in. Nothing checks how long a reply or the job takes.
+- Two rules are proved only of a change's totals, over all providers: that nobody falls further than its bad days cost, and that a day counts no mail but its batches'. For each provider alone, they're proved of counting an event and of releasing a batch, and checked on every change.
+- A canceled batch returns only as a whole, as a different ask, and further back in line than it was. That's checked on every change, but not proved.
+- The proof of privacy trusts sign-in to name the caller, and each route to make the check and then read the sender that was let in. Nothing checks what a sender could learn from how long a reply or the job takes.
 
 **Only tested**
-- Sign-in, which staff may call which route, the ladder's values, and turning a reply's record into JSON.
-- Finding the mail that's ahead in the queue, and so that dormant and expired mail delay nothing, that ordinary mail never delays urgent mail, that unscheduled mail takes no room from others' schedules, and that a batch which is released every day is overtaken only by urgent mail. Also that nothing but a first ask or a release is a call, that replies pass on whether a part is dormant or expired, and a start on older data.
-- Permitting what the split allows, the message numbers in a reply's `releases`, that the job comes to each day that's due, and that each move is recorded in history, with a rise at the start of its day.
+- Sign-in, who may call which route, the ladder's values, and writing a reply as JSON.
+- That a cancel takes a batch out of line, that all of a waiting batch's deferred mail counts as waiting, and that a schedule may use the last day itself.
+- Finding the mail that's ahead in the queue. So it's only tested that dormant and expired mail delay nothing, that ordinary mail never delays urgent mail, that unscheduled mail takes no room from others' schedules, and that a batch which is released every day is overtaken only by urgent mail.
+- That an ask or a release permits all that there's room for, and the message numbers in a reply's `releases`.
+- That nothing but a first ask or a release is a call, and that replies show whether a part is dormant or expired.
+- That every day gets judged when it's due, and that each move is recorded in history, with a rise at the start of its day.
 - The queue's limits, and that expired mail leaves them. Refusing a past last day, or a repeated ask that differs, and setting the reserve.
 - Telling a retry from a correction, that a correction's place is the very back of its line, and that a refused one leaves the canceled batch as it was.
-- That the other replies (batches, queues, days, history and the list of providers, with their paging) don't depend on another sender. A scene is played with and without that sender's data, and every reply has to be the same.
-- Behavior under races and crashes, the largest requests, and that one sender's full queues don't hold up another's writes. For dormant and expired mail, the test is that finding a batch's room reads none of those rows.
+- That the other replies (batches, queues, days, history and the list of providers, with their paging) don't depend on another sender. The same requests are made with and without that sender's data, and every reply has to be the same.
+- Races, crashes, the largest requests, and a start on older data.
+- That one sender's full queues don't hold up another's writes, but only where each batch is larger than a day's allowance, or is dormant or expired. **Full queues of batches that are small beside the allowance do hold others up,** for seconds if many are released at once (REVIEWS.md).
 
 The server is also compared with a plain model that keeps every message, for two senders at two providers. That covers splits, releases, schedules, dormancy, urgency, reserves, last days, retries, corrections, queues, standings, each day's counts and the history.
