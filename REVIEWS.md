@@ -38,3 +38,27 @@ Each of these was seen, and README.md or NOTES.md allows it, but it could hurt a
 - Each data file cut short. With half of the journal gone, the server starts without those batches, and logs that it removed an incomplete end. With nearly all of it gone, it refuses to start.
 - In scenes: probation lifted between two asks, a retry and a correction after the last day, and a correction after the clock went back and the power failed.
 - In a scratch copy, three slips together passed `stet prove`: a schedule that stops a day before the last day, at most 5,000 of a batch's messages counted as waiting, and a cancel that does nothing once mail was permitted. README.md now lists those jobs as only tested.
+
+## 2027-01-07, second review, of 7b9e6ad
+
+**No new bug was found.** The code hasn't changed since the review above, so its bug is still open.
+
+Where a case needed earlier days or a high rung, a scratch copy wrote those into a new data folder. The committed program then ran on that folder, and did all the rest.
+
+### For the owner to decide
+Each of these was seen, and could hurt a user. The worst is first.
+1. **A batch that's released every day can lose its turn to a later one, and so miss its last day.** With 100 a day, `a` has 30 waiting and its last day is today. `b` was asked for later, and has 70 waiting. `b` is released first, and is permitted all 70, with 30 kept for `a`. Then an urgent batch takes those 30, or a fall does. `a`'s release permits nothing, and all 30 are unscheduled. Rule 10, as it's worded, rules this out. It isn't listed as a bug because it follows from deferring nothing while there's room, and NOTES.md accepts the same of a batch that wakes. If that goes for urgent mail and falls too, the rule should say so.
+2. **A fall uses up the reserve for the rest of the day.** With a reserve of 20 percent, `news` is permitted 80 and draws 2 complaints. The allowance falls to 50, and an urgent ask for 1 waits until tomorrow. The standing still shows a reserve of 10, though no urgent mail has gone.
+3. **A reserve of 50 percent can stop all rises.** Ordinary mail then gets just the half that a rise needs. A sender sent all that it could for 27 days, as a batch of 1 and a batch of 49, with no bounce or complaint. Every day was `held`, with a sample of 49.
+4. **Mail that never went can earn a rise.** Ask for 250, be permitted 100, send none and cancel. Four days later the allowance is 250. A mailer has no way to say that permitted mail didn't go.
+5. **A fall takes no account of a day's size or age.** 20 complaints, about ten days of 100 messages from a year ago, took an allowance from 1,000,000 to 500. But yesterday's 1,000,000 messages, with 300,000 bounces and 700,000 complaints, left it at 500,000.
+6. **A cancel ignores its body.** One that's sent with `{"providers":["g"]}` gets 200, and cancels the batch at every provider, for good. Neither page offers such a field, but nothing tells the caller so.
+7. **Each spelling of a provider has its own allowance, even on probation.** One ask was permitted a full day's mail at each of `gmail`, `gmail.com`, `gmail.com.` and `googlemail.com`.
+8. **A burst of feedback holds up other senders' writes.** Behind 64 requests at a time, of 1,000 events each, another sender's ask waited 1.3 s. Behind 8 it waited 0.2 s. Rule 11 covers only queues.
+
+### What else was tried, with no bug found
+- **A second model,** written in Python from README.md, which fills one day at a time. It agreed with the built server on 30,000 random steps for 600 senders, on every rung: asks, retries, corrections, releases, cancels, reserves and probation, among dormant and expired batches.
+- **Upgrades from real older builds,** 2206135 and 4bd90b1, after a clean stop and after a kill. Every old field of every reply that was compared stayed the same, and the queue's limit counted the old batches. Going back is refused whenever it would lose data. Until a new field is used, 4bd90b1 does start again, though README.md says that it won't.
+- **25 kills at random moments,** under 8 mailers. None of 5,703 answered asks or 5,628 answered feedback requests was lost, and no request was half saved. With `DATA` removed or replaced while in use, writes get 503.
+- **Size and age.** 200,000 days that were due at once were judged in about 30 s, and no write waited over 0.01 s. 1,000 events on a batch with ten years of daily releases took 0.15 s. Neither 80,000 expired batches nor 10,000 canceled ones slowed a queue. 700 reads at a time of a full queue, by its sender's key, held up no write.
+- **Keys and settings:** a key's issue repeated under its `idempotency-key`, a replaced key, another sender's cursors, senders whose names begin alike, escaped paths, `?sender=`, and empty or repeated tokens. A token that's in both lists is taken as a mailer's.
