@@ -9,8 +9,10 @@ import server/http
 import server/rules
 import server/saved_state
 import server/saved_state_disk
+import server/slots
 import ./access
 import ./batch_routes
+import ./feedback
 import ./feedback_routes
 import ./judging
 import ./privacy
@@ -23,6 +25,12 @@ import ./state { database }
 // These two walk a whole queue, so they're kept out of changes, which every other writer waits for.
 claim before sending.queue inside saved_state.Database.read { true }
 claim before sending.room inside saved_state.Database.read { true }
+
+// Each of these can take thousands of rows, so only so much of a sender's may run at once.
+claim before sending.add_batch inside slots.run_when_free_by_size { true }
+claim before sending.release_batch inside slots.run_when_free_by_size { true }
+claim before sending.room inside slots.run_when_free_by_size { true }
+claim before feedback.record_all inside slots.run_when_free_by_size { true }
 
 fn add_routes(edit router: http.Router<Text>) {
   sender_routes.add_routes(edit router)

@@ -12,7 +12,7 @@ from concurrent.futures import ThreadPoolExecutor
 
 MAILER, REVIEWER = secrets.token_hex(16), secrets.token_hex(16)
 PROVIDERS = [f"p{number}" for number in range(20)]
-SENDER_WITH = {100: "rung-1", 1_000: "rung-4", 1_000_000: "rung-13"}
+SENDER_WITH = {100: "rung-1", 1_000: "rung-4", 2_500: "rung-5", 1_000_000: "rung-13"}
 
 
 def post(path, status, body=None, token=MAILER):
@@ -85,6 +85,34 @@ def check_asks():
     assert set(burst("asks", lambda batch: ask(sender, batch, 1), range(936, 1000))) == {0}
 
 
+def check_longest_walks():
+    """With room for all that waits, each call has to count every batch that's ahead of it."""
+    sender = SENDER_WITH[2_500]
+    post(f"/senders/{sender}/probation/impose", 200, {"reason": "to fill its queues"}, REVIEWER)
+    assert ask(sender, "-first", 50) == 50
+    fill(sender, range(500), 1, urgent=True)
+    fill(sender, range(500, 1000), 1)
+    post(f"/senders/{sender}/probation/lift", 200, {"reason": "to give it room"}, REVIEWER)
+
+    def ask_or_release(batch):
+        return release(sender, batch) if batch < 1000 else ask(sender, batch, 1, batch % 2 == 0)
+
+    assert set(burst("asks and releases with room", ask_or_release, range(968, 1032))) == {1}
+
+
+def check_feedback():
+    def report(number):
+        events = [
+            {"provider": provider, "message": number * 50 + message, "kind": "bounce"}
+            for provider in PROVIDERS
+            for message in range(1, 51)
+        ]
+        path = f"/senders/{SENDER_WITH[1_000_000]}/batches/b-first/feedback"
+        return post(path, 200, {"events": events})["outcomes"]
+
+    assert burst("feedback", report, range(256)) == [["counted"] * 1000] * 256
+
+
 seed = pathlib.Path(__file__).resolve().parent / "seed" / "rungs.stet"
 subprocess.run(["stet", "build", seed, "--dev", "-o", "seed"], check=True)
 subprocess.run(["./seed"], check=True)
@@ -99,5 +127,7 @@ try:
     check_releases(allowance=1_000, size=1)
     check_releases(allowance=1_000_000, size=1_000)
     check_asks()
+    check_longest_walks()
+    check_feedback()
 finally:
     server.kill()
