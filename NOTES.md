@@ -14,7 +14,7 @@
 8. A batch that nobody has called for three whole days never delays my other mail.
 9. Going dormant loses none of a batch's mail, nor its place in line.
 10. A batch that's released every day is never overtaken by a later one, except an ordinary one by an urgent one.
-11. One sender's full queues, dormant or not, don't hold up another's writes.
+11. One sender's full queues, dormant or not, don't hold up another's writes, whatever its allowance and the sizes of its batches.
 12. Ordinary mail is never permitted out of my reserve, and urgent mail never takes me past my allowance.
 13. No message is permitted after its batch's last day.
 14. Waiting ordinary mail never delays my urgent mail.
@@ -29,6 +29,7 @@
 - An ask's `"last_day": null` means that there's none, as in a reply. `"urgent": null` gets 400.
 - A batch that was saved before there were urgent batches is ordinary, with no last day.
 - The reply to an ask, a release or a cancel shows the batch as it stands once that's saved, even for a repeat under an `idempotency-key`. So one that gets 503 may have been saved, and should be repeated.
+- A sender's asks, releases, feedback and replies about a batch take turns with each other, so a burst of them can delay that sender's own urgent ask. One that hasn't finished in two minutes is given up, and should be repeated.
 - A batch is called, at all of its providers, when it's first asked for and by each release. Its waiting mail is dormant once three whole UTC days have passed with no call, whether or not the server was up.
 - Dormant mail is ahead of nobody, not even of other dormant mail, but counts toward the queue's limits. A release wakes it in its old place.
 - A batch that wakes may take room that was being kept for another, even one that's released every day. That doesn't break rule 10.

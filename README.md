@@ -128,7 +128,7 @@ A batch's urgency and last day cover all of its providers, and never change.
 - A day is marked `lowered` exactly when feedback takes it to a threshold, and only once. It costs that provider a rung, or two if it had earned one, down to the lowest. Nobody falls without such a day, or further than those days cost.
 - Only a change made in the reviewer's role imposes or lifts probation, and history is never rewritten.
 
-It's also proved that a reply's schedules and the listing of a queue are worked out in a read, which no writer waits for (src/main.stet). That doesn't cover deciding what an ask or a release permits. Other writers do wait for that, and it can walk a whole queue.
+It's also proved that a reply's schedules and the listing of a queue are worked out in a read, which no writer waits for (src/main.stet). Deciding what an ask or a release permits can walk a whole queue too, and other writers do wait for that. So it's proved that this, a reply's schedules and the counting of feedback run only under a limit on work at once (src/turns.stet). That the limit is each sender's own, and is low enough, is only tested.
 
 **Proved of single functions.** That the routes give them the right inputs, and pass their answers on, is only tested.
 - A new batch is stored with the sizes, urgency, last day and place that it's given, and isn't canceled. A reply is made from the stored counts of permitted and deferred mail.
@@ -160,6 +160,6 @@ It's also proved that a reply's schedules and the listing of a queue are worked 
 - Telling a retry from a correction, that a correction's place is the very back of its line, and that a refused one leaves the canceled batch as it was.
 - That the other replies (batches, queues, days, history and the list of providers, with their paging) don't depend on another sender. The same requests are made with and without that sender's data, and every reply has to be the same.
 - Races, crashes, the largest requests, and a start on older data.
-- That one sender's full queues don't hold up another's writes, but only where each batch is larger than a day's allowance, or is dormant or expired. **Full queues of batches that are small beside the allowance do hold others up,** for seconds if many are released at once (REVIEWS.md).
+- That another sender's ask is answered within a second, behind one sender's burst of asks, releases or feedback. The bursts have up to 256 calls, at allowances from 100 to 1,000,000.
 
 The server is also compared with a plain model that keeps every message, for two senders at two providers. That covers splits, releases, schedules, dormancy, urgency, reserves, last days, retries, corrections, queues, standings, each day's counts and the history.

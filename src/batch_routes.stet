@@ -3,6 +3,7 @@ import error
 import json { Json }
 import time { Date }
 import server/http { Request, Response, Staff }
+import server/saved_state
 import server/verbs { Verbs }
 import ./access { Mailer, Viewer }
 import ./names { Name }
@@ -10,12 +11,15 @@ import ./portion { Messages, Portion, Release }
 import ./schedule { Room, Run }
 import ./sending
 import ./state { database, Part, State, Terms }
+import ./turns
 
 pub fn add_routes(edit router: http.Router<Text>) {
-  router.write("POST /senders/:sender/batches", create)
-  router.read("GET /senders/:sender/batches/:batch", show)
-  router.write("POST /senders/:sender/batches/:batch/release", release)
-  router.write("POST /senders/:sender/batches/:batch/cancel", cancel)
+  router.with(turns.options, group => {
+    group.write("POST /senders/:sender/batches", create)
+    group.read("GET /senders/:sender/batches/:batch", show)
+    group.write("POST /senders/:sender/batches/:batch/release", release)
+    group.write("POST /senders/:sender/batches/:batch/cancel", cancel)
+  })
 }
 
 // A batch's reply reads the queue of each of its providers.
@@ -25,7 +29,8 @@ data NewBatch is Json { name: Name, messages: Sizes, urgent: Bool = false, last_
 // A batch that's asked for again uses no more of the allowance, so a mailer can always retry.
 fn create(mailer: Mailer, request: Request, sender: Name, new: NewBatch) -> Response {
   terms = Terms { is_urgent: new.urgent, last_day: new.last_day }
-  saved = database.write(request, mailer.caller, (state, tx) => {
+  providers = new.messages.map((provider, _) => Text(provider))
+  saved = write_in_turn(request, mailer, sender, providers, (state, tx) => {
     _ = error.found(state.senders.get(sender))
     known = sending.parts_of(state, sender, new.name)
     is_same = known.size == new.messages.size
@@ -49,7 +54,8 @@ fn show(viewer: Viewer, request: Request, batch: Name) -> BatchReply {
 }
 
 fn release(mailer: Mailer, request: Request, sender: Name, batch: Name) -> BatchReply {
-  _ = database.write(request, mailer.caller, (state, tx) => {
+  providers = database.read(request, state => sending.parts_of(state, sender, batch).keys())
+  _ = write_in_turn(request, mailer, sender, providers, (state, tx) => {
     sending.check_batch(state, sender, batch)
     sending.release_batch(edit state, sender, batch, time.date(tx.now))
     http.empty(200)
@@ -68,10 +74,30 @@ fn cancel(caller: Staff<Text>, request: Request, sender: Name, batch: Name) -> B
   read_batch(request, sender, batch)
 }
 
+// Makes a write that may walk the whole queue of each of these providers.
+fn write_in_turn(
+  request: Request,
+  mailer: Mailer,
+  sender: Str,
+  providers: [Text],
+  change: saved_state.Edit<State, Response>,
+) -> Response {
+  today = time.date(Clock.now())
+  waiting = database.read(request, state => {
+    providers.sum(provider => sending.queue_length(state, sender, provider, today))
+  })
+
+  turns.change(sender, reads: waiting, writes: providers.size, () => {
+    database.write(request, mailer.caller, change)
+  })
+}
+
 // A write reads its reply once it's saved, so that other writers don't wait for its schedules.
 fn read_batch(request: Request, sender: Str, batch: Str) -> BatchReply {
-  today = time.date(Clock.now())
-  database.read(request, state => describe(state, sender, batch, today))
+  turns.read(sender, () => {
+    today = time.date(Clock.now())
+    database.read(request, state => describe(state, sender, batch, today))
+  })
 }
 
 data BatchReply { name: Text, urgent: Bool, last_day: Date?, providers: Map<Text, PartReply> }

@@ -10,10 +10,11 @@ import ./names { Name }
 import ./paging { Listing, Wanted }
 import ./sending
 import ./state { database }
+import ./turns
 
 pub fn add_routes(edit router: http.Router<Text>) {
   router.read("GET /senders/:sender/providers/:provider/days", list_days)
-  router.with(http.Options { max_body: 256 << 10 }, group => {
+  router.with(http.Options { ..turns.options, max_body: 256 << 10 }, group => {
     group.write("POST /senders/:sender/batches/:batch/feedback", report)
   })
 }
@@ -30,10 +31,12 @@ fn report(
   batch: Name,
   new: NewFeedback,
 ) -> Response {
-  database.write(request, mailer.caller, (state, tx) => {
-    sending.check_batch(state, sender, batch)
-    outcomes = feedback.record_all(edit state, sender, batch, new.events, tx.now)
-    http.json_of(200, FeedbackReply { outcomes })
+  turns.change(sender, reads: 0, writes: new.events.size, () => {
+    database.write(request, mailer.caller, (state, tx) => {
+      sending.check_batch(state, sender, batch)
+      outcomes = feedback.record_all(edit state, sender, batch, new.events, tx.now)
+      http.json_of(200, FeedbackReply { outcomes })
+    })
   })
 }
 

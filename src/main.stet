@@ -55,7 +55,7 @@ pub fn main() {
 
   // Check the settings first, since opening the data may upgrade it, and that can't be undone.
   http_config.validate(host)
-  with saved_state.Store = saved_state_disk.open(database) {
+  with slots.Slots = slots.SlotTable.new(), saved_state.Store = saved_state_disk.open(database) {
     database.change(rules.no_caller(), (state, tx) => {
       tx.allow_when_full()
       state.begin_calls(time.date(tx.now))

@@ -242,6 +242,15 @@ pub fn queue(state: State, sender: Str, provider: Str, today: Date) -> List<Wait
   })
 }
 
+// How many batches that queue has. It takes no walk.
+pub fn queue_length(state: State, sender: Str, provider: Str, today: Date) -> Size {
+  state.parts
+    .all_by(it => it.final_day)
+    .under((sender, provider))
+    .from((sender, provider, today))
+    .count()
+}
+
 // A batch's parts, by provider. It's empty if there's no such batch.
 pub fn parts_of(state: State, sender: Str, batch: Str) -> Map<Text, Part> {
   Map.of(state.parts.all().under((sender, batch)).to_list(), ((key, part)) => (key.2, part))
@@ -249,27 +258,29 @@ pub fn parts_of(state: State, sender: Str, batch: Str) -> Map<Text, Part> {
 
 // What a batch's part finds at its provider today.
 pub fn room(state: State, sender: Str, provider: Str, part: Part, today: Date) -> Room {
-  room_up_to(state, sender, provider, part, today, enough: Int.max_value())
+  // With no mail to schedule, the queue makes no difference.
+  enough = if part.waiting(today) == 0 { 0 } else { Int.max_value() }
+  room_up_to(state, sender, provider, part, today, _ => enough)
 }
 
-// The same, but it stops counting the mail ahead once it has found `enough`.
+// The same, but it stops counting each kind of mail ahead once it has found `enough` for that
+// kind's room.
 fn room_up_to(
   state: State,
   sender: Str,
   provider: Str,
   part: Part,
   today: Date,
-  enough: Int,
+  enough: fn(Room) -> Int,
 ) -> Room {
   Tally { sent, urgent, .. } = state.tally(sender, provider, today)
-  urgent_room = Room { allowance: state.allowance(sender, provider), sent, ahead: 0 }.behind(
-    mail_ahead(state, sender, provider, is_urgent: true, part, today, enough)
-  )
+  whole = Room { allowance: state.allowance(sender, provider), sent, ahead: 0 }
+  urgent_room =
+    whole.behind(mail_ahead(state, sender, provider, is_urgent: true, part, today, enough(whole)))
   if part.terms.is_urgent { return urgent_room }
 
-  more = enough - urgent_room.ahead
-  urgent_room.for_ordinary(state.reserve(sender, provider), urgent)
-    .behind(mail_ahead(state, sender, provider, is_urgent: false, part, today, enough: more))
+  rest = urgent_room.for_ordinary(state.reserve(sender, provider), urgent)
+  rest.behind(mail_ahead(state, sender, provider, is_urgent: false, part, today, enough(rest)))
 }
 
 // The mail of one kind that's ahead of a part, with the next to go first. Dormant and expired mail
@@ -341,9 +352,9 @@ fn release(edit state: State, sender: Str, batch: Str, provider: Str, today: Dat
     state.parts.put((sender, batch, provider), part)
   }
 
-  // Nothing goes from behind a whole day's mail, so the rest of the queue makes no difference.
-  enough = state.allowance(sender, provider)
-  messages = room_up_to(state, sender, provider, part, today, enough).permits(part.waiting(today))
+  // Once the mail ahead has filled today's room, the rest of the queue makes no difference.
+  found = room_up_to(state, sender, provider, part, today, it => it.permits(it.allowance))
+  messages = found.permits(part.waiting(today))
   if messages == 0 { return }
 
   var tally = state.tally(sender, provider, today)

@@ -3,7 +3,7 @@ import tasks
 import server/rules
 import server/saved_state
 import server/saved_state_disk
-import ./state { database }
+import ./state { database, Sender }
 
 with Fs, Disk, FileInfo, FileControl = FakeDisk.new()
 
@@ -36,6 +36,31 @@ test "a change reads no other batch that's too far back to go today" {
     }
 
     database.change(rules.no_caller(), (state, _) => cancel_batch(edit state, "acme", "f"))
+  }
+}
+
+test "a change reads no other batch of a kind that has no room left today" {
+  reserve_percent = each(0, 20)
+  var opened = saved_state_disk.open_in(database, "data")
+  with saved_state.Store = edit opened {
+    database.change(rules.no_caller(), (state, tx) => {
+      state.senders.insert("acme", Sender { joined_at: tx.now, reserve_percent })
+    })
+
+    database.change(rules.no_caller(), (state, tx) => {
+      state.ask("a-unreadable", 101, time.date(tx.now))
+    })
+  }
+
+  opened.fail_reads("unreadable")
+  with saved_state.Store = edit opened {
+    permitted = database.change(rules.no_caller(), (state, tx) => {
+      state.ask("b", 1, time.date(tx.now))
+      release_batch(edit state, "acme", "b", time.date(tx.now))
+      state.parts.get(("acme", "b", "gmail"))?.portion.permitted
+    })
+
+    expect permitted == some(0)
   }
 }
 

@@ -10,14 +10,21 @@ import threading
 import time
 from concurrent.futures import ThreadPoolExecutor
 
-MAILER, REVIEWER = secrets.token_hex(16), secrets.token_hex(16)
+TOKEN = secrets.token_hex(16)
 PROVIDERS = [f"p{number}" for number in range(20)]
-SENDER_WITH = {100: "rung-1", 1_000: "rung-4", 2_500: "rung-5", 1_000_000: "rung-13"}
+
+# Each has a rung, the size of its batches, how many of them are urgent, and how many there are.
+SENDERS = {
+    "hundred": (1, 1, 0, 936),
+    "thousand": (4, 1, 0, 1_000),
+    "million": (13, 1_000, 0, 1_000),
+    "with-room": (5, 1, 500, 1_000),
+}
 
 
-def post(path, status, body=None, token=MAILER):
+def post(path, status, body=None):
     connection = http.client.HTTPConnection("127.0.0.1", int(os.environ["PORT"]), timeout=150)
-    headers = {"authorization": f"Bearer {token}", "content-type": "application/json"}
+    headers = {"authorization": f"Bearer {TOKEN}", "content-type": "application/json"}
     connection.request("POST", path, json.dumps(body) if body else None, headers)
     response = connection.getresponse()
     reply = json.load(response)
@@ -39,11 +46,6 @@ def ask(sender, batch, size, urgent=False):
 
 def release(sender, batch):
     return permitted(post(f"/senders/{sender}/batches/b{batch}/release", 200))
-
-
-def fill(sender, batches, size, urgent=False):
-    with ThreadPoolExecutor(4) as mailers:
-        assert set(mailers.map(lambda batch: ask(sender, batch, size, urgent), batches)) == {0}
 
 
 def burst(name, call, batches):
@@ -70,32 +72,23 @@ def burst(name, call, batches):
     return [each.result() for each in calls]
 
 
-def check_releases(allowance, size):
-    sender = SENDER_WITH[allowance]
-    assert ask(sender, "-first", allowance) == allowance
-    fill(sender, range(1000), size)
+def check_releases(sender, allowance):
+    assert ask(sender, "-first", allowance, urgent=True) == allowance
     name = f"releases at an allowance of {allowance}"
     assert set(burst(name, lambda batch: release(sender, batch), range(744, 1000))) == {0}
 
 
 def check_asks():
-    sender = SENDER_WITH[100]
-    assert ask(sender, "-first", 100) == 100
-    fill(sender, range(936), 1)
-    assert set(burst("asks", lambda batch: ask(sender, batch, 1), range(936, 1000))) == {0}
+    assert ask("hundred", "-first", 100, urgent=True) == 100
+    assert set(burst("asks", lambda batch: ask("hundred", batch, 1), range(936, 1000))) == {0}
 
 
 def check_longest_walks():
     """With room for all that waits, each call has to count every batch that's ahead of it."""
-    sender = SENDER_WITH[2_500]
-    post(f"/senders/{sender}/probation/impose", 200, {"reason": "to fill its queues"}, REVIEWER)
-    assert ask(sender, "-first", 50) == 50
-    fill(sender, range(500), 1, urgent=True)
-    fill(sender, range(500, 1000), 1)
-    post(f"/senders/{sender}/probation/lift", 200, {"reason": "to give it room"}, REVIEWER)
-
     def ask_or_release(batch):
-        return release(sender, batch) if batch < 1000 else ask(sender, batch, 1, batch % 2 == 0)
+        if batch < 1000:
+            return release("with-room", batch)
+        return ask("with-room", batch, 1, urgent=batch % 2 == 0)
 
     assert set(burst("asks and releases with room", ask_or_release, range(968, 1032))) == {1}
 
@@ -107,25 +100,25 @@ def check_feedback():
             for provider in PROVIDERS
             for message in range(1, 51)
         ]
-        path = f"/senders/{SENDER_WITH[1_000_000]}/batches/b-first/feedback"
-        return post(path, 200, {"events": events})["outcomes"]
+        return post("/senders/million/batches/b-first/feedback", 200, {"events": events})["outcomes"]
 
     assert burst("feedback", report, range(256)) == [["counted"] * 1000] * 256
 
 
-seed = pathlib.Path(__file__).resolve().parent / "seed" / "rungs.stet"
+seed = pathlib.Path(__file__).resolve().parent / "seed" / "busy.stet"
 subprocess.run(["stet", "build", seed, "--dev", "-o", "seed"], check=True)
-subprocess.run(["./seed"], check=True)
+for name, numbers in SENDERS.items():
+    subprocess.run(["./seed", name, *map(str, numbers)], check=True)
 
-tokens = {"MAILER_TOKENS": f"mta:{MAILER}", "REVIEWER_TOKENS": f"rita:{REVIEWER}"}
+tokens = {"MAILER_TOKENS": f"mta:{TOKEN}", "REVIEWER_TOKENS": f"rita:{secrets.token_hex(16)}"}
 server = subprocess.Popen([os.environ["PROGRAM"]], env=os.environ | tokens, stdout=subprocess.PIPE)
 try:
     assert server.stdout.readline(), "the server didn't start"
-    for each in ["other", *SENDER_WITH.values()]:
+    for each in ["other", *SENDERS]:
         post("/senders", 201, {"name": each})
 
-    check_releases(allowance=1_000, size=1)
-    check_releases(allowance=1_000_000, size=1_000)
+    check_releases("thousand", allowance=1_000)
+    check_releases("million", allowance=1_000_000)
     check_asks()
     check_longest_walks()
     check_feedback()
