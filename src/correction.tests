@@ -181,6 +181,50 @@ test "a correction can be corrected, and feedback is about the batch that has th
   })
 }
 
+test "an ask that a correction has replaced never returns under that name" {
+  with_acme(() => {
+    expect split(ask("news", 100)) == (100, 0)
+    for size in [5_000, 500] {
+      expect ask("sale", size).status() == 201 and cancel_batch("sale").status() == 200
+    }
+
+    kill()
+    start([])
+    expect is_refused(ask("sale", 5_000), "batch_exists")
+    sale = show_batch("sale")
+    expect sale.int_at("providers.gmail.messages") == 500 and is_marked(sale, "canceled")
+    expect queue() == "[]"
+    again = ask("sale", 500)
+    expect again.status() == 200 and is_marked(again, "canceled")
+
+    third = ask("sale", 50)
+    expect third.status() == 201 and schedule(third) == ["50 on 2027-03-02"]
+    expect cancel_batch("sale").status() == 200
+    for size in [5_000, 500] { expect is_refused(ask("sale", size), "batch_exists") }
+
+    expect ask("sale-2", 5_000).status() == 201 and scenes.register("other").status() == 201
+    body = `{"name":"sale","messages":{"gmail":5000}}`
+    expect mailer().post("/senders/other/batches", body).status() == 201
+  })
+}
+
+test "a refused correction replaces nothing, and a replaced ask stays so after its last day" {
+  with_acme(() => {
+    expect split(ask("news", 100)) == (100, 0)
+    expect ask_until("sale", 40, "2027-03-01").status() == 201
+    expect cancel_batch("sale").status() == 200
+    expect ask_until("sale", 40, "2027-02-28").status() == 400
+    expect ask_until("sale", 40, "2027-03-01").status() == 200
+    expect ask_until("sale", 40, "2027-03-09").status() == 201
+    expect cancel_batch("sale").status() == 200
+
+    pass(day)
+    expect is_refused(ask_until("sale", 40, "2027-03-01"), "batch_exists")
+    sale = ask("sale", 40)
+    expect sale.status() == 201 and split(sale) == (40, 0)
+  })
+}
+
 test "a correction goes to the back of the line even if the clock was set back" {
   after_news(() => {
     _ = cancel_sale()
