@@ -4,7 +4,7 @@ import json { Json }
 import time { Date }
 import server/scenarios { Reply, day, kill, start }
 import ./model {
-  Ask, Day, Entry, Model, Provider, Release, Split, Standing, Waiting, batch_name, date,
+  Accepted, Ask, Day, Entry, Model, Provider, Release, Split, Standing, Waiting, batch_name, date,
 }
 import ./scenes { SentEvent, mailer, pass, reviewer, with_server }
 
@@ -38,6 +38,7 @@ type Action =
   | ask(Provider, BatchSize, Terms)
   | ask_both(gmail: BatchSize, yahoo: BatchSize, terms: Terms)
   | retry(Pick)
+  | retry_late(Pick)
   | ask_again(Pick, Provider, BatchSize, Terms)
   | cancel_and_ask_again(Pick, Provider, BatchSize, Terms)
   | release(Pick)
@@ -62,6 +63,10 @@ fn act(edit model: Model, sender: Sender, action: Action) {
     :retry(pick) => {
       batch = pick % model.batches
       ask(edit model, sender, batch, model.ask_of(batch))
+    }
+    :retry_late(pick) => {
+      Accepted { batch, asked } = latest_but(model, pick)
+      ask(edit model, sender, batch, asked)
     }
     :ask_again(pick, provider, size, terms) =>
       ask(edit model, sender, pick % model.batches, new_ask(model, [(provider, size)], terms))
@@ -95,6 +100,11 @@ fn act(edit model: Model, sender: Sender, action: Action) {
   }
 
   compare(model, sender)
+}
+
+// One of the latest asks that made a batch, which a correction may have replaced since.
+fn latest_but(model: Model, pick: Pick) -> Accepted {
+  model.accepted.reversed()[pick % model.accepted.size]
 }
 
 data NewBatch is Json { name: Text, messages: Map<Text, Int>, urgent: Bool, last_day: Date? }
@@ -219,6 +229,30 @@ fn play(steps: [Step]) -> Model {
 
 test "the server agrees with a model that keeps every message" (steps: Steps) {
   set_time_limit(5m)
+  with_server(() => { _ = play(steps) })
+}
+
+data Correction { provider: Provider, size: BatchSize, terms: Terms }
+type Corrections = List<Correction> where 1 <= it.size <= 4
+
+// Generated steps seldom correct a batch, cancel it again and then retry an earlier ask.
+test "they agree when every ask of a run of corrections is retried late" (
+  corrections: Corrections,
+  is_next_day: Bool,
+) {
+  set_time_limit(5m)
+  var steps: List<Step> = [
+    :by_both(:ask(:yahoo, :large, Terms {})),
+    :by_both(:ask_both(gmail: :half, yahoo: :large, terms: Terms {})),
+  ]
+
+  for Correction { provider, size, terms } in corrections {
+    steps.push(:by_acme(:cancel_and_ask_again(2, provider, size, terms)))
+  }
+
+  steps.push(if is_next_day { :wait(1) } else { :crash })
+  for pick in 0..=corrections.size { steps += [:by_acme(:cancel(2)), :by_both(:retry_late(pick))] }
+
   with_server(() => { _ = play(steps) })
 }
 

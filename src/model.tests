@@ -77,6 +77,7 @@ pub type Model {
   pub readonly is_on_probation: Bool = false,
   pub readonly batches: Int = 0,
   pub readonly history: List<Entry> = [],  // with the latest first
+  pub readonly accepted: List<Accepted> = [],  // every ask that has made a batch, in order
   pub reserve_percent: Int = 0,
   pub readonly today: Int = 0,
   lanes: List<Lane> = [Lane {}, Lane {}],  // by provider
@@ -137,11 +138,16 @@ fn Model.planned_days(self, batch: Int, provider: Provider) -> List<Int> {
 // ## Changes
 
 pub data Ask { sizes: Map<Provider, Int>, is_urgent: Bool, last_day: Int? }
+pub data Accepted { batch: Int, asked: Ask }
 
 // Returns the reply's status. A name that hasn't been used is `@batches`.
 pub fn Model.ask(edit self, batch: Int, asked: Ask) -> Int {
   if batch < @batches and @ask_of(batch) == asked { return 200 }
   if @messages_of(batch).any(it => not it.is_canceled or it.sent_on is not none) { return 409 }
+
+  // No ask makes a batch twice under one name.
+  if @accepted.any(it => it.batch == batch and it.asked == asked) { return 409 }
+  @accepted.push(Accepted { batch, asked })
 
   for edit lane in @lanes { lane.messages.retain(message => message.batch != batch) }
   Ask { sizes, is_urgent, last_day } = asked
