@@ -18,13 +18,14 @@
 12. Ordinary mail is never permitted out of my reserve, and urgent mail never takes me past my allowance.
 13. No message is permitted after its batch's last day.
 14. Waiting ordinary mail never delays my urgent mail.
-15. Retrying the ask that I just canceled never brings it back.
+15. Retrying an ask never brings back mail that I canceled.
 16. A corrected batch gets no better place in line than it would under a new name.
 
 ## Other rules
 - Names are 1 to 64 of a-z, 0-9, `.`, `_` and `-`, and begin with a letter or a digit. Mailers decide which provider an address belongs to, and each provider's name has its own allowance.
-- Asking again with the same counts, providers, urgency and last day gets 200 and the batch as it stands, even after expiry or a cancel. With any of them different it gets 409 `batch_exists`, even if the last day that's given has passed, unless the batch is canceled and was permitted nothing. Then it's a correction, which replaces the batch or is refused as a new batch would be.
-- An ask is compared only with the batch that has the name now. So once a correction is canceled in its turn, the first ask corrects it. A late release or cancel acts on the correction too, unless it's a repeat under its `idempotency-key`.
+- Asking again with the same counts, providers, urgency and last day gets 200 and the batch as it stands, even after expiry or a cancel. With any of them different it gets 409 `batch_exists`, even if the last day that's given has passed, unless the batch is canceled and was permitted nothing. Then it's a correction, if it isn't an ask that was replaced earlier, which replaces the batch or is refused as a new batch would be.
+- Asks that were replaced before the server began to remember them can still correct a canceled batch.
+- A late release or cancel acts on the correction, unless it's a repeat under its `idempotency-key`.
 - A provider that a correction leaves out stays in the sender's list of providers. A correction isn't recorded in history.
 - An ask's `"last_day": null` means that there's none, as in a reply. `"urgent": null` gets 400.
 - A batch that was saved before there were urgent batches is ordinary, with no last day.

@@ -61,6 +61,7 @@ The corrected ask gets 201, and is a new batch: it's called today, joins the bac
 - **A batch that was permitted any mail can't be corrected,** even at just one of its providers. Feedback on that mail still comes under its name, so the ask gets 409 `batch_exists`. The cancel's reply shows what was permitted. Ask for the rest under a new name.
 - A batch that isn't canceled keeps its name too, even if it's dormant or expired.
 - An ask that's the same as the canceled batch is a retry. It gets 200, and the batch stays canceled.
+- An ask that's the same as any that a correction has replaced, under that sender and name, gets 409 `batch_exists` for good, even after its last day. To ask for it again, use a new name.
 - A correction can be refused as any new batch can, and the canceled batch then stays as it was.
 - A cancel that's repeated after the correction cancels the new batch, unless both cancels have the same `idempotency-key`.
 
@@ -127,6 +128,7 @@ A batch's urgency and last day cover all of its providers, and never change.
 - After a rise, only mail from that day on can earn another. After a fall, even on the lowest rung, only mail from the next day on can. Neither rules out any later day.
 - A day is marked `lowered` exactly when feedback takes it to a threshold, and only once. It costs that provider a rung, or two if it had earned one, down to the lowest. Nobody falls without such a day, or further than those days cost.
 - Only a change made in the reviewer's role imposes or lifts probation, and history is never rewritten.
+- An ask that has been recorded as replaced is never forgotten.
 
 It's also proved that a reply's schedules and the listing of a queue are worked out in a read, which no writer waits for (src/main.stet). Deciding what an ask or a release permits can walk a whole queue too, and other writers do wait for that. So it's proved that this, a reply's schedules and the counting of feedback run only under a limit on work at once (src/turns.stet). That the limit is each sender's own, and is low enough, is only tested.
 
@@ -146,7 +148,7 @@ It's also proved that a reply's schedules and the listing of a queue are worked 
 **Where the proofs stop**
 - They take the store's word for its tables, and the clock's for the time. They're about each change, so they trust the rows that were saved before a rule was added.
 - Two rules are proved only of a change's totals, over all providers: that nobody falls further than its bad days cost, and that a day counts no mail but its batches'. For each provider alone, they're proved of counting an event and of releasing a batch, and checked on every change.
-- A canceled batch returns only as a whole, as a different ask, and further back in line than it was. That's checked on every change, but not proved.
+- A canceled batch returns only as a whole, as a different ask, and further back in line than it was. Its old ask is then recorded as replaced, and the new one isn't one of those. That's checked on every change, but not proved.
 - The proof of privacy trusts sign-in to name the caller, and each route to make the check and then read the sender that was let in. Nothing checks what a sender could learn from how long a reply or the job takes.
 
 **Only tested**
@@ -157,7 +159,7 @@ It's also proved that a reply's schedules and the listing of a queue are worked 
 - That nothing but a first ask or a release is a call, and that replies show whether a part is dormant or expired.
 - That every day gets judged when it's due, and that each move is recorded in history, with a rise at the start of its day.
 - The queue's limits, and that expired mail leaves them. Refusing a past last day, or a repeated ask that differs, and setting the reserve.
-- Telling a retry from a correction, that a correction's place is the very back of its line, and that a refused one leaves the canceled batch as it was.
+- Telling a retry from a correction or from an ask that was replaced, that a correction's place is the very back of its line, and that a refused one leaves the canceled batch as it was.
 - That the other replies (batches, queues, days, history and the list of providers, with their paging) don't depend on another sender. The same requests are made with and without that sender's data, and every reply has to be the same.
 - Races, crashes, the largest requests, and a start on older data.
 - That another sender's ask is answered within a second, behind one sender's burst of asks, releases or feedback. The bursts have up to 256 calls, at allowances from 100 to 1,000,000.

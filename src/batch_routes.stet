@@ -10,7 +10,7 @@ import ./names { Name }
 import ./portion { Messages, Portion, Release }
 import ./schedule { Room, Run }
 import ./sending
-import ./state { database, Part, State, Terms }
+import ./state { database, Ask, Part, Replaced, State, Terms }
 import ./turns
 
 pub fn add_routes(edit router: http.Router<Text>) {
@@ -29,17 +29,19 @@ data NewBatch is Json { name: Name, messages: Sizes, urgent: Bool = false, last_
 // A batch that's asked for again uses no more of the allowance, so a mailer can always retry.
 fn create(mailer: Mailer, request: Request, sender: Name, new: NewBatch) -> Response {
   terms = Terms { is_urgent: new.urgent, last_day: new.last_day }
-  providers = new.messages.map((provider, _) => Text(provider))
-  saved = write_in_turn(request, mailer, sender, providers, (state, tx) => {
+  ask = Ask { sizes: Map.of_pairs(new.messages.map((name, size) => (Text(name), size))), terms }
+  saved = write_in_turn(request, mailer, sender, ask.sizes.keys(), (state, tx) => {
     _ = error.found(state.senders.get(sender))
-    known = sending.parts_of(state, sender, new.name)
-    is_same = known.size == new.messages.size
-      and new.messages.all((provider, size) => known.get(provider)?.portion.whole == size)
-      and known.all((_, part) => part.terms == terms)
-    if is_same { return http.empty(200) }
+    known = state.ask_of(sender, new.name)
+    if known == some(ask) { return http.empty(200) }
+    if state.was_replaced(sender, new.name, ask) { fail ask_was_replaced() }
 
     // If the new batch is refused, the change fails as a whole, and a canceled one stays.
     sending.free_name(edit state, sender, new.name)
+    if known is some(earlier) {
+      state.replaced.insert((sender, new.name, earlier.key()), Replaced {})
+    }
+
     today = time.date(tx.now)
     if terms.final_day() < today { fail error.bad_request("That last day has passed.") }
     sending.add_batch(edit state, sender, new.name, new.messages, tx.new_id(), today, terms)
@@ -47,6 +49,13 @@ fn create(mailer: Mailer, request: Request, sender: Name, new: NewBatch) -> Resp
   })
 
   http.json_of(saved.status, read_batch(request, sender, new.name))
+}
+
+fn ask_was_replaced() -> error.Error {
+  error.conflict(
+    "A correction has replaced that ask. To ask for it again, use a new name.",
+    code: "batch_exists",
+  )
 }
 
 fn show(viewer: Viewer, request: Request, batch: Name) -> BatchReply {

@@ -171,10 +171,10 @@ test "a correction can be corrected, and feedback is about the batch that has th
     expect send_feedback("sale", "complaint", [1]).text_at("outcomes.0") == "not_sent"
     expect ask("sale", 400).status() == 201 and cancel_batch("sale").status() == 200
     expect is_marked(ask("sale", 400), "canceled")
-    expect ask("sale", 500).status() == 201
+    expect is_refused(ask("sale", 500), "batch_exists") and ask("sale", 600).status() == 201
 
     pass(day * 2)
-    expect cancel_batch("news").status() == 200 and split(release_batch("sale")) == (100, 400)
+    expect cancel_batch("news").status() == 200 and split(release_batch("sale")) == (100, 500)
     expect send_feedback("sale", "complaint", [1]).text_at("outcomes.0") == "counted"
     days = gmail_days()
     expect days.text_at("items.0.day") == "2027-03-03" and days.int_at("items.0.complaints") == 1

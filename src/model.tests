@@ -76,7 +76,7 @@ fn Lane.mail_of(self, day: Int) -> List<Message> {
 pub type Model {
   pub readonly is_on_probation: Bool = false,
   pub readonly batches: Int = 0,
-  pub readonly history: List<Entry> = [],  // with the latest first
+  pub readonly history: List<Entry> = [],      // with the latest first
   pub readonly accepted: List<Accepted> = [],  // every ask that has made a batch, in order
   pub reserve_percent: Int = 0,
   pub readonly today: Int = 0,

@@ -8,7 +8,7 @@ import ./ladder { Standing, Tally }
 import ./portion { Messages }
 import ./sender_routes { SenderReply }
 import ./standing_routes { StandingReply }
-import ./state { Entry, Part, Report, Sender, State }
+import ./state { Entry, Part, Replaced, Report, Sender, State }
 
 // A row of any table, with the rest of its key after the sender's name.
 pub type Row =
@@ -18,6 +18,7 @@ pub type Row =
   | tally(provider: Text, day: Date, Tally)
   | report(batch: Text, provider: Text, message: Messages, kind: Text, Report)
   | entry(id: Text, Entry)
+  | replaced(batch: Text, ask: Text)
 
 fn put_row(edit state: State, owner: Str, take row: Row) {
   match take row {
@@ -28,6 +29,7 @@ fn put_row(edit state: State, owner: Str, take row: Row) {
     :report(batch, provider, message, kind, report) =>
       state.reports.put((owner, batch, provider, message, kind), report)
     :entry(id, entry) => state.history.put((owner, id), entry)
+    :replaced(batch, ask) => state.replaced.put((owner, batch, ask), Replaced {})
   }
 }
 

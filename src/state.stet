@@ -59,6 +59,17 @@ pub fn Terms.days_left(self, today: Date) -> Size {
   max(@final_day().day_number() - today.day_number() + 1, 0)
 }
 
+// What a mailer asks for under a batch's name. Two asks that are equal are the same ask.
+pub data Ask { sizes: Map<Text, Messages>, terms: Terms }
+
+// This is saved in keys, so it must never change. A provider's name has no space or "=".
+pub fn Ask.key(self) -> Text {
+  kind = if @terms.is_urgent { "urgent" } else { "ordinary" }
+  last_day = if @terms.last_day is some(day) { "{day}" } else { "-" }
+  sizes = @sizes.map((provider, size) => "{provider}={size}").sorted().join(" ")
+  "{kind} {last_day} {sizes}"
+}
+
 // A batch has a part for each of its providers. `place` orders it among the sender's other batches.
 pub data Part {
   place: Text,
@@ -104,6 +115,10 @@ pub type DayKey = (Text, Text, Date)   // sender, provider and the day that the 
 
 // The sender, the batch, the provider, the message's number and the kind's name.
 pub type ReportKey = (Text, Text, Text, Messages, Text)
+
+// The sender, the batch's name and the key of an ask that a correction has replaced.
+pub type ReplacedKey = (Text, Text, Text)
+pub data Replaced {}
 
 pub type Kind = bounce | complaint
 pub Kind is Json
@@ -155,6 +170,7 @@ pub type State {
   pub tallies: store.Table<DayKey, Tally, store.OnDisk, TallyIndexes> = store.Table(),
   pub reports: store.Table<ReportKey, Report, store.OnDisk> = store.Table(),
   pub history: store.Table<(Text, Text), Entry, store.OnDisk> = store.Table(),  // by sender and id
+  pub replaced: store.Table<ReplacedKey, Replaced, store.OnDisk> = store.Table(),
 
   // The day that the server first recorded calls. An `undated` call counts as made then.
   pub calls_began: Date? = none,
@@ -170,6 +186,17 @@ pub fn State.tally(self, sender: Str, provider: Str, day: Date) -> Tally {
 
 // The same as `tally`, for a claim, which can't read the disk.
 pub spec fn State.tally_at(self, key: DayKey) -> Tally { @tallies.row(key) else Tally {} }
+
+// The ask that made the batch which now has this name, if there is one.
+pub fn State.ask_of(self, sender: Str, batch: Str) -> Ask? {
+  parts = @parts.all().under((sender, batch)).to_list()
+  (_, first) = try parts.first()
+  Ask { sizes: Map.of(parts, ((key, part)) => (key.2, part.portion.whole)), terms: first.terms }
+}
+
+pub fn State.was_replaced(self, sender: Str, batch: Str, ask: Ask) -> Bool {
+  @replaced.has((sender, batch, ask.key()))
+}
 
 pub fn State.standing(self, sender: Str, provider: Str) -> Standing {
   @standings.get((sender, provider)) else Standing {}
@@ -348,7 +375,7 @@ fn each_tally_matches_its_parts(before: State, after: State, today: Date) -> Boo
 }
 
 // Each batch that's no longer canceled has given way, as a whole, to a different ask that's further
-// back in line.
+// back in line. The old ask is remembered as replaced, and the new one never has been.
 fn only_corrections_return(before: State, after: State) -> Bool {
   var returned = Set<(Text, Text)>()
   _ = after.parts.all_changes(before.parts, ((sender, batch, _), was, part) => {
@@ -362,6 +389,10 @@ fn only_corrections_return(before: State, after: State) -> Bool {
     not corrected.is_empty()
       and asked_for(corrected) != asked_for(canceled)
       and corrected.all(((_, part)) => canceled.all(((_, was)) => part.place > was.place))
+      and before.ask_of(batch.0, batch.1) is some(old_ask)
+      and after.ask_of(batch.0, batch.1) is some(new_ask)
+      and after.was_replaced(batch.0, batch.1, old_ask)
+      and not after.was_replaced(batch.0, batch.1, new_ask)
   })
 }
 
@@ -478,7 +509,7 @@ pub State is saved_state.Stored {
 
   fn rules(before: State, after: State, edit tx: Tx) {
     // A new table won't compile until it's listed here.
-    State { senders, standings, parts, tallies, reports, history, calls_began } = after
+    State { senders, standings, parts, tallies, reports, history, replaced, calls_began } = after
     today = time.date(tx.now)
 
     senders_stay = senders.all_changes(before.senders, (_, _, sender) => sender is not none)
@@ -723,6 +754,10 @@ pub State is saved_state.Stored {
     history_is_fixed = history.all_old_rows(before.history, _ => false)
     kept_history_is_fixed = tx.keeps_rule("history is never rewritten", history_is_fixed)
     proved require kept_history_is_fixed
+
+    none_is_forgotten = replaced.all_old_rows(before.replaced, _ => false)
+    kept_none_is_forgotten = tx.keeps_rule("a replaced ask is never forgotten", none_is_forgotten)
+    proved require kept_none_is_forgotten
 
     // The proved totals would let an error at one provider cancel out an error at another.
     tx.guard_rule(

@@ -105,11 +105,18 @@ fn with_canceled(sent: Count) -> State {
   state
 }
 
+// Remembers the ask of batch "b" as replaced.
+fn State.remember_ask(edit self) {
+  ask = @ask_of("acme", "b") else panic("the test has added that batch")
+  @replaced.put(("acme", "b", ask.key()), Replaced {})
+}
+
 test "a part gives way to a new one only if it's canceled and was permitted nothing" {
   (sent, is_canceled) = (each(0, 1), each(false, true))
   var before = with_canceled(sent)
   expect before.parts.update(("acme", "b", "gmail"), part => { part.is_canceled = is_canceled })
   rule = broken_by(before, 24h, state => {
+    state.remember_ask()
     state.parts.remove(("acme", "b", "gmail"))
     corrected = Part { place: "3", portion: Portion(50), called_on: march(2) }
     state.parts.insert(("acme", "b", each("gmail", "yahoo")), corrected)
@@ -150,6 +157,7 @@ test "a canceled batch returns only as a whole, different ask that's further bac
 
   for (at_gmail, at_yahoo, is_allowed) in cases {
     rule = broken_by(before, 1h, state => {
+      state.remember_ask()
       for (key, part) in [(gmail, at_gmail), (yahoo, at_yahoo)] {
         if part is some(found) { state.parts.put(key, found) } else { state.parts.remove(key) }
       }
@@ -158,6 +166,32 @@ test "a canceled batch returns only as a whole, different ask that's further bac
     expect rule
       == if is_allowed { "" } else { "a canceled batch returns only corrected, and further back" }
   }
+}
+
+test "a correction remembers the ask that it replaces, for good, and isn't one that was replaced" {
+  var before = with_canceled(0)
+  smaller = Ask { sizes: Map.of_pairs([("gmail", 50)]), terms: Terms {} }
+  key: ReplacedKey = ("acme", "b", smaller.key())
+  (remembers, is_a_return) = (each(false, true), each(false, true))
+  if is_a_return { before.replaced.insert(key, Replaced {}) }
+  rule = broken_by(before, 1h, state => {
+    if remembers { state.remember_ask() }
+    corrected = Part { place: "3", portion: Portion(50), called_on: sent_on }
+    state.parts.put(("acme", "b", "gmail"), corrected)
+  })
+
+  expect if remembers and not is_a_return { rule == "" } else { rule.contains("only corrected") }
+  if is_a_return {
+    expect broken_by(before, 1h, state => state.replaced.remove(key)).contains("never forgotten")
+  }
+}
+
+test "an ask's key has all that was asked for, whatever the order of its providers" {
+  sizes: Map<Text, Messages> =
+    Map.of_pairs(each([("aol", 30), ("gmail", 5_000)], [("gmail", 5_000), ("aol", 30)]))
+  expect Ask { sizes, terms: Terms {} }.key() == "ordinary - aol=30 gmail=5000"
+  expect Ask { sizes, terms: Terms { is_urgent: true, last_day: sent_on } }.key()
+    == "urgent 2027-03-01 aol=30 gmail=5000"
 }
 
 test "a canceled batch that was permitted mail never returns" {

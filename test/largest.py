@@ -86,6 +86,13 @@ try:
     corrected = ask("last", others, 10_000_000)["providers"]
     assert {name: part["permitted"] for name, part in corrected.items()} == dict.fromkeys(others, 50)
 
+    # The widest ask is remembered once it's replaced, in whatever order its providers come.
+    for size in [1_000, 999]:
+        ask("twice", others, size, last_day="9999-12-31")
+        call("POST", f"{BATCHES}/twice/cancel", 200)
+    late = ask("twice", reversed(others), 1_000, status=409, last_day="9999-12-31")
+    assert late["error"] == "batch_exists"
+
     # A batch that was permitted mail keeps its name and its feedback.
     call("POST", f"{BATCHES}/widest/cancel", 200)
     assert ask("widest", PROVIDERS, 1, status=409)["error"] == "batch_exists"
