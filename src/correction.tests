@@ -252,6 +252,26 @@ test "a repeat under an idempotency key neither restores the old ask nor cancels
   })
 }
 
+test "an ask's repeat under its idempotency key isn't told of the correction's mail" {
+  with_acme(() => {
+    expect split(ask("news", 100)) == (100, 0)
+    (path, body) = ("/senders/acme/batches", `{"name":"sale","messages":{"gmail":5000}}`)
+    asker = mailer().with_header("idempotency-key", "k1")
+    for _ in 0..2 {
+      reply = asker.post(path, body)
+      expect reply.status() == 201 and reply.int_at("providers.gmail.messages") == 5_000
+    }
+
+    expect cancel_batch("sale").status() == 200
+    sale = ask("sale", 30, "aol")
+    expect sale.int_at("providers.aol.permitted") == 30 and not sale.body.contains("gmail")
+
+    expect is_refused(asker.post(path, body), "batch_exists")
+    expect show_batch("sale").body == sale.body
+    expect mailer().get("/senders/acme/providers/aol").int_at("sent_today") == 30
+  })
+}
+
 test "of two corrections and a retry at the same time, just one correction gets the name" {
   after_news(() => {
     _ = cancel_sale()
