@@ -1,6 +1,8 @@
 // Takes the same steps on the server and on a plain model, and compares all that a sender can read.
 // Each sender has a model of its own, which the other's steps never touch.
+import codec
 import json { Json }
+import sha256
 import time { Date }
 import server/scenarios { Reply, day, kill, start }
 import ./model {
@@ -39,6 +41,7 @@ type Action =
   | ask_both(gmail: BatchSize, yahoo: BatchSize, terms: Terms)
   | retry(Pick)
   | retry_late(Pick)
+  | repeat_under_key(Pick)
   | ask_again(Pick, Provider, BatchSize, Terms)
   | cancel_and_ask_again(Pick, Provider, BatchSize, Terms)
   | release(Pick)
@@ -65,8 +68,14 @@ fn act(edit model: Model, sender: Sender, action: Action) {
       ask(edit model, sender, batch, model.ask_of(batch))
     }
     :retry_late(pick) => {
-      Accepted { batch, asked } = latest_but(model, pick)
+      Accepted { batch, asked, .. } = latest_but(model, pick)
       ask(edit model, sender, batch, asked)
+    }
+    :repeat_under_key(pick) => {
+      first = latest_but(model, pick)
+      reply = post_ask(sender, first.batch, first.asked, has_key: true)
+      expect reply.status() == model.repeat(first)
+      if reply.status() != 409 { compare_batch(model, first.batch, reply) }
     }
     :ask_again(pick, provider, size, terms) =>
       ask(edit model, sender, pick % model.batches, new_ask(model, [(provider, size)], terms))
@@ -117,17 +126,25 @@ fn new_ask(model: Model, sizes: [(Provider, BatchSize)], terms: Terms) -> Ask {
   }
 }
 
+// An ask that makes a batch goes under an idempotency key, so that it can be repeated.
 fn ask(edit model: Model, sender: Sender, batch: Int, asked: Ask) {
-  new = NewBatch {
+  status = model.ask(batch, asked)
+  reply = post_ask(sender, batch, asked, has_key: status == 201)
+  expect reply.status() == status
+  if status != 409 { compare_batch(model, batch, reply) }
+}
+
+fn post_ask(sender: Sender, batch: Int, asked: Ask, has_key: Bool) -> Reply {
+  body = json.encode(NewBatch {
     name: batch_name(batch),
     messages: Map.of_pairs(asked.sizes.map((provider, size) => (copy provider.name, size))),
     urgent: asked.is_urgent,
     last_day: asked.last_day.map(it => date(it)),
-  }
+  })
 
-  reply = mailer().post("/senders/{sender.name}/batches", json.encode(new))
-  expect reply.status() == model.ask(batch, asked)
-  if reply.status() != 409 { compare_batch(model, batch, reply) }
+  key = "{sender.name}-{codec.hex(sha256.sha256(body))}"
+  client = if has_key { mailer().with_header("idempotency-key", key) } else { mailer() }
+  client.post("/senders/{sender.name}/batches", body)
 }
 
 fn report(edit model: Model, sender: Sender, batch: Int, bursts: [Burst]) {
@@ -251,7 +268,9 @@ test "they agree when every ask of a run of corrections is retried late" (
   }
 
   steps.push(if is_next_day { :wait(1) } else { :crash })
-  for pick in 0..=corrections.size { steps += [:by_acme(:cancel(2)), :by_both(:retry_late(pick))] }
+  for pick in 0..=corrections.size {
+    steps += [:by_acme(:cancel(2)), :by_both(:retry_late(pick)), :by_both(:repeat_under_key(pick))]
+  }
 
   with_server(() => { _ = play(steps) })
 }

@@ -283,6 +283,21 @@ test "of two corrections and a retry at the same time, just one correction gets 
   })
 }
 
+test "an ask that races a cancel and a correction is shown its own batch, or is refused" {
+  after_news(() => {
+    expect split(ask("sale", 500)) == (0, 500)
+    replies = simulate(only: [], () => tasks.map([true, false], is_retry => {
+      if is_retry { return ask("sale", 500) }
+      expect cancel_batch("sale").status() == 200
+      ask("sale", 30, "aol")
+    }))
+
+    expect replies[1].status() == 201
+    expect is_refused(replies[0], "batch_exists")
+      or (replies[0].status() == 200 and split(replies[0]) == (0, 500))
+  })
+}
+
 test "a release that races a cancel and a correction never has its mail replaced" {
   after_news(() => {
     expect split(ask("sale", 500)) == (0, 500) and cancel_batch("news").status() == 200

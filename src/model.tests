@@ -138,7 +138,7 @@ fn Model.planned_days(self, batch: Int, provider: Provider) -> List<Int> {
 // ## Changes
 
 pub data Ask { sizes: Map<Provider, Int>, is_urgent: Bool, last_day: Int? }
-pub data Accepted { batch: Int, asked: Ask }
+pub data Accepted { batch: Int, asked: Ask, day: Int }
 
 // Returns the reply's status. A name that hasn't been used is `@batches`.
 pub fn Model.ask(edit self, batch: Int, asked: Ask) -> Int {
@@ -147,7 +147,7 @@ pub fn Model.ask(edit self, batch: Int, asked: Ask) -> Int {
 
   // No ask makes a batch twice under one name.
   if @accepted.any(it => it.batch == batch and it.asked == asked) { return 409 }
-  @accepted.push(Accepted { batch, asked })
+  @accepted.push(Accepted { batch, asked, day: @today })
 
   for edit lane in @lanes { lane.messages.retain(message => message.batch != batch) }
   Ask { sizes, is_urgent, last_day } = asked
@@ -162,6 +162,12 @@ pub fn Model.ask(edit self, batch: Int, asked: Ask) -> Int {
   @release(batch)
   if batch == @batches { @batches += 1 }
   201
+}
+
+// The status for a repeat under the ask's idempotency key, which lasts a day.
+pub fn Model.repeat(self, first: Accepted) -> Int {
+  if @ask_of(first.batch) != first.asked { return 409 }
+  if first.day == @today { 201 } else { 200 }
 }
 
 fn Model.messages_of(self, batch: Int) -> List<Message> {
