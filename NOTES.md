@@ -18,18 +18,18 @@
 12. Ordinary mail is never permitted out of my reserve, and urgent mail never takes me past my allowance.
 13. No message is permitted after its batch's last day.
 14. Waiting ordinary mail never delays my urgent mail.
-15. Retrying an ask never brings back mail that I canceled.
+15. Retrying an ask never brings back mail that I canceled, and never shows me another ask's batch.
 16. A corrected batch gets no better place in line than it would under a new name.
 
 ## Other rules
 - Names are 1 to 64 of a-z, 0-9, `.`, `_` and `-`, and begin with a letter or a digit. Mailers decide which provider an address belongs to, and each provider's name has its own allowance.
 - Asking again with the same counts, providers, urgency and last day gets 200 and the batch as it stands, even after expiry or a cancel. With any of them different it gets 409 `batch_exists`, even if the last day that's given has passed, unless the batch is canceled and was permitted nothing. Then it's a correction, if it isn't an ask that was replaced earlier, which replaces the batch or is refused as a new batch would be.
 - Asks that were replaced before the server began to remember them can still correct a canceled batch.
-- A late release or cancel acts on the correction, unless it's a repeat under its `idempotency-key`.
+- A late release or cancel acts on the correction, unless it's a repeat under its `idempotency-key`. Even then its reply shows the correction, since it names no ask.
 - A provider that a correction leaves out stays in the sender's list of providers. A correction isn't recorded in history.
 - An ask's `"last_day": null` means that there's none, as in a reply. `"urgent": null` gets 400.
 - A batch that was saved before there were urgent batches is ordinary, with no last day.
-- The reply to an ask, a release or a cancel shows the batch as it stands once that's saved, even for a repeat under an `idempotency-key`. So one that gets 503 may have been saved, and should be repeated.
+- The reply to an ask, a release or a cancel shows the batch as it stands once that's saved, even for a repeat under an `idempotency-key`. So one that gets 503 may have been saved, and should be repeated. An ask whose batch has been replaced by then gets 409 `batch_exists`, even on its first try.
 - A sender's asks, releases, feedback and replies about a batch take turns with each other, so a burst of them can delay that sender's own urgent ask. One that hasn't finished in two minutes is given up, and should be repeated.
 - A batch is called, at all of its providers, when it's first asked for and by each release. Its waiting mail is dormant once three whole UTC days have passed with no call, whether or not the server was up.
 - Dormant mail is ahead of nobody, not even of other dormant mail, but counts toward the queue's limits. A release wakes it in its old place.

@@ -61,7 +61,7 @@ The corrected ask gets 201, and is a new batch: it's called today, joins the bac
 - **A batch that was permitted any mail can't be corrected,** even at just one of its providers. Feedback on that mail still comes under its name, so the ask gets 409 `batch_exists`. The cancel's reply shows what was permitted. Ask for the rest under a new name.
 - A batch that isn't canceled keeps its name too, even if it's dormant or expired.
 - An ask that's the same as the canceled batch is a retry. It gets 200, and the batch stays canceled.
-- An ask that's the same as any that a correction has replaced, under that sender and name, gets 409 `batch_exists` for good, even after its last day. To ask for it again, use a new name.
+- An ask that's the same as any that a correction has replaced, under that sender and name, gets 409 `batch_exists` for good, even after its last day, and even as a repeat under its `idempotency-key`. To ask for it again, use a new name.
 - A correction can be refused as any new batch can, and the canceled batch then stays as it was.
 - A cancel that's repeated after the correction cancels the new batch, unless both cancels have the same `idempotency-key`.
 
@@ -159,7 +159,7 @@ It's also proved that a reply's schedules and the listing of a queue are worked 
 - That nothing but a first ask or a release is a call, and that replies show whether a part is dormant or expired.
 - That every day gets judged when it's due, and that each move is recorded in history, with a rise at the start of its day.
 - The queue's limits, and that expired mail leaves them. Refusing a past last day, or a repeated ask that differs, and setting the reserve.
-- Telling a retry from a correction or from an ask that was replaced, that a correction's place is the very back of its line, and that a refused one leaves the canceled batch as it was.
+- Telling a retry from a correction or from an ask that was replaced, that an ask is shown only its own batch, that a correction's place is the very back of its line, and that a refused one leaves the canceled batch as it was.
 - That the other replies (batches, queues, days, history and the list of providers, with their paging) don't depend on another sender. The same requests are made with and without that sender's data, and every reply has to be the same.
 - Races, crashes, the largest requests, and a start on older data.
 - That another sender's ask is answered within a second, behind one sender's burst of asks, releases or feedback. The bursts have up to 256 calls, at allowances from 100 to 1,000,000.

@@ -48,7 +48,7 @@ fn create(mailer: Mailer, request: Request, sender: Name, new: NewBatch) -> Resp
     http.empty(201)
   })
 
-  http.json_of(saved.status, read_batch(request, sender, new.name))
+  http.json_of(saved.status, read_batch(request, sender, new.name, made_by: ask))
 }
 
 fn ask_was_replaced() -> error.Error {
@@ -101,11 +101,15 @@ fn write_in_turn(
   })
 }
 
-// A write reads its reply once it's saved, so that other writers don't wait for its schedules.
-fn read_batch(request: Request, sender: Str, batch: Str) -> BatchReply {
+// A write reads its reply once it's saved, so that other writers don't wait for its schedules. A
+// correction may have the name by then, above all on a repeat, so an ask says which batch it means.
+fn read_batch(request: Request, sender: Str, batch: Str, made_by: Ask? = none) -> BatchReply {
   turns.read(sender, () => {
     today = time.date(Clock.now())
-    database.read(request, state => describe(state, sender, batch, today))
+    database.read(request, state => {
+      if made_by is not none and state.ask_of(sender, batch) != made_by { fail ask_was_replaced() }
+      describe(state, sender, batch, today)
+    })
   })
 }
 

@@ -248,7 +248,8 @@ test "a repeat under an idempotency key neither restores the old ask nor cancels
     sale = ask("sale", 400)
     expect sale.status() == 201
     expect canceler.post("{path}/sale/cancel", "").body == sale.body
-    expect asker.post(path, body).body == sale.body
+    expect is_refused(asker.post(path, body), "batch_exists")
+    expect show_batch("sale").body == sale.body
   })
 }
 
