@@ -1,9 +1,11 @@
 // Scenes in which some mail can't wait.
+import json
 import tasks
-import server/scenarios { day }
+import server/scenarios { Reply, day }
+import ./model { Waiting }
 import ./scenes {
-  allowance_at, ask, ask_urgent, ask_with, pass, queue, release_batch, schedule, show_batch, split,
-  with_acme,
+  allowance_at, ask, ask_urgent, ask_with, cancel_batch, pass, queue, release_batch, schedule,
+  show_batch, split, with_acme,
 }
 
 with scenarios
@@ -53,6 +55,41 @@ test "urgent mail gets the same however much ordinary mail waits, even if their 
     pass(day)
     _ = simulate(only: [], () => tasks.map(["news", "codes"], batch => release_batch(batch)))
     expect split(show_batch("codes")) == (130, 0)
+  })
+}
+
+fn is_queue_full(reply: Reply) -> Bool {
+  reply.status() == 409 and reply.text_at("error") == "queue_full"
+}
+
+test "forgotten newsletters don't get a password reset refused" {
+  with_acme(() => {
+    for i in 0..10 { expect ask("news-{i}", 10_000_000).status() == 201 }
+    expect split(ask("news-10", 100)) == (0, 100)
+    pass(day * 30)
+    expect queue().count(`"dormant":true`) == 11 and allowance_at("gmail") == 250
+
+    expect split(ask_urgent("codes", 250)) == (250, 0)
+    reset = ask_urgent("reset", 1)
+    expect reset.status() == 201 and split(reset) == (0, 1)
+    expect schedule(reset) == ["1 on 2027-04-01"] and queue().starts_with(`[{"batch":"reset",`)
+    expect is_queue_full(ask("more", 1))
+  })
+}
+
+test "each kind of mail may have 1,000 batches waiting" {
+  set_time_limit(5m)
+  with_acme(() => {
+    expect split(ask("news", 100)) == (100, 0)
+    for i in 0..1_000 { expect ask("news-{i}", 1).status() == 201 }
+    for i in 0..1_000 { expect ask_urgent("reset-{i}", 1).status() == 201 }
+    expect is_queue_full(ask("more", 1)) and is_queue_full(ask_urgent("more", 1))
+
+    expect cancel_batch("news-0").status() == 200 and is_queue_full(ask_urgent("more", 1))
+    more = ask("more", 1)
+    expect more.status() == 201 and schedule(more) == ["1 on 2027-03-21"]
+    waiting = json.decode<List<Waiting>>(queue())
+    expect waiting.map(it => it.urgent) == List.filled(1_000, true) + List.filled(1_000, false)
   })
 }
 
