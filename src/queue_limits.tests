@@ -1,4 +1,6 @@
-import ./portion { Portion }
+import ./names { Name }
+import ./portion { Messages, Portion }
+import ./sending
 import ./state { Part, Terms }
 
 // These are on each side of the ends of months and years.
@@ -25,4 +27,60 @@ test "the expired load is that of the parts whose last day has passed, in that q
     expect expired_load(state, "acme", "gmail", date(text))
       == Load { batches: at, messages: (1 << at) - 1 }
   }
+}
+
+// These leave a queue far from one of its limits, just under it or at it.
+table Pile         | batches: Int | size: Messages {
+  small            | 3            | 7
+  almost_most_mail | 10           | 9_999_999
+  most_mail        | 10           | 10_000_000
+  almost_longest   | 999          | 1
+  longest          | 1_000        | 1
+}
+
+type Fate = awake | dormant | unscheduled | expired | canceled
+data Mail { pile: Pile, fate: Fate }
+
+fn State.add_mail(edit self, mail: Mail, is_urgent: Bool) {
+  last_day: Date? = match mail.fate {
+    :unscheduled => date("2027-03-31")
+    :expired => date("2027-03-30")
+    else => none
+  }
+
+  for _ in 0..mail.pile.batches {
+    name = @parts.size().zero_pad(5)
+    @parts.insert(("acme", name, "gmail"), Part {
+      place: name,
+      portion: Portion(mail.pile.size),
+      is_canceled: mail.fate == :canceled,
+      called_on: date(if mail.fate == :dormant { "2027-03-01" } else { "2027-03-30" }),
+      terms: Terms { is_urgent, last_day },
+    })
+  }
+}
+
+test "an ask is refused just when the waiting mail of its own kind leaves it no place" (
+  own: Mail,
+  other: Mail,
+  is_urgent: Bool,
+  is_large: Bool,
+) {
+  var state = State {}
+  today = date("2027-03-31")
+  sending.add_batch(edit state, "acme", "used", Map.of_pairs([("gmail", 100)]), "used", today)
+  state.add_mail(own, is_urgent)
+  state.add_mail(other, not is_urgent)
+
+  size: Messages = if is_large { 11 } else { 10 }
+  is_refused = {
+    sizes: Map<Name, Messages> = Map.of_pairs([("gmail", size)])
+    sending.add_batch(edit state, "acme", "new", sizes, "new", today, Terms { is_urgent })
+    false
+  } catch error.Error { status: 409, .. } {
+    true
+  }
+
+  batches = if own.fate is :expired | :canceled { 0 } else { own.pile.batches }
+  expect is_refused == (batches + 1 > 1_000 or batches * own.pile.size + size > 100_000_000)
 }
