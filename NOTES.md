@@ -20,6 +20,7 @@
 14. Waiting ordinary mail never delays my urgent mail.
 15. Retrying an ask never brings back mail that I canceled, and never shows me another ask's batch.
 16. A corrected batch gets no better place in line than it would under a new name.
+17. Waiting ordinary mail never gets my urgent ask refused.
 
 ## Other rules
 - Names are 1 to 64 of a-z, 0-9, `.`, `_` and `-`, and begin with a letter or a digit. Mailers decide which provider an address belongs to, and each provider's name has its own allowance.
@@ -36,7 +37,7 @@
 - A batch that wakes may take room that was being kept for another, even one that's released every day. That doesn't break rule 10.
 - A release that's repeated under its `idempotency-key`, which lasts a day, changes nothing, so it isn't another call.
 - A batch that was saved before calls were recorded counts as called on the day that a version which records them first ran.
-- A batch that would overfill any provider's queue is refused whole, with 409 `queue_full`, even if it's urgent. One that leaves nothing waiting there is never refused for it.
+- A batch that would take its kind of mail over a limit at any provider is refused whole, with 409 `queue_full`. One that leaves nothing waiting there is never refused for it.
 - Mail that wouldn't go by 9999-12-31 is unscheduled, and no ask is refused for it.
 - A schedule holds a place in line, and isn't a promise of dates. It moves when the allowance or the reserve does, when urgent mail is asked for, and when mail ahead goes dormant or wakes.
 - A message is sent on the UTC day that it's permitted, even if its mailer holds it past midnight.

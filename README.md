@@ -86,7 +86,7 @@ Staff are mailers and reviewers, and `…` stands for `/senders/:sender`.
 
 Lists other than the queue are `{"items": […], "next": …}`, and take `?limit=` and `?from=NEXT`. An error is `{"error": CODE, "message": …}`.
 
-A batch has up to 20 providers, with 10 million messages for each, and feedback has up to 1,000 events a request. A sender may have 1,000 batches and 100 million messages waiting at a provider.
+A batch has up to 20 providers, with 10 million messages for each, and feedback has up to 1,000 events a request. At a provider, a sender may have 1,000 batches and 100 million messages of urgent mail waiting, and as much again of ordinary mail.
 
 ## The ladder
 
@@ -108,7 +108,7 @@ A batch is *called* when it's first asked for, and by each release, even one tha
 
 A batch's urgency and last day cover all of its providers, and never change.
 
-- **Urgent mail** is ahead of all ordinary mail, and may use the whole allowance. Dormancy, the queue's limits, probation and the ladder treat both kinds alike. So a full queue refuses an urgent batch that can't all go now.
+- **Urgent mail** is ahead of all ordinary mail, and may use the whole allowance. Dormancy, probation and the ladder treat both kinds alike. Each kind has its own limits on waiting mail, so only urgent mail can get an urgent ask refused with `queue_full`.
 - **The reserve** is a percentage of the allowance now in force at each provider, rounded down. It starts at 0, and a change applies at once, taking back nothing. A day's ordinary mail gets the allowance less the larger of the reserve and that day's urgent mail, permitted plus scheduled. Unused reserve is lost.
 - **A last day,** such as `"2027-03-03"`, is the last UTC day when a batch's mail may be permitted. A new batch gets 400 if that has passed.
 - **Unscheduled mail** is what waits but doesn't fit by the last day, or by 9999-12-31 if there's none. It keeps its place and counts toward the queue's limits, since room may open, but takes no room from others' schedules.
@@ -158,7 +158,7 @@ It's also proved that a reply's schedules and the listing of a queue are worked 
 - That an ask or a release permits all that there's room for, and the message numbers in a reply's `releases`.
 - That nothing but a first ask or a release is a call, and that replies show whether a part is dormant or expired.
 - That every day gets judged when it's due, and that each move is recorded in history, with a rise at the start of its day.
-- The queue's limits, and that expired mail leaves them. Refusing a past last day, or a repeated ask that differs, and setting the reserve.
+- The queue's limits, that each kind of mail has its own, and that expired mail leaves them. Refusing a past last day, or a repeated ask that differs, and setting the reserve.
 - Telling a retry from a correction or from an ask that was replaced, that an ask is shown only its own batch, that a correction's place is the very back of its line, and that a refused one leaves the canceled batch as it was.
 - That the other replies (batches, queues, days, history and the list of providers, with their paging) don't depend on another sender. The same requests are made with and without that sender's data, and every reply has to be the same.
 - Races, crashes, the largest requests, and a start on older data.

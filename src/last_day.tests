@@ -121,7 +121,7 @@ test "unscheduled batches count toward a queue's limit until they expire" {
 
     reset = ask_urgent("reset", 1)
     expect reset.status() == 201 and split(reset) == (1, 0)
-    refused = ask_urgent("codes", 130)
+    refused = ask("news", 130)
     expect refused.status() == 409 and refused.text_at("error") == "queue_full"
 
     kill()
@@ -131,6 +131,7 @@ test "unscheduled batches count toward a queue's limit until they expire" {
     codes = ask_urgent("codes", 130)
     expect codes.status() == 201 and split(codes) == (100, 30)
     expect schedule(codes) == ["30 on 2027-03-03"]
+    expect split(ask("news", 130)) == (0, 130)
   })
 }
 

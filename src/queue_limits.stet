@@ -1,4 +1,4 @@
-// Limits how much of a sender's mail may wait at a provider.
+// Limits how much of a sender's mail may wait at a provider. Each kind has its own limits.
 import error
 import time { Date }
 import server/store
@@ -25,17 +25,19 @@ inline fn Load.add<I: store.SavedKey>(
   @messages += state.parts.sum_by(index, key)
 }
 
-// Fails with 409 if this new part has overfilled its queue.
+// Fails with 409 if this new part has overfilled its queue with mail of its kind.
 pub fn check(state: State, key: PartKey, today: Date) {
   (sender, _, provider) = key
+  part = state.parts.get(key) else panic("the caller has just stored this part")
+  is_urgent = part.terms.is_urgent
   var load = Load {}
-  load.add(state, it => it.backlog, (sender, provider))
+  load.add(state, it => it.backlog, (sender, provider, is_urgent))
   if not load.is_too_much() { return }
 
   // A queue can be over its limits already, if the clock was set back to before some mail expired.
-  if state.parts.get(key)?.portion.deferred == some(0) { return }
+  if part.portion.deferred == 0 { return }
 
-  expired = expired_load(state, sender, provider, today)
+  expired = expired_load(state, sender, provider, is_urgent, today)
   waiting = Load {
     batches: load.batches - expired.batches,
     messages: load.messages - expired.messages,
@@ -48,21 +50,21 @@ pub fn check(state: State, key: PartKey, today: Date) {
 
 // Expired mail piles up for good, and other writers wait for this. So it adds up whole years, then
 // this year's months and this month's days.
-fn expired_load(state: State, sender: Str, provider: Str, today: Date) -> Load {
+fn expired_load(state: State, sender: Str, provider: Str, is_urgent: Bool, today: Date) -> Load {
   var load = Load {}
   rows = state.parts.all_by(it => it.final_day).under((sender, provider))
   [oldest] = rows.before((sender, provider, today)).limit(1).values() else return load
 
   for year in oldest.terms.final_day().year..today.year {
-    load.add(state, it => it.last_year, (sender, provider, year))
+    load.add(state, it => it.last_year, (sender, provider, year, is_urgent))
   }
 
   for month in 1..today.month {
-    load.add(state, it => it.last_month, (sender, provider, today.year, month))
+    load.add(state, it => it.last_month, (sender, provider, today.year, month, is_urgent))
   }
 
   for day in 1..today.day {
-    load.add(state, it => it.final_day, (sender, provider, today.with_day(day)))
+    load.add(state, it => it.final_day, (sender, provider, today.with_day(day), is_urgent))
   }
 
   load

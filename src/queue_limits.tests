@@ -11,20 +11,27 @@ const dates: List<Text> = [
 
 fn date(text: Str) -> Date { Date.parse(text) else panic("that's a date") }
 
-test "the expired load is that of the parts whose last day has passed, in that queue alone" {
+test "the expired load is that of the parts whose last day has passed, of that queue and kind alone" {
+  is_urgent = each(false, true)
   var state = State {}
   for at, text in dates {
-    terms = Terms { last_day: date(text) }
+    terms = Terms { is_urgent, last_day: date(text) }
     part = Part { place: text, portion: Portion(1 << at), terms }
     state.parts.insert(("acme", text, "gmail"), part)
     state.parts.insert(("acme", text, "yahoo"), part)
     state.parts.insert(("acme2", text, "gmail"), part)
     state.parts.insert(("acme", "canceled-{text}", "gmail"), Part { ..part, is_canceled: true })
-    state.parts.insert(("acme", "lasting-{text}", "gmail"), Part { ..part, terms: Terms {} })
+    state.parts.insert(("acme", "lasting-{text}", "gmail"), Part {
+      ..part,
+      terms: Terms { is_urgent },
+    })
+
+    other_kind = Terms { ..terms, is_urgent: not is_urgent }
+    state.parts.insert(("acme", "other-{text}", "gmail"), Part { ..part, terms: other_kind })
   }
 
   for at, text in dates {
-    expect expired_load(state, "acme", "gmail", date(text))
+    expect expired_load(state, "acme", "gmail", is_urgent, date(text))
       == Load { batches: at, messages: (1 << at) - 1 }
   }
 }

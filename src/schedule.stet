@@ -2,7 +2,7 @@
 // each kind in the order that it was asked for.
 import ./ladder { DayCount }
 
-// The most messages that a sender may have waiting at one provider.
+// The most messages of one kind that a sender may have waiting at one provider.
 pub const max_waiting_messages = 100_000_000
 
 pub type Backlog = Int where 0 <= it <= max_waiting_messages

@@ -131,12 +131,12 @@ pub data PartIndexes {
   // or expired mail.
   queue: store.Index<(Text, Text, Bool, Date, Text)>,
 
-  // A queue's totals, by sender and provider. They include expired mail, since no row changes when
-  // it expires, so the next three total the mail by when it does.
-  backlog: store.Index<(Text, Text)>,
-  final_day: store.Index<(Text, Text, Date)>,
-  last_month: store.Index<(Text, Text, Int, Int)>,
-  last_year: store.Index<(Text, Text, Int)>,
+  // A queue's totals, by sender, provider and, last, urgency. They include expired mail, since no
+  // row changes when it expires, so the next three total the mail by when it does.
+  backlog: store.Index<(Text, Text, Bool)>,
+  final_day: store.Index<(Text, Text, Date, Bool)>,
+  last_month: store.Index<(Text, Text, Int, Int, Bool)>,
+  last_year: store.Index<(Text, Text, Int, Bool)>,
 }
 
 pub PartIndexes is store.Indexes<PartKey, Part> {
@@ -144,12 +144,13 @@ pub PartIndexes is store.Indexes<PartKey, Part> {
     (sender, _, provider) = key
     messages = part.outstanding()
     if messages == 0 { return }
-    @queue.add((sender, provider, part.terms.is_urgent, part.queue_day(), part.place))
-    @backlog.add_amount((sender, provider), messages)
-    @final_day.add_amount((sender, provider, part.terms.final_day()), messages)
+    is_urgent = part.terms.is_urgent
+    @queue.add((sender, provider, is_urgent, part.queue_day(), part.place))
+    @backlog.add_amount((sender, provider, is_urgent), messages)
+    @final_day.add_amount((sender, provider, part.terms.final_day(), is_urgent), messages)
     if part.terms.last_day is some(day) {
-      @last_month.add_amount((sender, provider, day.year, day.month), messages)
-      @last_year.add_amount((sender, provider, day.year), messages)
+      @last_month.add_amount((sender, provider, day.year, day.month, is_urgent), messages)
+      @last_year.add_amount((sender, provider, day.year, is_urgent), messages)
     }
   }
 }

@@ -69,3 +69,20 @@ test "an older batch is ordinary, with no last day" with scenarios {
     expect split(release_batch("old")) == (99, 9_901)
   })
 }
+
+test "an older batch counts toward the limits of ordinary mail alone" with scenarios {
+  scenarios.run(either_build, autostart: false, settings: scenes.staff_settings(), () => {
+    expect scenarios.start_command("old").wait_for_exit(10s) == 0
+    start([])
+    for i in 0..9 { expect ask("news-{i}", 10_000_000).status() == 201 }
+    expect ask("more", 9_990_001).text_at("error") == "queue_full"
+    expect ask("more", 9_990_000).status() == 201
+
+    for i in 0..10 {
+      expect scenes.ask_urgent("alert-{i}", 10_000_000).status() == 201
+    }
+
+    expect scenes.ask_urgent("codes", 101).text_at("error") == "queue_full"
+    expect scenes.ask_urgent("codes", 100).status() == 201
+  })
+}

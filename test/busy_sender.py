@@ -18,7 +18,7 @@ SENDERS = {
     "hundred": (1, 1, 0, 936),
     "thousand": (4, 1, 0, 1_000),
     "million": (13, 1_000, 0, 1_000),
-    "with-room": (5, 1, 500, 1_000),
+    "with-room": (5, 1, 968, 1_968),
 }
 
 
@@ -86,11 +86,11 @@ def check_asks():
 def check_longest_walks():
     """With room for all that waits, each call has to count every batch that's ahead of it."""
     def ask_or_release(batch):
-        if batch < 1000:
+        if batch < 1968:
             return release("with-room", batch)
         return ask("with-room", batch, 1, urgent=batch % 2 == 0)
 
-    assert set(burst("asks and releases with room", ask_or_release, range(968, 1032))) == {1}
+    assert set(burst("asks and releases with room", ask_or_release, range(1952, 1984))) == {1}
 
 
 def check_feedback():

@@ -78,6 +78,15 @@ try:
     assert all(part["schedule"][0]["per_day"] == 50 for part in urgent.values())
     assert all(part["unscheduled"] == 0 for part in urgent.values())
 
+    # Urgent mail has as much again, beside the ordinary mail that was there.
+    for number in range(998):
+        ask(f"urgent-{number}", PROVIDERS[:1], 100_000, urgent=True)
+    ask("urgent-last", PROVIDERS, 19_900, urgent=True)
+    assert ask("one-more-urgent", PROVIDERS[:1], 1, status=409, urgent=True)["error"] == "queue_full"
+    queue = call("GET", f"/senders/{SENDER}/providers/{PROVIDERS[0]}/queue", 200)["batches"]
+    assert [batch["urgent"] for batch in queue] == [True] * 1000 + [False] * 999
+    assert sum(batch["messages"] for batch in queue[:1000]) == 100_000_000
+
     # The widest corrections: one overfills a queue, and one trades 20 providers for 20 others.
     assert ask("last", PROVIDERS, 10_000_000, status=409)["error"] == "queue_full"
     kept = ask("last", PROVIDERS, 180_100, status=200)["providers"]
