@@ -1,6 +1,7 @@
 // Scenes in which a request has a body that its route doesn't take.
-import server/scenarios { Reply, day }
-import ./scenes { mailer, pass, show_batch, with_acme, with_new_key }
+import json { Sample }
+import server/scenarios { Reply, TestClient, day }
+import ./scenes { mailer, pass, reviewer, show_batch, with_acme, with_new_key }
 
 with scenarios
 
@@ -34,5 +35,49 @@ test "a cancel, a release and the issue of a key take an empty body or an empty 
     acme = with_new_key("acme")
     expect post("key", `{"days":7}`).status() == 400
     expect acme.get("/senders/acme").status() == 200
+  })
+}
+
+// Every route that writes, with the members of a body that it takes. In this order, each succeeds.
+const writes: List<(Text, Text)> = [
+  ("/senders", `"name":"other"`),
+  ("/senders/acme/key", ""),
+  ("/senders/acme/reserve", `"percent":20`),
+  ("/senders/acme/batches", `"name":"b","messages":{"gmail":1}`),
+  ("/senders/acme/batches/a/release", ""),
+  (
+    "/senders/acme/batches/a/feedback",
+    `"events":[{"provider":"gmail","message":1,"kind":"bounce"}]`,
+  ),
+  ("/senders/acme/batches/a/cancel", ""),
+  ("/senders/acme/probation/impose", `"reason":"spam"`),
+  ("/senders/acme/probation/lift", `"reason":"mended"`),
+]
+
+// What a sender's key and the staff can read of all that those routes change.
+fn readable(acme: TestClient) -> List<Text> {
+  paths = ["", "/batches/a", "/batches/b", "/providers/gmail/days", "/history"]
+  paths.map(path => acme.get("/senders/acme{path}").body) + [reviewer().get("/senders").body]
+}
+
+test "no route that writes ignores any of its body" (name: Text, value: Sample) {
+  set_time_limit(120s)
+  (stray, junk) = (json.quote("x{name}"), json.encode_deep(value.tree()))
+  with_acme(() => {
+    expect scenes.ask("a", 250).status() == 201
+    pass(day)
+    for (path, members) in writes {
+      client = if path.contains("probation") { reviewer() } else { mailer() }
+      acme = with_new_key("acme")
+      before = readable(acme)
+      (good, comma) = ("\{{members}\}", if members.is_empty() { "" } else { "," })
+      with_stray = "\{{members}{comma}{stray}:{junk}\}"
+      for body in [with_stray, "{good}{junk}", "[{junk}]", "\{{members}", "null", " "] {
+        expect client.post(path, body).status() == 400
+      }
+
+      expect readable(acme) == before
+      expect client.post(path, " \{ {members}\}\n").status() is 200 | 201
+    }
   })
 }
