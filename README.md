@@ -84,7 +84,7 @@ Staff are mailers and reviewers, and `…` stands for `/senders/:sender`.
 | `GET …/providers`, `…/providers/:provider` | staff, that sender | The rung, the allowance, today's mail and the reserve in messages |
 | `GET …/providers/:provider/days`, `…/providers/:provider/queue` | staff, that sender | How each day fared, and the batches that wait |
 
-Lists other than the queue are `{"items": […], "next": …}`, and take `?limit=` and `?from=NEXT`. An error is `{"error": CODE, "message": …}`.
+Lists other than the queue are `{"items": […], "next": …}`, and take `?limit=` and `?from=NEXT`. An error is `{"error": CODE, "message": …}`. A body with an unknown field gets 400, and changes nothing. A release, a cancel and the issue of a key take an empty body or `{}`.
 
 A batch has up to 20 providers, with 10 million messages for each, and feedback has up to 1,000 events a request. At a provider, a sender may have 1,000 batches and 100 million messages of urgent mail waiting, and as much again of ordinary mail.
 
@@ -98,7 +98,7 @@ The allowances are 50, 100, 250, 500, 1,000, 2,500 and so on, up to 1,000,000 fo
 
 ## Dormant batches
 
-A batch is *called* when it's first asked for, and by each release, even one that permits nothing. A read, feedback and a repeated ask aren't calls. Its waiting mail is *dormant* once three whole UTC days have passed with no call, even if the server was down. So a batch that was last called on March 1 is dormant from 00:00 on March 5. Its reply and its entry in the queue then say `"dormant": true`, at each provider where mail waits.
+A batch is *called* when it's first asked for, and by each release, even one that permits nothing. A read, feedback, a repeated ask and a release that gets 400 aren't calls. Its waiting mail is *dormant* once three whole UTC days have passed with no call, even if the server was down. So a batch that was last called on March 1 is dormant from 00:00 on March 5. Its reply and its entry in the queue then say `"dormant": true`, at each provider where mail waits.
 
 - Other batches are permitted and scheduled as if dormant mail weren't there.
 - It stays deferred, keeps its place, and counts toward the queue's limits. The batch can be canceled, and takes feedback. Its own schedule is the one that it would have if it were awake, so it may overlap others'.
@@ -152,7 +152,7 @@ It's also proved that a reply's schedules and the listing of a queue are worked 
 - The proof of privacy trusts sign-in to name the caller, and each route to make the check and then read the sender that was let in. Nothing checks what a sender could learn from how long a reply or the job takes.
 
 **Only tested**
-- Sign-in, who may call which route, the ladder's values, and writing a reply as JSON.
+- Sign-in, who may call which route, the ladder's values, refusing a body that a route doesn't take, and writing a reply as JSON.
 - That a cancel takes a batch out of line, that all of a waiting batch's deferred mail counts as waiting, and that a schedule may use the last day itself.
 - Finding the mail that's ahead in the queue. So it's only tested that dormant and expired mail delay nothing, that ordinary mail never delays urgent mail, that unscheduled mail takes no room from others' schedules, and that a batch which is released every day is overtaken only by urgent mail.
 - That an ask or a release permits all that there's room for, and the message numbers in a reply's `releases`.

@@ -2,10 +2,11 @@
 import error
 import json { Json }
 import time { Date }
-import server/http { Request, Response, Staff }
+import server/http { Body, Request, Response, Staff }
 import server/saved_state
 import server/verbs { Verbs }
 import ./access { Mailer, Viewer }
+import ./bodies
 import ./names { Name }
 import ./portion { Messages, Portion, Release }
 import ./schedule { Room, Run }
@@ -62,7 +63,8 @@ fn show(viewer: Viewer, request: Request, batch: Name) -> BatchReply {
   read_batch(request, viewer.sender, batch)
 }
 
-fn release(mailer: Mailer, request: Request, sender: Name, batch: Name) -> BatchReply {
+fn release(mailer: Mailer, request: Request, sender: Name, batch: Name, body: Body) -> BatchReply {
+  bodies.check_empty(body)
   providers = database.read(request, state => sending.parts_of(state, sender, batch).keys())
   _ = write_in_turn(request, mailer, sender, providers, (state, tx) => {
     sending.check_batch(state, sender, batch)
@@ -73,7 +75,14 @@ fn release(mailer: Mailer, request: Request, sender: Name, batch: Name) -> Batch
   read_batch(request, sender, batch)
 }
 
-fn cancel(caller: Staff<Text>, request: Request, sender: Name, batch: Name) -> BatchReply {
+fn cancel(
+  caller: Staff<Text>,
+  request: Request,
+  sender: Name,
+  batch: Name,
+  body: Body,
+) -> BatchReply {
+  bodies.check_empty(body)
   _ = database.write(request, caller, (state, _) => {
     sending.check_batch(state, sender, batch)
     sending.cancel_batch(edit state, sender, batch)

@@ -38,6 +38,11 @@ fn register_with_key(sender: Str) -> TestClient {
   with_new_key(sender)
 }
 
+// `two_worlds` can't make up a cancel's body, so a scene has to show it one.
+fn try_to_cancel(outsider: TestClient) {
+  expect outsider.post("/senders/acme/batches/a/cancel", "").status() == 403
+}
+
 test "no reply to a sender depends on another's mail, standing or history, or that it exists" {
   set_time_limit(5m)
   two_worlds.run(with_server, worlds => {
@@ -55,6 +60,7 @@ test "no reply to a sender depends on another's mail, standing or history, or th
     })
 
     _ = second_day("acm")
+    try_to_cancel(neighbor)
     pass(day * 4)
     lists = ["history", "providers", "providers/gmail/days"]
     worlds.also_get(lists.map(list => "/senders/acm/{list}?limit=1"))
@@ -81,6 +87,7 @@ test "a sender's rises don't tell what days another had due, even after an outag
     scenarios.start([])
     scenarios.wait(3s)
     expect neighbor.get("/senders/acm/history").int_at("items.size") == 2
+    try_to_cancel(neighbor)
   })
 }
 

@@ -3,9 +3,10 @@ import codec
 import error
 import json { Json }
 import server/auth
-import server/http { Request, Response, Staff }
+import server/http { Body, Request, Response, Staff }
 import server/verbs { Verbs }
 import ./access { Viewer }
+import ./bodies
 import ./names { Name }
 import ./paging { Listing, Wanted }
 import ./state { database, Decision, Entry, ReservePercent, Sender, State }
@@ -46,7 +47,8 @@ fn register(caller: Staff<Text>, request: Request, new: NewSender) -> Response {
 }
 
 // The new key replaces any that the sender had.
-fn issue_key(caller: Staff<Text>, request: Request, sender: Name) -> Response {
+fn issue_key(caller: Staff<Text>, request: Request, sender: Name, body: Body) -> Response {
+  bodies.check_empty(body)
   token = auth.new_token()
   database.write(request, caller, (state, _) => {
     var row = error.found(state.senders.get(sender))
