@@ -1,7 +1,7 @@
 # Notes
 
 ## Open questions
-- **Should a canceled batch that was already permitted some mail be correctable?** For now it isn't: if it was permitted even one message, at any provider, it keeps its name, and a corrected ask gets 409 `batch_exists`. The ticket makes no such exception, but rule 4 needs it. Feedback names a message only by batch, provider and number, and may come at any time. If the name meant a new batch numbered from 1, a complaint about the old mail would be dropped, or counted against the wrong day. To allow it, feedback would have to say which ask it's about, or the new batch's numbers would have to go on from the old one's.
+None.
 
 ## Rules that must always hold
 1. The permitted and deferred parts of my batch always add up to the whole, and my schedule and my unscheduled mail together cover all that waits.
@@ -13,7 +13,7 @@
 7. No other sender sees my batches or my standing.
 8. A batch that nobody has called for three whole days never delays my other mail.
 9. Going dormant loses none of a batch's mail, nor its place in line.
-10. A batch that's released every day is never overtaken by a later one, except an ordinary one by an urgent one.
+10. When a later batch is permitted, it takes no room that's then being kept for an earlier one, except an urgent batch from an ordinary one.
 11. One sender's full queues, dormant or not, don't hold up another's writes, whatever its allowance and the sizes of its batches.
 12. Ordinary mail is never permitted out of my reserve, and urgent mail never takes me past my allowance.
 13. No message is permitted after its batch's last day.
@@ -24,7 +24,7 @@
 
 ## Other rules
 - Names are 1 to 64 of a-z, 0-9, `.`, `_` and `-`, and begin with a letter or a digit. Mailers decide which provider an address belongs to, and each provider's name has its own allowance.
-- Asking again with the same counts, providers, urgency and last day gets 200 and the batch as it stands, even after expiry or a cancel. With any of them different it gets 409 `batch_exists`, even if the last day that's given has passed, unless the batch is canceled and was permitted nothing. Then it's a correction, if it isn't an ask that was replaced earlier, which replaces the batch or is refused as a new batch would be.
+- Asking again with the same counts, providers, urgency and last day gets 200 and the batch as it stands, even after expiry or a cancel. With any of them different it gets 409 `batch_exists`, even if the last day that's given has passed, unless the batch is canceled and was permitted nothing. Then an ask that has never been replaced under that name is a correction, which replaces the batch or is refused as a new batch would be.
 - Asks that were replaced before the server began to remember them can still correct a canceled batch.
 - A late release or cancel acts on the correction, unless it's a repeat under its `idempotency-key`. Even then its reply shows the correction, since it names no ask.
 - A provider that a correction leaves out stays in the sender's list of providers. A correction isn't recorded in history.
@@ -34,7 +34,7 @@
 - A sender's asks, releases, feedback and replies about a batch take turns with each other, so a burst of them can delay that sender's own urgent ask. One that hasn't finished in two minutes is given up, and should be repeated.
 - A batch is called, at all of its providers, when it's first asked for and by each release. Its waiting mail is dormant once three whole UTC days have passed with no call, whether or not the server was up.
 - Dormant mail is ahead of nobody, not even of other dormant mail, but counts toward the queue's limits. A release wakes it in its old place.
-- A batch that wakes may take room that was being kept for another, even one that's released every day. That doesn't break rule 10.
+- Room that's kept for a batch is its own only once it's released. Until then urgent mail, a fall, probation, a larger reserve or an earlier batch that wakes may take it, even if a later batch has been permitted meanwhile. That doesn't break rule 10.
 - A release that's repeated under its `idempotency-key`, which lasts a day, changes nothing, so it isn't another call.
 - A batch that was saved before calls were recorded counts as called on the day that a version which records them first ran.
 - A batch that would take its kind of mail over a limit at any provider is refused whole, with 409 `queue_full`. One that leaves nothing waiting there is never refused for it.

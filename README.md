@@ -12,7 +12,7 @@ Those two settings are lists of `name:token`, separated by commas. It listens on
 
 - **Keep the clock right, because it's trusted.** If it's set ahead, days are judged early, and batches go dormant and expire early. A sender that moves meanwhile can't rise again until that date really comes, and nobody can reset a standing. A batch that's called meanwhile stays awake until after that date, unless it's called again.
 - **An outage counts as time for feedback.** After a long one, a day can earn a rise before the mailers deliver the feedback that they held, and only a fall takes a rise back.
-- **Back up `DATA` before you upgrade from a version without urgent batches,** which won't start on the data afterward. The first start rebuilds the queues' indexes. If that version had no dormant batches either, its batches count as called on that day.
+- **Back up `DATA` before you upgrade.** An older version won't start on data that it would lose, such as a replaced ask or an urgent batch. The first start rebuilds the queues' indexes. If the older version had no dormant batches, its batches count as called on that day.
 
 To register a sender and ask for a batch:
 
@@ -32,6 +32,8 @@ To register a sender and ask for a batch:
 The mailer numbers a batch's messages for each provider from 1, and sends those up to `permitted` that it hasn't sent yet. It calls `release` for more. It reports feedback by the message's number, so the service never sees an address. All three calls are safe to repeat.
 
 **Mailers should release every waiting batch once a day, whatever its schedule says,** since a rise brings its dates forward. That also keeps it from going dormant.
+
+**Release them in the queue's order.** A later batch leaves room for the earlier ones, but urgent mail, a fall, probation or a larger reserve can take that room before they're released. An earlier batch could then miss its last day, though the later one's mail went.
 
     api $MAILER /senders/acme/batches/spring/release -X POST
     api $MAILER /senders/acme/batches/spring/feedback --json '{"events":[{"provider":"gmail","message":7,"kind":"complaint"}]}'
@@ -154,7 +156,7 @@ It's also proved that a reply's schedules and the listing of a queue are worked 
 **Only tested**
 - Sign-in, who may call which route, the ladder's values, refusing a body that a route doesn't take, and writing a reply as JSON.
 - That a cancel takes a batch out of line, that all of a waiting batch's deferred mail counts as waiting, and that a schedule may use the last day itself.
-- Finding the mail that's ahead in the queue. So it's only tested that dormant and expired mail delay nothing, that ordinary mail never delays urgent mail, that unscheduled mail takes no room from others' schedules, and that a batch which is released every day is overtaken only by urgent mail.
+- Finding the mail that's ahead in the queue. So it's only tested that dormant and expired mail delay nothing, that ordinary mail never delays urgent mail, that unscheduled mail takes no room from others' schedules, and that a later batch takes no room that's being kept for an earlier one, except urgent from ordinary.
 - That an ask or a release permits all that there's room for, and the message numbers in a reply's `releases`.
 - That nothing but a first ask or a release is a call, and that replies show whether a part is dormant or expired.
 - That every day gets judged when it's due, and that each move is recorded in history, with a rise at the start of its day.

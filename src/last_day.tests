@@ -164,3 +164,21 @@ test "mail that's too far back to have a date is unscheduled" {
     expect schedule(replies[9]).is_empty() and unscheduled(replies[9]) == 10_000_000
   })
 }
+
+// The owner has settled that this keeps to rule 10 in NOTES.md.
+test "room that was kept for an earlier batch can go to urgent mail, unless it's released first" {
+  with_acme(() => {
+    expect split(ask_until("a", 130, "2027-03-02")) == (100, 30) and split(ask("b", 70)) == (0, 70)
+    pass(day)
+    is_in_order = each(false, true)
+    if is_in_order {
+      expect release_batch("a").json_at("providers.gmail.releases.1")
+        == `{"day":"2027-03-02","first":101,"last":130}`
+    }
+
+    expect split(release_batch("b")) == (70, 0)
+    expect split(ask_urgent("codes", 30)) == if is_in_order { (0, 30) } else { (30, 0) }
+    a = release_batch("a")
+    expect (split(a).0, unscheduled(a)) == if is_in_order { (130, 0) } else { (100, 30) }
+  })
+}
