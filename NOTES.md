@@ -5,7 +5,7 @@ None.
 
 ## Rules that must always hold
 1. The permitted and deferred parts of my batch always add up to the whole, and my schedule and my unscheduled mail together cover all that waits.
-2. I'm never permitted more in a day at a provider than my allowance there.
+2. I'm never permitted more in a day at a provider than my allowance there, even as urgent mail.
 3. My allowance rises only on batches that are large enough and old enough to judge, and that fared well. The days that I sent before a move earn no further rise.
 4. A complaint or a bounce counts once, against the day its message was sent.
 5. Only a bad day lowers my allowance, only once, only at that provider, and by no more than that day costs.
@@ -15,12 +15,11 @@ None.
 9. Going dormant loses none of a batch's mail, nor its place in line.
 10. When a later batch is permitted, it takes no room that's then being kept for an earlier one, except an urgent batch from an ordinary one.
 11. One sender's full queues, dormant or not, don't hold up another's writes, whatever its allowance and the sizes of its batches.
-12. Ordinary mail is never permitted out of my reserve, and urgent mail never takes me past my allowance.
+12. Ordinary mail is never permitted out of my reserve.
 13. No message is permitted after its batch's last day.
-14. Waiting ordinary mail never delays my urgent mail.
+14. Waiting ordinary mail never delays my urgent mail, nor gets my urgent ask refused.
 15. Retrying an ask never brings back mail that I canceled, and never shows me another ask's batch.
 16. A corrected batch gets no better place in line than it would under a new name.
-17. Waiting ordinary mail never gets my urgent ask refused.
 
 ## Other rules
 - Names are 1 to 64 of a-z, 0-9, `.`, `_` and `-`, and begin with a letter or a digit. Mailers decide which provider an address belongs to, and each provider's name has its own allowance.
