@@ -33,15 +33,13 @@ test "a new key replaces the old one" {
 // so each sender has its own count at yahoo, by which the test can tell whose list it is.
 fn set_up_customer(name: Str) -> Customer {
   path = "/senders/{name}"
-  sizes =
-    json.object().put("gmail", 400).put("yahoo", if name == access_test.names[0] { 37 } else { 83 })
-  batch = json.object().put("name", "{name}-news").object("messages", sizes)
+  at_yahoo = if name == access_test.names[0] { 37 } else { 83 }
   events = `{"events":[{"provider":"gmail","message":1,"kind":"complaint"}]}`
   grounds = json.object().put("reason", "{name} was reviewed").finish()
 
   expect scenes.register(name).status() == 201
   expect scenes.set_reserve(10, name).status() == 200
-  expect mailer().post("{path}/batches", batch.finish()).status() == 201
+  expect scenes.ask("{name}-news", 400, also: [("yahoo", at_yahoo)], sender: name).status() == 201
   expect mailer().post("{path}/batches/{name}-news/release", "").status() == 200
   expect mailer().post("{path}/batches/{name}-news/feedback", events).status() == 200
   for action in ["impose", "lift"] {

@@ -143,7 +143,7 @@ fn post_ask(sender: Sender, batch: Int, asked: Ask, has_key: Bool) -> Reply {
   })
 
   key = "{sender.name}-{codec.hex(sha256.sha256(body))}"
-  client = if has_key { mailer().with_header("idempotency-key", key) } else { mailer() }
+  client = if has_key { scenes.under_key(key) } else { mailer() }
   client.post("/senders/{sender.name}/batches", body)
 }
 

@@ -1,14 +1,15 @@
 import tasks
 import server/scenarios { day, move_clock }
 import ./ladder { Standing }
-import ./scenes { ask, cancel_batch, mailer, release_batch, reviewer, show_batch, split, with_acme }
+import ./scenes {
+  ask, cancel_batch, mailer, release_batch, reviewer, show_batch, split, under_key, with_acme,
+}
 
 with scenarios
 
 test "a batch is split at each provider, with a schedule for the rest" {
   with_acme(() => {
-    reply = mailer()
-      .post("/senders/acme/batches", `{"name":"spring","messages":{"gmail":330,"yahoo":40}}`)
+    reply = ask("spring", 330, also: [("yahoo", 40)])
     expect reply.status() == 201 and split(reply) == (100, 230)
     expect reply.json_at("providers.gmail.releases")
       == `[{"day":"2027-03-01","first":1,"last":100}]`
@@ -54,21 +55,15 @@ test "asking again uses no more allowance, and a name can't be used for another 
 
 test "a repeat under an idempotency key changes nothing, and shows the batch as it stands" {
   with_acme(() => {
-    (asker, releaser) = (
-      mailer().with_header("idempotency-key", "ask"),
-      mailer().with_header("idempotency-key", "release"),
-    )
-    (path, body) = ("/senders/acme/batches", `{"name":"a","messages":{"gmail":250}}`)
-    expect releaser.post("{path}/a/release", "").status() == 404
-    expect split(asker.post(path, body)) == (100, 150)
+    (asker, releaser) = (under_key("ask"), under_key("release"))
+    expect release_batch("a", by: releaser).status() == 404
+    expect split(ask("a", 250, by: asker)) == (100, 150)
     move_clock(16h)
-    for _ in 0..2 {
-      expect split(releaser.post("{path}/a/release", "")) == (200, 50)
-    }
+    for _ in 0..2 { expect split(release_batch("a", by: releaser)) == (200, 50) }
 
-    again = asker.post(path, body)
+    again = ask("a", 250, by: asker)
     expect again.status() == 201 and split(again) == (200, 50)
-    expect asker.post("{path}/a/cancel", "").text_at("error") == "key_reused"
+    expect cancel_batch("a", by: asker).text_at("error") == "key_reused"
   })
 }
 
@@ -97,15 +92,12 @@ test "bad batches are refused" {
     for size in [0, -1, 10_000_001] { expect ask("a", size).status() == 400 }
     expect ask("a", 1, "Gmail").status() == 400
     for messages in [`{}`, `{"gmail":1,"gmail":2}`] {
-      expect mailer()
-          .post("/senders/acme/batches", `{"name":"a","messages":` + messages + `}`)
-          .status()
-        == 400
+      malformed = `{"name":"a","messages":` + messages + `}`
+      expect mailer().post("/senders/acme/batches", malformed).status() == 400
     }
 
-    body = `{"name":"a","messages":{"gmail":1}}`
-    expect mailer().post("/senders/nobody/batches", body).status() == 404
-    expect reviewer().post("/senders/acme/batches", body).status() == 403
+    expect ask("a", 1, sender: "nobody").status() == 404
+    expect ask("a", 1, by: reviewer()).status() == 403
     expect show_batch("a").status() == 404
   })
 }
@@ -113,8 +105,7 @@ test "bad batches are refused" {
 test "a batch that overfills one queue is refused whole" {
   with_acme(() => {
     for i in 0..10 { expect ask("batch-{i}", 10_000_000).status() == 201 }
-    reply =
-      mailer().post("/senders/acme/batches", `{"name":"a","messages":{"aol":100,"gmail":101}}`)
+    reply = ask("a", 100, "aol", also: [("gmail", 101)])
     expect reply.text_at("error") == "queue_full"
     expect ask("a", 100, "aol").int_at("providers.aol.permitted") == 100
     expect split(ask("b", 100)) == (0, 100)

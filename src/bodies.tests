@@ -1,7 +1,7 @@
 // Scenes in which a request has a body that its route doesn't take.
 import json { Sample }
 import server/scenarios { Reply, TestClient, day }
-import ./scenes { mailer, pass, reviewer, show_batch, with_acme, with_new_key }
+import ./scenes { ask, mailer, pass, reviewer, show_batch, with_acme, with_new_key }
 
 with scenarios
 
@@ -15,7 +15,7 @@ fn at_both(reply: Reply, field: Str) -> Text {
 
 test "a cancel, a release and the issue of a key take an empty body or an empty object" {
   with_acme(() => {
-    sale = post("batches", `{"name":"sale","messages":{"gmail":250,"yahoo":250}}`)
+    sale = ask("sale", 250, also: [("yahoo", 250)])
     expect at_both(sale, "permitted") == "100"
     for body in [`{"providers":["gmail"]}`, `{`] {
       expect post("batches/sale/cancel", body).status() == 400
@@ -64,7 +64,7 @@ test "no route that writes ignores any of its body" (name: Text, value: Sample) 
   set_time_limit(120s)
   (stray, junk) = (json.quote("x{name}"), json.encode_deep(value.tree()))
   with_acme(() => {
-    expect scenes.ask("a", 250).status() == 201
+    expect ask("a", 250).status() == 201
     pass(day)
     for (path, members) in writes {
       client = if path.contains("probation") { reviewer() } else { mailer() }

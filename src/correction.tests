@@ -2,8 +2,8 @@
 import tasks
 import server/scenarios { Reply, day, kill, start }
 import ./scenes {
-  allowance_at, ask, ask_until, ask_urgent, cancel_batch, gmail_days, mailer, pass, queue,
-  release_batch, schedule, send_feedback, set_reserve, show_batch, split, with_acme,
+  allowance_at, ask, cancel_batch, gmail_days, mailer, pass, queue, release_batch, schedule,
+  send_feedback, set_reserve, show_batch, split, under_key, with_acme,
 }
 
 with scenarios
@@ -14,10 +14,6 @@ fn after_news(scene: fn()) {
     expect split(ask("news", 250)) == (100, 150)
     scene()
   })
-}
-
-fn ask_at(batch: Str, messages: Str) -> Reply {
-  mailer().post("/senders/acme/batches", "\{\"name\":\"{batch}\",\"messages\":{messages}\}")
 }
 
 fn is_marked(reply: Reply, flag: Str) -> Bool { reply.json_at("providers.gmail.{flag}") == "true" }
@@ -62,7 +58,7 @@ test "a correction can make a batch urgent" {
   with_acme(() => {
     expect set_reserve(20).status() == 200 and split(ask("news", 250)) == (80, 170)
     expect split(ask("reset", 1)) == (0, 1) and cancel_batch("reset").status() == 200
-    reset = ask_urgent("reset", 1)
+    reset = ask("reset", 1, is_urgent: true)
     expect reset.status() == 201
     expect reset.json_at("providers.gmail.releases") == `[{"day":"2027-03-01","first":1,"last":1}]`
     expect mailer().get("/senders/acme/providers/gmail").int_at("sent_today") == 81
@@ -71,12 +67,12 @@ test "a correction can make a batch urgent" {
 
 test "a correction replaces the batch at the providers that it leaves out" {
   with_acme(() => {
-    expect ask_at("news", `{"gmail":250,"yahoo":250}`).status() == 201
-    first = ask_at("sale", `{"gmail":40,"yahoo":40}`)
+    expect ask("news", 250, also: [("yahoo", 250)]).status() == 201
+    first = ask("sale", 40, also: [("yahoo", 40)])
     expect split(first) == (0, 40) and first.int_at("providers.yahoo.permitted") == 0
     expect cancel_batch("sale").status() == 200
 
-    sale = ask_at("sale", `{"gmail":40,"aol":30}`)
+    sale = ask("sale", 40, also: [("aol", 30)])
     expect sale.status() == 201 and sale.int_at("providers.aol.permitted") == 30
     expect schedule(sale) == ["40 on 2027-03-03"]
     expect not sale.body.contains("yahoo") and show_batch("sale").body == sale.body
@@ -88,8 +84,8 @@ test "a retry or a bad correction leaves the batch canceled" {
     canceled = cancel_sale()
     again = ask("sale", 500)
     expect again.status() == 200 and again.body == canceled.body
-    expect scenes.ask_with("sale", 500, `"urgent":false,"last_day":null`).status() == 200
-    expect ask_until("sale", 400, "2027-02-28").status() == 400
+    expect ask("sale", 500, raw: `"urgent":false,"last_day":null`).status() == 200
+    expect ask("sale", 400, last_day: "2027-02-28").status() == 400
     expect show_batch("sale").body == canceled.body
     expect queue() == `[{"batch":"news","messages":150,"dormant":false,"urgent":false}]`
   })
@@ -97,14 +93,14 @@ test "a retry or a bad correction leaves the batch canceled" {
 
 test "an expired batch keeps its name until it's canceled" {
   after_news(() => {
-    expect split(ask_until("sale", 40, "2027-03-01")) == (0, 40)
+    expect split(ask("sale", 40, last_day: "2027-03-01")) == (0, 40)
     pass(day)
     expect is_marked(show_batch("sale"), "expired")
-    expect is_refused(ask_until("sale", 40, "2027-03-09"), "batch_exists")
+    expect is_refused(ask("sale", 40, last_day: "2027-03-09"), "batch_exists")
     expect cancel_batch("sale").status() == 200
-    expect ask_until("sale", 40, "2027-03-01").status() == 200
+    expect ask("sale", 40, last_day: "2027-03-01").status() == 200
 
-    sale = ask_until("sale", 40, "2027-03-09")
+    sale = ask("sale", 40, last_day: "2027-03-09")
     expect sale.status() == 201 and not is_marked(sale, "expired")
     expect schedule(sale) == ["40 on 2027-03-03"]
   })
@@ -116,7 +112,7 @@ test "a correction that would overfill a queue leaves the canceled batch as it w
     canceled = cancel_sale()
     for i in 0..999 { expect ask("batch-{i}", 10).status() == 201 }
     expect is_refused(ask("sale", 400), "queue_full")
-    expect is_refused(ask_at("sale", `{"aol":30,"gmail":400}`), "queue_full")
+    expect is_refused(ask("sale", 30, "aol", also: [("gmail", 400)]), "queue_full")
     expect show_batch("sale").body == canceled.body
     expect mailer().get("/senders/acme/providers/aol").int_at("sent_today") == 0
   })
@@ -158,7 +154,7 @@ test "a canceled batch that was permitted mail keeps its name, so its complaints
 test "one message that was permitted at any provider keeps the whole batch" {
   after_news(() => {
     other = each("aol", "yahoo")
-    expect split(ask_at("sale", "\{\"gmail\":40,\"{other}\":1\}")) == (0, 40)
+    expect split(ask("sale", 40, also: [(other, 1)])) == (0, 40)
     canceled = cancel_batch("sale")
     expect is_refused(ask("sale", 30), "batch_exists") and show_batch("sale").body == canceled.body
     expect send_feedback("sale", "bounce", [1], other).text_at("outcomes.0") == "counted"
@@ -203,23 +199,22 @@ test "an ask that a correction has replaced never returns under that name" {
     for size in [5_000, 500] { expect is_refused(ask("sale", size), "batch_exists") }
 
     expect ask("sale-2", 5_000).status() == 201 and scenes.register("other").status() == 201
-    body = `{"name":"sale","messages":{"gmail":5000}}`
-    expect mailer().post("/senders/other/batches", body).status() == 201
+    expect ask("sale", 5_000, sender: "other").status() == 201
   })
 }
 
 test "a refused correction replaces nothing, and a replaced ask stays so after its last day" {
   with_acme(() => {
     expect split(ask("news", 100)) == (100, 0)
-    expect ask_until("sale", 40, "2027-03-01").status() == 201
+    expect ask("sale", 40, last_day: "2027-03-01").status() == 201
     expect cancel_batch("sale").status() == 200
-    expect ask_until("sale", 40, "2027-02-28").status() == 400
-    expect ask_until("sale", 40, "2027-03-01").status() == 200
-    expect ask_until("sale", 40, "2027-03-09").status() == 201
+    expect ask("sale", 40, last_day: "2027-02-28").status() == 400
+    expect ask("sale", 40, last_day: "2027-03-01").status() == 200
+    expect ask("sale", 40, last_day: "2027-03-09").status() == 201
     expect cancel_batch("sale").status() == 200
 
     pass(day)
-    expect is_refused(ask_until("sale", 40, "2027-03-01"), "batch_exists")
+    expect is_refused(ask("sale", 40, last_day: "2027-03-01"), "batch_exists")
     sale = ask("sale", 40)
     expect sale.status() == 201 and split(sale) == (40, 0)
   })
@@ -238,17 +233,15 @@ test "a correction goes to the back of the line even if the clock was set back" 
 
 test "a repeat under an idempotency key neither restores the old ask nor cancels the new one" {
   after_news(() => {
-    (path, body) = ("/senders/acme/batches", `{"name":"sale","messages":{"gmail":500}}`)
-    asker = mailer().with_header("idempotency-key", "ask")
-    canceler = mailer().with_header("idempotency-key", "cancel")
-    expect asker.post(path, body).status() == 201
-    expect is_marked(canceler.post("{path}/sale/cancel", ""), "canceled")
-    expect is_marked(asker.post(path, body), "canceled")
+    (asker, canceler) = (under_key("ask"), under_key("cancel"))
+    expect ask("sale", 500, by: asker).status() == 201
+    expect is_marked(cancel_batch("sale", by: canceler), "canceled")
+    expect is_marked(ask("sale", 500, by: asker), "canceled")
 
     sale = ask("sale", 400)
     expect sale.status() == 201
-    expect canceler.post("{path}/sale/cancel", "").body == sale.body
-    expect is_refused(asker.post(path, body), "batch_exists")
+    expect cancel_batch("sale", by: canceler).body == sale.body
+    expect is_refused(ask("sale", 500, by: asker), "batch_exists")
     expect show_batch("sale").body == sale.body
   })
 }
@@ -256,10 +249,9 @@ test "a repeat under an idempotency key neither restores the old ask nor cancels
 test "an ask's repeat under its idempotency key isn't told of the correction's mail" {
   with_acme(() => {
     expect split(ask("news", 100)) == (100, 0)
-    (path, body) = ("/senders/acme/batches", `{"name":"sale","messages":{"gmail":5000}}`)
-    asker = mailer().with_header("idempotency-key", "k1")
+    asker = under_key("k1")
     for _ in 0..2 {
-      reply = asker.post(path, body)
+      reply = ask("sale", 5_000, by: asker)
       expect reply.status() == 201 and reply.int_at("providers.gmail.messages") == 5_000
     }
 
@@ -267,7 +259,7 @@ test "an ask's repeat under its idempotency key isn't told of the correction's m
     sale = ask("sale", 30, "aol")
     expect sale.int_at("providers.aol.permitted") == 30 and not sale.body.contains("gmail")
 
-    expect is_refused(asker.post(path, body), "batch_exists")
+    expect is_refused(ask("sale", 5_000, by: asker), "batch_exists")
     expect show_batch("sale").body == sale.body
     expect mailer().get("/senders/acme/providers/aol").int_at("sent_today") == 30
   })

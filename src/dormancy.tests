@@ -2,7 +2,7 @@
 import tasks
 import server/scenarios { Reply, day, kill, move_clock, start }
 import ./scenes {
-  ask, cancel_batch, mailer, pass, queue, release_batch, schedule, show_batch, split, with_acme,
+  ask, cancel_batch, pass, queue, release_batch, schedule, show_batch, split, with_acme,
 }
 
 with scenarios
@@ -30,8 +30,7 @@ test "a batch is dormant after three whole days with no call, even if the server
 
 test "a batch isn't dormant where nothing waits" {
   with_acme(() => {
-    body = `{"name":"a","messages":{"gmail":101,"yahoo":100}}`
-    expect mailer().post("/senders/acme/batches", body).status() == 201
+    expect ask("a", 101, also: [("yahoo", 100)]).status() == 201
     pass(day * 4)
     expect is_dormant(show_batch("a"))
     expect show_batch("a").json_at("providers.yahoo.dormant") == "false"

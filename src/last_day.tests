@@ -1,8 +1,8 @@
 // Scenes in which a batch's mail is only worth sending until some day.
 import server/scenarios { Reply, day, kill, move_clock, start }
 import ./scenes {
-  ask, ask_until, ask_urgent, ask_with, cancel_batch, mailer, pass, queue, release_batch, schedule,
-  set_reserve, show_batch, split, with_acme,
+  ask, cancel_batch, pass, queue, release_batch, schedule, set_reserve, show_batch, split,
+  with_acme,
 }
 
 with scenarios
@@ -12,7 +12,7 @@ fn is_expired(reply: Reply) -> Bool { reply.json_at("providers.gmail.expired") =
 
 test "a schedule stops at the last day, and what still waits expires at the next midnight" {
   with_acme(() => {
-    sale = ask_until("sale", 1_000, "2027-03-03")
+    sale = ask("sale", 1_000, last_day: "2027-03-03")
     expect sale.body.starts_with(
       `{"name":"sale","urgent":false,"last_day":"2027-03-03","providers"`
     )
@@ -21,7 +21,7 @@ test "a schedule stops at the last day, and what still waits expires at the next
     next = ask("next", 150)
     expect next.json_at("last_day") == "null"
     expect schedule(next) == ["100 on 2027-03-04", "50 on 2027-03-05"]
-    flash = ask_until("flash", 10, "2027-03-02")
+    flash = ask("flash", 10, last_day: "2027-03-02")
     expect flash.status() == 201 and schedule(flash).is_empty() and unscheduled(flash) == 10
 
     pass(day * 2 + 14h + 59m)
@@ -45,13 +45,13 @@ test "a schedule stops at the last day, and what still waits expires at the next
 test "unscheduled urgent mail takes no ordinary room, and a last day never changes" {
   with_acme(() => {
     expect set_reserve(20).status() == 200 and split(ask("news", 300)) == (80, 220)
-    alert = ask_until("alert", 500, "2027-03-03", is_urgent: true)
+    alert = ask("alert", 500, is_urgent: true, last_day: "2027-03-03")
     expect split(alert) == (20, 480) and unscheduled(alert) == 280
     expect schedule(alert) == ["100 on 2027-03-02 to 2027-03-03"]
     expect schedule(show_batch("news")) == ["80 on 2027-03-04 to 2027-03-05", "60 on 2027-03-06"]
 
     pass(day * 3)
-    again = ask_until("alert", 500, "2027-03-03", is_urgent: true)
+    again = ask("alert", 500, is_urgent: true, last_day: "2027-03-03")
     expect again.status() == 200 and is_expired(again)
     for members in [
       `"last_day":"2027-03-03"`,
@@ -59,11 +59,11 @@ test "unscheduled urgent mail takes no ordinary room, and a last day never chang
       `"urgent":true,"last_day":"2027-03-09"`,
       `"urgent":true,"last_day":"2027-03-02"`,
     ] {
-      expect ask_with("alert", 500, members).text_at("error") == "batch_exists"
+      expect ask("alert", 500, raw: members).text_at("error") == "batch_exists"
     }
 
-    expect ask_with("news", 300, `"urgent":false,"last_day":null`).status() == 200
-    expect ask_until("news", 300, "9999-12-31").text_at("error") == "batch_exists"
+    expect ask("news", 300, raw: `"urgent":false,"last_day":null`).status() == 200
+    expect ask("news", 300, last_day: "9999-12-31").text_at("error") == "batch_exists"
   })
 }
 
@@ -73,20 +73,20 @@ test "a new batch's last day has to be a date that hasn't passed" {
       "2027-02-28", "0000-01-01", "2027-04-31", "2027-3-9", "20270309", "2027-03-09T00:00:00Z", "",
       " 2027-03-09", "10000-01-01",
     ] {
-      expect ask_until("bad", 1, last_day).status() == 400
+      expect ask("bad", 1, last_day: last_day).status() == 400
     }
 
-    expect ask_with("bad", 1, `"last_day":20270309`).status() == 400
+    expect ask("bad", 1, raw: `"last_day":20270309`).status() == 400
     expect show_batch("bad").status() == 404
-    expect split(ask_until("today", 101, "2027-03-01")) == (100, 1)
-    expect schedule(ask_until("far", 1, "9999-12-31")) == ["1 on 2027-03-02"]
+    expect split(ask("today", 101, last_day: "2027-03-01")) == (100, 1)
+    expect schedule(ask("far", 1, last_day: "9999-12-31")) == ["1 on 2027-03-02"]
   })
 }
 
 test "unscheduled mail keeps its place, and takes room that opens" {
   with_acme(() => {
     expect split(ask("first", 300)) == (100, 200)
-    expect unscheduled(ask_until("sale", 150, "2027-03-02")) == 150
+    expect unscheduled(ask("sale", 150, last_day: "2027-03-02")) == 150
     expect schedule(ask("later", 50)) == ["50 on 2027-03-04"]
     pass(day)
     expect cancel_batch("first").status() == 200
@@ -96,8 +96,7 @@ test "unscheduled mail keeps its place, and takes room that opens" {
 
 test "mail expires though the server was down, but only where it waits and isn't canceled" {
   with_acme(() => {
-    body = `{"name":"sale","messages":{"gmail":2000,"yahoo":100},"last_day":"2027-03-06"}`
-    expect mailer().post("/senders/acme/batches", body).status() == 201
+    expect ask("sale", 2_000, also: [("yahoo", 100)], last_day: "2027-03-06").status() == 201
     pass(day * 5)
     expect show_batch("sale").body.contains(`"dormant":true,"expired":false,"unscheduled":1650`)
 
@@ -116,10 +115,10 @@ test "unscheduled batches count toward a queue's limit until they expire" {
   with_acme(() => {
     expect set_reserve(20).status() == 200
     for i in 0..1_000 {
-      expect ask_until("batch-{i}", 500, "2027-03-01").status() == 201
+      expect ask("batch-{i}", 500, last_day: "2027-03-01").status() == 201
     }
 
-    reset = ask_urgent("reset", 1)
+    reset = ask("reset", 1, is_urgent: true)
     expect reset.status() == 201 and split(reset) == (1, 0)
     refused = ask("news", 130)
     expect refused.status() == 409 and refused.text_at("error") == "queue_full"
@@ -128,7 +127,7 @@ test "unscheduled batches count toward a queue's limit until they expire" {
     move_clock(day)
     start([])
     expect queue() == "[]"
-    codes = ask_urgent("codes", 130)
+    codes = ask("codes", 130, is_urgent: true)
     expect codes.status() == 201 and split(codes) == (100, 30)
     expect schedule(codes) == ["30 on 2027-03-03"]
     expect split(ask("news", 130)) == (0, 130)
@@ -139,7 +138,7 @@ test "unscheduled messages count too, and wait again if the clock is set back" {
   with_acme(() => {
     expect set_reserve(20).status() == 200
     for i in 0..10 {
-      expect ask_until("sale-{i}", 10_000_000, "2027-03-01").status() == 201
+      expect ask("sale-{i}", 10_000_000, last_day: "2027-03-01").status() == 201
     }
 
     expect ask("news", 81).text_at("error") == "queue_full"
@@ -151,7 +150,7 @@ test "unscheduled messages count too, and wait again if the clock is set back" {
     pass(-day)
     expect unscheduled(show_batch("sale-9")) == 10_000_000 and unscheduled(show_batch("more")) == 0
     expect ask("another", 1).text_at("error") == "queue_full"
-    expect split(ask_urgent("reset", 1)) == (1, 0)
+    expect split(ask("reset", 1, is_urgent: true)) == (1, 0)
   })
 }
 
@@ -168,7 +167,8 @@ test "mail that's too far back to have a date is unscheduled" {
 // The owner has settled that this keeps to rule 10 in NOTES.md.
 test "room that was kept for an earlier batch can go to urgent mail, unless it's released first" {
   with_acme(() => {
-    expect split(ask_until("a", 130, "2027-03-02")) == (100, 30) and split(ask("b", 70)) == (0, 70)
+    expect split(ask("a", 130, last_day: "2027-03-02")) == (100, 30)
+      and split(ask("b", 70)) == (0, 70)
     pass(day)
     is_in_order = each(false, true)
     if is_in_order {
@@ -177,7 +177,7 @@ test "room that was kept for an earlier batch can go to urgent mail, unless it's
     }
 
     expect split(release_batch("b")) == (70, 0)
-    expect split(ask_urgent("codes", 30)) == if is_in_order { (0, 30) } else { (30, 0) }
+    expect split(ask("codes", 30, is_urgent: true)) == if is_in_order { (0, 30) } else { (30, 0) }
     a = release_batch("a")
     expect (split(a).0, unscheduled(a)) == if is_in_order { (130, 0) } else { (100, 30) }
   })

@@ -3,7 +3,7 @@
 import json
 import server/scenarios { Reply, TestClient, day, move_clock }
 import server/two_worlds
-import ./scenes { SentEvent, mailer, pass, reviewer, with_new_key, with_server }
+import ./scenes { SentEvent, ask, mailer, pass, reviewer, with_new_key, with_server }
 
 with scenarios
 
@@ -14,8 +14,9 @@ fn post(client: TestClient, path: Str, body: Str = "") -> Reply {
 }
 
 fn first_day(sender: Str) -> Reply {
-  body = `{"name":"a","messages":{"gmail":400,"yahoo":100}}`
-  post(mailer(), "/senders/{sender}/batches", body)
+  reply = ask("a", 400, also: [("yahoo", 100)], sender: sender)
+  expect reply.status() == 201
+  reply
 }
 
 // Leaves a sender with two days of mail, a queue, a fall, a rise to come and probation lifted.
@@ -23,7 +24,7 @@ fn second_day(sender: Str) -> Reply {
   path = "/senders/{sender}"
   complaints = [1, 2].map(message => SentEvent { provider: "gmail", message, kind: "complaint" })
   _ = post(mailer(), "{path}/batches/a/release")
-  _ = post(mailer(), "{path}/batches", `{"name":"b","messages":{"gmail":100}}`)
+  expect ask("b", 100, sender: sender).status() == 201
   _ = post(mailer(), "{path}/batches/a/feedback", json.object().put("events", complaints).finish())
   _ = decide(sender, "impose")
   decide(sender, "lift")
@@ -74,7 +75,7 @@ test "a sender's rises don't tell what days another had due, even after an outag
     _ = worlds.secretly(owner: reviewer(), outsiders: [neighbor], () => {
       expect scenes.register("acme").status() == 201
       expect scenes.set_reserve(20).status() == 200
-      expect scenes.ask_until("b", 200, "2027-03-03", is_urgent: true).status() == 201
+      expect ask("b", 200, is_urgent: true, last_day: "2027-03-03").status() == 201
       first_day("acme")
     })
 
@@ -98,7 +99,7 @@ test "a page's cursor doesn't tell when another sender was active, even if the c
     (acme, other) = (register_with_key("acme"), register_with_key("other"))
     _ = decide("other", "impose")
     move_clock(1h)
-    _ = worlds.secretly(owner: acme, outsiders: [other], () => scenes.ask("a", 1))
+    _ = worlds.secretly(owner: acme, outsiders: [other], () => ask("a", 1))
     move_clock(-30m)
     _ = decide("other", "lift")
     worlds.also_get(["/senders/other/history?limit=1"])

@@ -2,8 +2,8 @@
 import tasks
 import server/scenarios { Reply, day, kill, start }
 import ./scenes {
-  ask, ask_urgent, mailer, pass, queue, release_batch, reviewer, schedule, set_reserve, show_batch,
-  split, with_acme,
+  ask, mailer, pass, queue, release_batch, reviewer, schedule, set_reserve, show_batch, split,
+  with_acme,
 }
 
 with scenarios
@@ -27,8 +27,8 @@ test "the reserve gets a password reset past a newsletter, and grows with the al
     news = ask("news", 1_000)
     expect split(news) == (80, 920)
     expect schedule(news) == ["80 on 2027-03-02 to 2027-03-12", "40 on 2027-03-13"]
-    expect split(ask_urgent("reset", 1)) == (1, 0)
-    codes = ask_urgent("codes", 30)
+    expect split(ask("reset", 1, is_urgent: true)) == (1, 0)
+    codes = ask("codes", 30, is_urgent: true)
     expect split(codes) == (19, 11) and schedule(codes) == ["11 on 2027-03-02"]
     if each(false, true) {
       kill()
@@ -52,7 +52,7 @@ test "the reserve gets a password reset past a newsletter, and grows with the al
 test "ordinary mail leaves the larger of the reserve and the urgent mail, and a change is at once" {
   with_reserve(20, () => {
     (codes, first, latest) = each((5, 80, (81, 95)), (30, 70, (1, 70)))
-    expect split(ask_urgent("codes", codes)) == (codes, 0)
+    expect split(ask("codes", codes, is_urgent: true)) == (codes, 0)
     expect split(ask("news", 1_000)).0 == first
     expect set_reserve(0).status() == 200
     expect latest_release(release_batch("news")) == latest
@@ -64,7 +64,8 @@ test "a larger reserve takes back nothing that was permitted" {
     expect split(ask("news", 90)) == (90, 0)
     expect set_reserve(50).status() == 200
     expect schedule(ask("more", 60)) == ["50 on 2027-03-02", "10 on 2027-03-03"]
-    expect split(show_batch("news")) == (90, 0) and split(ask_urgent("codes", 30)) == (10, 20)
+    expect split(show_batch("news")) == (90, 0)
+      and split(ask("codes", 30, is_urgent: true)) == (10, 20)
   })
 }
 
@@ -72,14 +73,15 @@ test "on probation the reserve is a share of 50, rounded down" {
   with_reserve(25, () => {
     expect scenes.probation("impose").status() == 200
     expect standing().ends_with(`"reserve":12}`)
-    expect split(ask("news", 1_000)) == (38, 962) and split(ask_urgent("codes", 30)) == (12, 18)
+    expect split(ask("news", 1_000)) == (38, 962)
+      and split(ask("codes", 30, is_urgent: true)) == (12, 18)
   })
 }
 
 test "urgent and ordinary asks at the same time leave the reserve to the urgent one" {
   with_reserve(20, () => {
     permitted = simulate(only: [], () => tasks.map(["a", "codes", "b"], batch => {
-      split(if batch == "codes" { ask_urgent(batch, 30) } else { ask(batch, 60) }).0
+      split(if batch == "codes" { ask(batch, 30, is_urgent: true) } else { ask(batch, 60) }).0
     }))
 
     expect permitted is [60, 20, 20] | [20, 20, 60] | [60, 30, 10] | [10, 30, 60]

@@ -20,6 +20,9 @@ pub fn with_token(name: Str, token: Str) -> TestClient {
 pub fn mailer() -> TestClient { with_token("mta", mailer_token) }
 pub fn reviewer() -> TestClient { with_token("rita", reviewer_token) }
 
+// The mailer, with an idempotency key on each of its requests.
+pub fn under_key(key: Str) -> TestClient { mailer().with_header("idempotency-key", key) }
+
 pub fn register(name: Str) -> Reply {
   mailer().post("/senders", json.object().put("name", name).finish())
 }
@@ -36,29 +39,34 @@ pub fn with_acme(scene: fn()) {
   })
 }
 
-pub fn ask(batch: Str, messages: Int, provider: Str = "gmail") -> Reply {
-  body = json.object().put("name", batch).object("messages", json.object().put(provider, messages))
-  mailer().post("/senders/acme/batches", body.finish())
+// Asks for a batch. `also` has its mail for any other providers. `raw` has more members of the body
+// as JSON text, for a scene that's about how they're written, such as `"urgent":null`.
+pub fn ask(
+  batch: Str,
+  messages: Int,
+  provider: Str = "gmail",
+  also: [(Str, Int)] = [],
+  is_urgent: Bool = false,
+  last_day: Str? = none,
+  raw: Str = "",
+  sender: Str = "acme",
+  by: TestClient = mailer(),
+) -> Reply {
+  var sizes = json.object().put(provider, messages)
+  for (other, size) in also { sizes = sizes.put(other, size) }
+  var members: List<Text> = ["\"name\":{json.quote(batch)}", "\"messages\":{sizes.finish()}"]
+  if is_urgent { members.push(`"urgent":true`) }
+  if last_day is some(day) { members.push("\"last_day\":{json.quote(day)}") }
+  if not raw.is_empty() { members.push(raw) }
+  by.post("/senders/{sender}/batches", "\{{members.join(",")}\}")
 }
 
-// Asks for mail to gmail, with more members of the body, such as `"urgent":true`.
-pub fn ask_with(batch: Str, messages: Int, members: Str) -> Reply {
-  body = "\{\"name\":\"{batch}\",\"messages\":\{\"gmail\":{messages}\},{members}\}"
-  mailer().post("/senders/acme/batches", body)
+pub fn release_batch(batch: Str, by: TestClient = mailer()) -> Reply {
+  by.post("/senders/acme/batches/{batch}/release", "")
 }
 
-pub fn ask_urgent(batch: Str, messages: Int) -> Reply { ask_with(batch, messages, `"urgent":true`) }
-
-pub fn ask_until(batch: Str, messages: Int, last_day: Str, is_urgent: Bool = false) -> Reply {
-  ask_with(batch, messages, "\"urgent\":{is_urgent},\"last_day\":\"{last_day}\"")
-}
-
-pub fn release_batch(batch: Str) -> Reply {
-  mailer().post("/senders/acme/batches/{batch}/release", "")
-}
-
-pub fn cancel_batch(batch: Str) -> Reply {
-  mailer().post("/senders/acme/batches/{batch}/cancel", "")
+pub fn cancel_batch(batch: Str, by: TestClient = mailer()) -> Reply {
+  by.post("/senders/acme/batches/{batch}/cancel", "")
 }
 
 pub fn show_batch(batch: Str) -> Reply { mailer().get("/senders/acme/batches/{batch}") }

@@ -65,7 +65,7 @@ test "an older batch is ordinary, with no last day" with scenarios {
     again = ask("old", 10_000)
     expect again.status() == 200 and again.body.contains(`"urgent":false,"last_day":null`)
     expect scenes.queue() == `[{"batch":"old","messages":10000,"dormant":false,"urgent":false}]`
-    expect split(scenes.ask_urgent("reset", 1)) == (1, 0)
+    expect split(ask("reset", 1, is_urgent: true)) == (1, 0)
     expect split(release_batch("old")) == (99, 9_901)
   })
 }
@@ -79,10 +79,10 @@ test "an older batch counts toward the limits of ordinary mail alone" with scena
     expect ask("more", 9_990_000).status() == 201
 
     for i in 0..10 {
-      expect scenes.ask_urgent("alert-{i}", 10_000_000).status() == 201
+      expect ask("alert-{i}", 10_000_000, is_urgent: true).status() == 201
     }
 
-    expect scenes.ask_urgent("codes", 101).text_at("error") == "queue_full"
-    expect scenes.ask_urgent("codes", 100).status() == 201
+    expect ask("codes", 101, is_urgent: true).text_at("error") == "queue_full"
+    expect ask("codes", 100, is_urgent: true).status() == 201
   })
 }

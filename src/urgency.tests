@@ -4,8 +4,8 @@ import tasks
 import server/scenarios { Reply, day }
 import ./model { Waiting }
 import ./scenes {
-  allowance_at, ask, ask_urgent, ask_with, cancel_batch, pass, queue, release_batch, schedule,
-  show_batch, split, with_acme,
+  allowance_at, ask, cancel_batch, pass, queue, release_batch, schedule, show_batch, split,
+  with_acme,
 }
 
 with scenarios
@@ -13,7 +13,7 @@ with scenarios
 test "urgent mail goes ahead of ordinary mail, until it's dormant" {
   with_acme(() => {
     expect split(ask("news", 1_000)) == (100, 900)
-    alert = ask_urgent("alert", 130)
+    alert = ask("alert", 130, is_urgent: true)
     expect split(alert) == (0, 130) and schedule(alert) == ["100 on 2027-03-02", "30 on 2027-03-03"]
     expect schedule(show_batch("news"))
       == ["70 on 2027-03-03", "100 on 2027-03-04 to 2027-03-11", "30 on 2027-03-12"]
@@ -32,8 +32,8 @@ test "urgent mail goes ahead of ordinary mail, until it's dormant" {
 
 test "each kind of mail keeps the order of asking" {
   with_acme(() => {
-    expect split(ask("d", 110)) == (100, 10) and split(ask_urgent("c", 80)) == (0, 80)
-    expect split(ask("b", 20)) == (0, 20) and split(ask_urgent("a", 30)) == (0, 30)
+    expect split(ask("d", 110)) == (100, 10) and split(ask("c", 80, is_urgent: true)) == (0, 80)
+    expect split(ask("b", 20)) == (0, 20) and split(ask("a", 30, is_urgent: true)) == (0, 30)
     expect queue()
       == `[{"batch":"c","messages":80,"dormant":false,"urgent":true},`
         + `{"batch":"a","messages":30,"dormant":false,"urgent":true},`
@@ -50,7 +50,7 @@ test "urgent mail gets the same however much ordinary mail waits, even if their 
   with_acme(() => {
     expect split(ask("news", each(100, 101, 50_000))).0 == 100
     pass(day)
-    codes = ask_urgent("codes", 130)
+    codes = ask("codes", 130, is_urgent: true)
     expect split(codes) == (100, 30) and schedule(codes) == ["30 on 2027-03-03"]
     pass(day)
     _ = simulate(only: [], () => tasks.map(["news", "codes"], batch => release_batch(batch)))
@@ -69,8 +69,8 @@ test "forgotten newsletters don't get a password reset refused" {
     pass(day * 30)
     expect queue().count(`"dormant":true`) == 11 and allowance_at("gmail") == 250
 
-    expect split(ask_urgent("codes", 250)) == (250, 0)
-    reset = ask_urgent("reset", 1)
+    expect split(ask("codes", 250, is_urgent: true)) == (250, 0)
+    reset = ask("reset", 1, is_urgent: true)
     expect reset.status() == 201 and split(reset) == (0, 1)
     expect schedule(reset) == ["1 on 2027-04-01"] and queue().starts_with(`[{"batch":"reset",`)
     expect is_queue_full(ask("more", 1))
@@ -82,10 +82,10 @@ test "each kind of mail may have 1,000 batches waiting" {
   with_acme(() => {
     expect split(ask("news", 100)) == (100, 0)
     for i in 0..1_000 { expect ask("news-{i}", 1).status() == 201 }
-    for i in 0..1_000 { expect ask_urgent("reset-{i}", 1).status() == 201 }
-    expect is_queue_full(ask("more", 1)) and is_queue_full(ask_urgent("more", 1))
+    for i in 0..1_000 { expect ask("reset-{i}", 1, is_urgent: true).status() == 201 }
+    expect is_queue_full(ask("more", 1)) and is_queue_full(ask("more", 1, is_urgent: true))
 
-    expect cancel_batch("news-0").status() == 200 and is_queue_full(ask_urgent("more", 1))
+    expect cancel_batch("news-0").status() == 200 and is_queue_full(ask("more", 1, is_urgent: true))
     more = ask("more", 1)
     expect more.status() == 201 and schedule(more) == ["1 on 2027-03-21"]
     waiting = json.decode<List<Waiting>>(queue())
@@ -96,14 +96,14 @@ test "each kind of mail may have 1,000 batches waiting" {
 test "a batch's urgency never changes, and has to be true or false" {
   with_acme(() => {
     expect ask("news", 10).json_at("urgent") == "false"
-    expect ask_urgent("reset", 1).json_at("urgent") == "true"
-    expect ask_with("news", 10, `"urgent":false`).status() == 200
-    expect ask_urgent("reset", 1).status() == 200
-    expect ask_urgent("news", 10).text_at("error") == "batch_exists"
+    expect ask("reset", 1, is_urgent: true).json_at("urgent") == "true"
+    expect ask("news", 10, raw: `"urgent":false`).status() == 200
+    expect ask("reset", 1, is_urgent: true).status() == 200
+    expect ask("news", 10, is_urgent: true).text_at("error") == "batch_exists"
     expect ask("reset", 1).text_at("error") == "batch_exists"
 
     for value in [`"yes"`, `"true"`, "1", "null"] {
-      expect ask_with("bad", 1, `"urgent":` + value).status() == 400
+      expect ask("bad", 1, raw: `"urgent":` + value).status() == 400
     }
 
     expect show_batch("bad").status() == 404
@@ -112,7 +112,7 @@ test "a batch's urgency never changes, and has to be true or false" {
 
 test "tiny urgent batches earn no rise, and their complaints still count" {
   with_acme(() => {
-    for i in 0..60 { expect split(ask_urgent("reset-{i}", 1)) == (1, 0) }
+    for i in 0..60 { expect split(ask("reset-{i}", 1, is_urgent: true)) == (1, 0) }
     pass(day * 4)
     expect allowance_at("gmail") == 100
     for i in 0..2 {
