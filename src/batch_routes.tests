@@ -1,8 +1,10 @@
 import tasks
 import server/scenarios { day, move_clock }
+import ./dates { march }
 import ./ladder { Standing }
 import ./scenes {
-  ask, cancel_batch, mailer, release_batch, reviewer, show_batch, split, under_key, with_acme,
+  ask, cancel_batch, is_refused, mailer, release_batch, reviewer, show_batch, split, under_key,
+  with_acme,
 }
 
 with scenarios
@@ -47,8 +49,8 @@ test "asking again uses no more allowance, and a name can't be used for another 
     first = ask("a", 60)
     again = ask("a", 60)
     expect again.status() == 200 and again.body == first.body
-    expect ask("a", 61).text_at("error") == "batch_exists"
-    expect ask("a", 60, "yahoo").text_at("error") == "batch_exists"
+    expect is_refused(ask("a", 61), "batch_exists")
+    expect is_refused(ask("a", 60, "yahoo"), "batch_exists")
     expect split(ask("b", 60)) == (40, 20)
   })
 }
@@ -63,7 +65,7 @@ test "a repeat under an idempotency key changes nothing, and shows the batch as 
 
     again = ask("a", 250, by: asker)
     expect again.status() == 201 and split(again) == (200, 50)
-    expect cancel_batch("a", by: asker).text_at("error") == "key_reused"
+    expect is_refused(cancel_batch("a", by: asker), "key_reused")
   })
 }
 
@@ -106,7 +108,7 @@ test "a batch that overfills one queue is refused whole" {
   with_acme(() => {
     for i in 0..10 { expect ask("batch-{i}", 10_000_000).status() == 201 }
     reply = ask("a", 100, "aol", also: [("gmail", 101)])
-    expect reply.text_at("error") == "queue_full"
+    expect is_refused(reply, "queue_full")
     expect ask("a", 100, "aol").int_at("providers.aol.permitted") == 100
     expect split(ask("b", 100)) == (0, 100)
   })
@@ -162,7 +164,7 @@ test "canceling gives up a batch's place, but not what it was permitted" {
 
 test "a full queue doesn't refuse a batch that can all go now" {
   var state = State {}
-  today = Date { year: 2027, month: 3, day: 1 }
+  today = march(1)
   for i in 0..1_000 {
     state.parts.insert(("acme", "{i}", "gmail"), Part { place: "{i}", portion: Portion(1) })
   }

@@ -2,8 +2,8 @@
 import tasks
 import server/scenarios { Reply, day, kill, start }
 import ./scenes {
-  allowance_at, ask, cancel_batch, gmail_days, mailer, pass, queue, release_batch, schedule,
-  send_feedback, set_reserve, show_batch, split, under_key, with_acme,
+  allowance_at, ask, cancel_batch, gmail_days, is_marked, is_refused, mailer, pass, queue,
+  release_batch, schedule, send_feedback, set_reserve, show_batch, split, under_key, with_acme,
 }
 
 with scenarios
@@ -14,12 +14,6 @@ fn after_news(scene: fn()) {
     expect split(ask("news", 250)) == (100, 150)
     scene()
   })
-}
-
-fn is_marked(reply: Reply, flag: Str) -> Bool { reply.json_at("providers.gmail.{flag}") == "true" }
-
-fn is_refused(reply: Reply, code: Str) -> Bool {
-  reply.status() == 409 and reply.text_at("error") == code
 }
 
 // Leaves `sale` canceled, with 500 messages and none permitted.

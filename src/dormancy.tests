@@ -2,7 +2,8 @@
 import tasks
 import server/scenarios { Reply, day, kill, move_clock, start }
 import ./scenes {
-  ask, cancel_batch, pass, queue, release_batch, schedule, show_batch, split, with_acme,
+  ask, cancel_batch, is_marked, is_refused, pass, queue, release_batch, schedule, show_batch, split,
+  with_acme,
 }
 
 with scenarios
@@ -15,14 +16,12 @@ fn with_old_batch(scene: fn()) {
   })
 }
 
-fn is_dormant(reply: Reply) -> Bool { reply.json_at("providers.gmail.dormant") == "true" }
-
 test "a batch is dormant after three whole days with no call, even if the server was down" {
   with_old_batch(() => {
     kill()
     move_clock(day * 3 + 14h + 59m)
     start([])
-    expect not is_dormant(show_batch("old"))
+    expect not is_marked(show_batch("old"), "dormant")
     pass(1m)
     expect show_batch("old").body.contains(`"canceled":false,"dormant":true,"expired"`)
   })
@@ -32,9 +31,9 @@ test "a batch isn't dormant where nothing waits" {
   with_acme(() => {
     expect ask("a", 101, also: [("yahoo", 100)]).status() == 201
     pass(day * 4)
-    expect is_dormant(show_batch("a"))
+    expect is_marked(show_batch("a"), "dormant")
     expect show_batch("a").json_at("providers.yahoo.dormant") == "false"
-    expect not is_dormant(cancel_batch("a"))
+    expect not is_marked(cancel_batch("a"), "dormant")
   })
 }
 
@@ -48,7 +47,7 @@ test "a dormant batch holds up no other, keeps its own schedule, and wakes in it
     }
 
     forgotten = show_batch("old")
-    expect split(forgotten) == (100, 9_900) and is_dormant(forgotten)
+    expect split(forgotten) == (100, 9_900) and is_marked(forgotten, "dormant")
     expect schedule(forgotten)
       == ["190 on 2027-03-05", "250 on 2027-03-06 to 2027-04-12", "210 on 2027-04-13"]
     expect queue() == `[{"batch":"old","messages":9900,"dormant":true,"urgent":false}]`
@@ -56,7 +55,7 @@ test "a dormant batch holds up no other, keeps its own schedule, and wakes in it
     woken = release_batch("old")
     expect woken.json_at("providers.gmail.releases.1")
       == `{"day":"2027-03-05","first":101,"last":290}`
-    expect not is_dormant(woken)
+    expect not is_marked(woken, "dormant")
     third = ask("third", 10)
     expect split(third) == (0, 10) and schedule(third) == ["10 on 2027-04-13"]
   })
@@ -78,7 +77,7 @@ test "a release that permits nothing wakes a batch, and what others were permitt
     new = ask("new", 1_000)
     expect split(new) == (250, 750) and schedule(new) == ["250 on 2027-03-06 to 2027-03-08"]
     woken = release_batch("old")
-    expect split(woken) == (100, 9_900) and not is_dormant(woken)
+    expect split(woken) == (100, 9_900) and not is_marked(woken, "dormant")
     expect schedule(show_batch("new"))[0] == "100 on 2027-04-14"
 
     pass(day)
@@ -97,13 +96,13 @@ test "a read, a repeated ask and feedback aren't calls, but any release is" {
     expect scenes.send_feedback("old", "bounce", [1]).text_at("outcomes.0") == "counted"
 
     pass(day)
-    expect is_dormant(show_batch("old")) and not is_dormant(show_batch("mid"))
+    expect is_marked(show_batch("old"), "dormant") and not is_marked(show_batch("mid"), "dormant")
     new = ask("new", 60)
     expect split(new) == (0, 60) and schedule(new) == ["60 on 2027-03-07"]
     expect split(release_batch("mid")) == (250, 250)
 
     expect scenes.send_feedback("old", "bounce", [2]).text_at("outcomes.0") == "counted"
-    expect is_dormant(ask("old", 10_000))
+    expect is_marked(ask("old", 10_000), "dormant")
   })
 }
 
@@ -113,8 +112,7 @@ test "dormant batches count toward a queue's limit until they're canceled" {
     for i in 0..999 { expect ask("batch-{i}", 500).status() == 201 }
     pass(day * 4)
     expect queue().count(`"dormant":true`) == 1_000
-    refused = ask("new", 300)
-    expect refused.status() == 409 and refused.text_at("error") == "queue_full"
+    expect is_refused(ask("new", 300), "queue_full")
 
     expect cancel_batch("old").body.contains(`"canceled":true,"dormant":false`)
     new = ask("new", 300)
@@ -126,7 +124,7 @@ test "dormant messages count toward a queue's limit too" {
   with_acme(() => {
     for i in 0..10 { expect ask("batch-{i}", 10_000_000).status() == 201 }
     pass(day * 4)
-    expect ask("new", 351).text_at("error") == "queue_full"
+    expect is_refused(ask("new", 351), "queue_full")
     expect split(ask("new", 350)) == (250, 100)
   })
 }

@@ -1,4 +1,4 @@
-fn march(day: time.Day) -> Date { Date { year: 2027, month: 3, day } }
+import ./dates { march }
 
 const clean = Tally { sent: 1000, sampled: 1000 }
 const at_1000 = Standing { rung: 4 }

@@ -1,14 +1,13 @@
 // Scenes in which a batch's mail is only worth sending until some day.
 import server/scenarios { Reply, day, kill, move_clock, start }
 import ./scenes {
-  ask, cancel_batch, pass, queue, release_batch, schedule, set_reserve, show_batch, split,
-  with_acme,
+  ask, cancel_batch, is_marked, is_refused, pass, queue, release_batch, schedule, set_reserve,
+  show_batch, split, with_acme,
 }
 
 with scenarios
 
 fn unscheduled(reply: Reply) -> Int { reply.int_at("providers.gmail.unscheduled") }
-fn is_expired(reply: Reply) -> Bool { reply.json_at("providers.gmail.expired") == "true" }
 
 test "a schedule stops at the last day, and what still waits expires at the next midnight" {
   with_acme(() => {
@@ -28,7 +27,7 @@ test "a schedule stops at the last day, and what still waits expires at the next
     last = release_batch("sale")
     expect last.json_at("providers.gmail.releases.1")
       == `{"day":"2027-03-03","first":101,"last":200}`
-    expect unscheduled(last) == 800 and not is_expired(last)
+    expect unscheduled(last) == 800 and not is_marked(last, "expired")
 
     pass(1m)
     late = release_batch("sale")
@@ -52,18 +51,18 @@ test "unscheduled urgent mail takes no ordinary room, and a last day never chang
 
     pass(day * 3)
     again = ask("alert", 500, is_urgent: true, last_day: "2027-03-03")
-    expect again.status() == 200 and is_expired(again)
+    expect again.status() == 200 and is_marked(again, "expired")
     for members in [
       `"last_day":"2027-03-03"`,
       `"urgent":true`,
       `"urgent":true,"last_day":"2027-03-09"`,
       `"urgent":true,"last_day":"2027-03-02"`,
     ] {
-      expect ask("alert", 500, raw: members).text_at("error") == "batch_exists"
+      expect is_refused(ask("alert", 500, raw: members), "batch_exists")
     }
 
     expect ask("news", 300, raw: `"urgent":false,"last_day":null`).status() == 200
-    expect ask("news", 300, last_day: "9999-12-31").text_at("error") == "batch_exists"
+    expect is_refused(ask("news", 300, last_day: "9999-12-31"), "batch_exists")
   })
 }
 
@@ -104,7 +103,9 @@ test "mail expires though the server was down, but only where it waits and isn't
     move_clock(day)
     start([])
     sale = show_batch("sale")
-    expect sale.body.count(`"dormant":false`) == 2 and is_expired(sale) and queue() == "[]"
+    expect sale.body.count(`"dormant":false`) == 2
+      and is_marked(sale, "expired")
+      and queue() == "[]"
     expect sale.json_at("providers.yahoo.expired") == "false"
     expect cancel_batch("sale").body.contains(`"canceled":true,"dormant":false,"expired":false`)
   })
@@ -120,8 +121,7 @@ test "unscheduled batches count toward a queue's limit until they expire" {
 
     reset = ask("reset", 1, is_urgent: true)
     expect reset.status() == 201 and split(reset) == (1, 0)
-    refused = ask("news", 130)
-    expect refused.status() == 409 and refused.text_at("error") == "queue_full"
+    expect is_refused(ask("news", 130), "queue_full")
 
     kill()
     move_clock(day)
@@ -141,15 +141,15 @@ test "unscheduled messages count too, and wait again if the clock is set back" {
       expect ask("sale-{i}", 10_000_000, last_day: "2027-03-01").status() == 201
     }
 
-    expect ask("news", 81).text_at("error") == "queue_full"
+    expect is_refused(ask("news", 81), "queue_full")
 
     pass(day)
     for i in 0..10 { expect ask("news-{i}", 10_000_000).status() == 201 }
-    expect ask("more", 81).text_at("error") == "queue_full" and ask("more", 80).status() == 201
+    expect is_refused(ask("more", 81), "queue_full") and ask("more", 80).status() == 201
 
     pass(-day)
     expect unscheduled(show_batch("sale-9")) == 10_000_000 and unscheduled(show_batch("more")) == 0
-    expect ask("another", 1).text_at("error") == "queue_full"
+    expect is_refused(ask("another", 1), "queue_full")
     expect split(ask("reset", 1, is_urgent: true)) == (1, 0)
   })
 }

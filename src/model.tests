@@ -2,6 +2,7 @@
 // total afresh, and calls none of the server's code. Days count from 0.
 import json { Json }
 import time { Date }
+import ./dates { march }
 
 const ladder: List<Int> = [
   50, 100, 250, 500, 1_000, 2_500, 5_000, 10_000, 25_000, 50_000, 100_000, 250_000, 500_000,
@@ -87,9 +88,7 @@ pub fn Model.new() -> Model { Model {} }
 
 pub fn batch_name(batch: Int) -> Text { "batch-{batch}" }
 
-pub fn date(day: Int) -> Date {
-  Date { year: 2027, month: 3, day: 1 }.plus_days(day) else panic("no test is that long")
-}
+pub fn date(day: Int) -> Date { march(1).plus_days(day) else panic("no test is that long") }
 
 fn Model.allowance(self, provider: Provider) -> Int {
   if @is_on_probation { 50 } else { ladder[@lanes[Int(provider)].rung] }

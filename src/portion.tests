@@ -1,4 +1,4 @@
-fn march(day: time.Day) -> Date { Date { year: 2027, month: 3, day } }
+import ./dates { march }
 
 test "a message's number says which day it was sent" {
   var portion = Portion(200)

@@ -1,5 +1,7 @@
 import server/scenarios { day }
-import ./scenes { allowance_at, ask, mailer, pass, probation, send_feedback, split, with_acme }
+import ./scenes {
+  allowance_at, ask, is_refused, mailer, pass, probation, send_feedback, split, with_acme,
+}
 
 with scenarios
 
@@ -33,7 +35,7 @@ test "on probation a sender can fall but can't rise" {
 
 test "probation takes a reviewer and a reason, and has to change something" {
   with_acme(() => {
-    expect probation("lift").text_at("error") == "not_on_probation"
+    expect is_refused(probation("lift"), "not_on_probation")
     for action in ["impose", "lift"] {
       path = "/senders/acme/probation/{action}"
       expect mailer().post(path, `{"reason":"why not"}`).status() == 403

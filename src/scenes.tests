@@ -76,6 +76,15 @@ pub fn split(reply: Reply) -> (Int, Int) {
   (reply.int_at("providers.gmail.permitted"), reply.int_at("providers.gmail.deferred"))
 }
 
+// `flag` is "canceled", "dormant" or "expired", and is read from the batch's part for gmail.
+pub fn is_marked(reply: Reply, flag: Str) -> Bool {
+  reply.json_at("providers.gmail.{flag}") == "true"
+}
+
+pub fn is_refused(reply: Reply, code: Str) -> Bool {
+  reply.status() == 409 and reply.text_at("error") == code
+}
+
 data Run is json.Json { from: Text, through: Text, per_day: Int }
 
 pub fn schedule(reply: Reply) -> List<Text> {

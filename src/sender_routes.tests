@@ -1,5 +1,5 @@
 import server/scenarios { anonymous, kill, start }
-import ./scenes { reviewer, with_server, with_token }
+import ./scenes { is_refused, reviewer, with_server, with_token }
 
 with scenarios
 
@@ -8,7 +8,7 @@ test "a sender is registered once, and survives a crash" {
     expect scenes.register("acme").status() == 201
     kill()
     start([])
-    expect scenes.register("acme").text_at("error") == "sender_exists"
+    expect is_refused(scenes.register("acme"), "sender_exists")
     expect scenes.register("Acme").status() == 400
   })
 }

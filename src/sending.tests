@@ -3,6 +3,7 @@ import tasks
 import server/rules
 import server/saved_state
 import server/saved_state_disk
+import ./dates { march }
 import ./state { database, Sender }
 
 with Fs, Disk, FileInfo, FileControl = FakeDisk.new()
@@ -66,7 +67,7 @@ test "a change reads no other batch of a kind that has no room left today" {
 
 test "a release calls a batch at all of its providers, even if it permits nothing" {
   var state = State {}
-  (first, second) = (Date { year: 2027, month: 3, day: 1 }, Date { year: 2027, month: 3, day: 2 })
+  (first, second) = (march(1), march(2))
   state.ask("a", 1_000, first)
   add_batch(edit state, "acme", "b", Map.of_pairs([("gmail", 10), ("yahoo", 10)]), "b", first)
   release_batch(edit state, "acme", "b", second)
@@ -146,10 +147,10 @@ test "a batch that was saved with no call counts as called on the day that calls
   var state = State {}
   saved = Part { place: "a", portion: Portion(1_000) }
   state.parts.insert(("acme", "a", "gmail"), saved)
-  state.begin_calls(Date { year: 2027, month: 3, day: 10 })
+  state.begin_calls(march(10))
 
   (day, is_dormant) = each((10, false), (13, false), (14, true))
-  today = Date { year: 2027, month: 3, day }
+  today = march(day)
   state.begin_calls(today)
   state.ask("b", 60, today)
   expect parts_of(state, "acme", "b").get("gmail")?.portion.permitted

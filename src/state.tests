@@ -1,13 +1,12 @@
 // These tests break each rule in `State.rules` on purpose. The routes never do, so nothing else
 // would notice if a rule were weakened or removed.
+import ./dates { march }
 import ./feedback
 import ./sending
 
-const sent_on = Date { year: 2027, month: 3, day: 1 }
+const sent_on = march(1)
 const day_key: DayKey = ("acme", "gmail", sent_on)
 const part_key: PartKey = ("acme", "a", "gmail")
-
-fn march(day: time.Day) -> Date { Date { ..sent_on, day } }
 
 // A sender that has sent 60 messages, in one batch.
 fn sample_state() -> State {

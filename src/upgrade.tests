@@ -6,7 +6,7 @@ import server/scenarios { day, kill, move_clock, start }
 import server/store
 import ./main
 import ./portion { Portion }
-import ./scenes { ask, pass, release_batch, split }
+import ./scenes { ask, is_refused, pass, release_batch, split }
 import ./state { PartKey, Sender }
 
 data OldPart { place: Text, portion: Portion, is_canceled: Bool = false }
@@ -75,14 +75,14 @@ test "an older batch counts toward the limits of ordinary mail alone" with scena
     expect scenarios.start_command("old").wait_for_exit(10s) == 0
     start([])
     for i in 0..9 { expect ask("news-{i}", 10_000_000).status() == 201 }
-    expect ask("more", 9_990_001).text_at("error") == "queue_full"
+    expect is_refused(ask("more", 9_990_001), "queue_full")
     expect ask("more", 9_990_000).status() == 201
 
     for i in 0..10 {
       expect ask("alert-{i}", 10_000_000, is_urgent: true).status() == 201
     }
 
-    expect ask("codes", 101, is_urgent: true).text_at("error") == "queue_full"
+    expect is_refused(ask("codes", 101, is_urgent: true), "queue_full")
     expect ask("codes", 100, is_urgent: true).status() == 201
   })
 }

@@ -4,8 +4,8 @@ import tasks
 import server/scenarios { Reply, day }
 import ./model { Waiting }
 import ./scenes {
-  allowance_at, ask, cancel_batch, pass, queue, release_batch, schedule, show_batch, split,
-  with_acme,
+  allowance_at, ask, cancel_batch, is_marked, is_refused, pass, queue, release_batch, schedule,
+  show_batch, split, with_acme,
 }
 
 with scenarios
@@ -21,7 +21,7 @@ test "urgent mail goes ahead of ordinary mail, until it's dormant" {
     pass(day)
     expect split(release_batch("news")) == (100, 900)
     pass(day * 3)
-    expect show_batch("alert").json_at("providers.gmail.dormant") == "true"
+    expect is_marked(show_batch("alert"), "dormant")
     expect release_batch("news").json_at("providers.gmail.releases.1")
       == `{"day":"2027-03-05","first":101,"last":350}`
     woken = release_batch("alert")
@@ -58,10 +58,6 @@ test "urgent mail gets the same however much ordinary mail waits, even if their 
   })
 }
 
-fn is_queue_full(reply: Reply) -> Bool {
-  reply.status() == 409 and reply.text_at("error") == "queue_full"
-}
-
 test "forgotten newsletters don't get a password reset refused" {
   with_acme(() => {
     for i in 0..10 { expect ask("news-{i}", 10_000_000).status() == 201 }
@@ -73,7 +69,7 @@ test "forgotten newsletters don't get a password reset refused" {
     reset = ask("reset", 1, is_urgent: true)
     expect reset.status() == 201 and split(reset) == (0, 1)
     expect schedule(reset) == ["1 on 2027-04-01"] and queue().starts_with(`[{"batch":"reset",`)
-    expect is_queue_full(ask("more", 1))
+    expect is_refused(ask("more", 1), "queue_full")
   })
 }
 
@@ -83,9 +79,11 @@ test "each kind of mail may have 1,000 batches waiting" {
     expect split(ask("news", 100)) == (100, 0)
     for i in 0..1_000 { expect ask("news-{i}", 1).status() == 201 }
     for i in 0..1_000 { expect ask("reset-{i}", 1, is_urgent: true).status() == 201 }
-    expect is_queue_full(ask("more", 1)) and is_queue_full(ask("more", 1, is_urgent: true))
+    expect is_refused(ask("more", 1), "queue_full")
+      and is_refused(ask("more", 1, is_urgent: true), "queue_full")
 
-    expect cancel_batch("news-0").status() == 200 and is_queue_full(ask("more", 1, is_urgent: true))
+    expect cancel_batch("news-0").status() == 200
+      and is_refused(ask("more", 1, is_urgent: true), "queue_full")
     more = ask("more", 1)
     expect more.status() == 201 and schedule(more) == ["1 on 2027-03-21"]
     waiting = json.decode<List<Waiting>>(queue())
@@ -99,8 +97,8 @@ test "a batch's urgency never changes, and has to be true or false" {
     expect ask("reset", 1, is_urgent: true).json_at("urgent") == "true"
     expect ask("news", 10, raw: `"urgent":false`).status() == 200
     expect ask("reset", 1, is_urgent: true).status() == 200
-    expect ask("news", 10, is_urgent: true).text_at("error") == "batch_exists"
-    expect ask("reset", 1).text_at("error") == "batch_exists"
+    expect is_refused(ask("news", 10, is_urgent: true), "batch_exists")
+    expect is_refused(ask("reset", 1), "batch_exists")
 
     for value in [`"yes"`, `"true"`, "1", "null"] {
       expect ask("bad", 1, raw: `"urgent":` + value).status() == 400
