@@ -1,7 +1,5 @@
 import tasks
 import server/scenarios { day, move_clock }
-import ./dates { march }
-import ./ladder { Standing }
 import ./scenes {
   ask, cancel_batch, is_refused, mailer, release_batch, reviewer, show_batch, split, under_key,
   with_acme,
@@ -160,23 +158,4 @@ test "canceling gives up a batch's place, but not what it was permitted" {
     expect split(release_batch("a")) == (100, 900) and split(release_batch("b")) == (50, 0)
     expect cancel_batch("missing").status() == 404
   })
-}
-
-test "a full queue doesn't refuse a batch that can all go now" {
-  var state = State {}
-  today = march(1)
-  for i in 0..1_000 {
-    state.parts.insert(("acme", "{i}", "gmail"), Part { place: "{i}", portion: Portion(1) })
-  }
-
-  state.standings.put(("acme", "gmail"), Standing { rung: 5 })
-  sending.add_batch(edit state, "acme", "a", Map.of_pairs([("gmail", 1_500)]), "a", today)
-  expect sending.add_batch(
-    edit state,
-    "acme",
-    "b",
-    Map.of_pairs([("gmail", 1)]),
-    "b",
-    today,
-  ) fails error.Error { status: 409, .. }
 }

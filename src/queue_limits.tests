@@ -1,10 +1,12 @@
+import ./dates { march }
+import ./ladder { Standing }
 import ./names { Name }
 import ./portion { Messages, Portion }
 import ./sending
 import ./state { Part, Terms }
 
 // These are on each side of the ends of months and years.
-const dates: List<Text> = [
+const last_days: List<Text> = [
   "2025-06-15", "2026-12-31", "2027-01-01", "2027-01-02", "2027-01-31", "2027-02-01", "2027-12-31",
   "2028-01-01", "2028-02-29", "2028-03-01", "9999-12-31",
 ]
@@ -14,7 +16,7 @@ fn date(text: Str) -> Date { Date.parse(text) else panic("that's a date") }
 test "the expired load is that of the parts whose last day has passed, of that queue and kind alone" {
   is_urgent = each(false, true)
   var state = State {}
-  for at, text in dates {
+  for at, text in last_days {
     terms = Terms { is_urgent, last_day: date(text) }
     part = Part { place: text, portion: Portion(1 << at), terms }
     state.parts.insert(("acme", text, "gmail"), part)
@@ -30,7 +32,7 @@ test "the expired load is that of the parts whose last day has passed, of that q
     state.parts.insert(("acme", "other-{text}", "gmail"), Part { ..part, terms: other_kind })
   }
 
-  for at, text in dates {
+  for at, text in last_days {
     expect expired_load(state, "acme", "gmail", is_urgent, date(text))
       == Load { batches: at, messages: (1 << at) - 1 }
   }
@@ -90,4 +92,23 @@ test "an ask is refused just when the waiting mail of its own kind leaves it no 
 
   batches = if own.fate is :expired | :canceled { 0 } else { own.pile.batches }
   expect is_refused == (batches + 1 > 1_000 or batches * own.pile.size + size > 100_000_000)
+}
+
+test "a full queue doesn't refuse a batch that can all go now" {
+  var state = State {}
+  today = march(1)
+  for i in 0..1_000 {
+    state.parts.insert(("acme", "{i}", "gmail"), Part { place: "{i}", portion: Portion(1) })
+  }
+
+  state.standings.put(("acme", "gmail"), Standing { rung: 5 })
+  sending.add_batch(edit state, "acme", "a", Map.of_pairs([("gmail", 1_500)]), "a", today)
+  expect sending.add_batch(
+    edit state,
+    "acme",
+    "b",
+    Map.of_pairs([("gmail", 1)]),
+    "b",
+    today,
+  ) fails error.Error { status: 409, .. }
 }
