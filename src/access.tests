@@ -21,6 +21,10 @@ test "a sender's key shows its own schedule, and nothing of another's" {
   })
 }
 
+test "the health check takes no token" {
+  with_server(() => { expect scenarios.anonymous().get("/healthz").status() == 200 })
+}
+
 test "a new key replaces the old one" {
   with_acme(() => {
     (first, second) = (with_new_key("acme"), with_new_key("acme"))

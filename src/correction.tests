@@ -240,6 +240,21 @@ test "a repeat under an idempotency key neither restores the old ask nor cancels
   })
 }
 
+test "a cancel that's repeated with no key cancels the correction" {
+  with_acme(() => {
+    expect split(ask("news", 100)) == (100, 0)
+    expect ask("sale", 40).status() == 201 and cancel_batch("sale").status() == 200
+    expect ask("sale", 130, "aol").int_at("providers.aol.permitted") == 100
+
+    again = cancel_batch("sale")
+    expect again.status() == 200 and not again.body.contains("gmail")
+    expect again.json_at("providers.aol.canceled") == "true"
+    expect again.int_at("providers.aol.deferred") == 30
+    expect mailer().get("/senders/acme/history").json_at("items") == "[]"
+    expect is_refused(ask("sale", 30, "aol"), "batch_exists")
+  })
+}
+
 test "an ask's repeat under its idempotency key isn't told of the correction's mail" {
   with_acme(() => {
     expect split(ask("news", 100)) == (100, 0)

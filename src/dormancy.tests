@@ -3,7 +3,7 @@ import tasks
 import server/scenarios { Reply, day, kill, move_clock, start }
 import ./scenes {
   ask, cancel_batch, is_marked, is_refused, pass, queue, release_batch, schedule, show_batch, split,
-  with_acme,
+  under_key, with_acme,
 }
 
 with scenarios
@@ -103,6 +103,23 @@ test "a read, a repeated ask and feedback aren't calls, but any release is" {
 
     expect scenes.send_feedback("old", "bounce", [2]).text_at("outcomes.0") == "counted"
     expect is_marked(ask("old", 10_000), "dormant")
+  })
+}
+
+test "a release's repeat under its idempotency key isn't a call, even on the next day" {
+  with_acme(() => {
+    expect split(ask("news", 1_000)) == (100, 900)
+    pass(day + 14h)
+    expect split(release_batch("news", by: under_key("r1"))) == (200, 800)
+    pass(2h)
+    again = release_batch("news", by: under_key("r1"))
+    expect again.status() == 200 and split(again) == (200, 800)
+    expect schedule(again) == ["100 on 2027-03-03 to 2027-03-10"]
+
+    pass(day * 2 + 22h)
+    expect not is_marked(show_batch("news"), "dormant")
+    pass(1h)
+    expect is_marked(show_batch("news"), "dormant")
   })
 }
 

@@ -21,6 +21,22 @@ test "a bad day lowers the allowance at once, at that provider alone" {
   })
 }
 
+test "a day falls on its first few messages, and clean mail later that day doesn't undo it" {
+  with_acme(() => {
+    expect split(ask("a", 5)) == (5, 0)
+    expect send_feedback("a", "bounce", [1, 2, 3, 4, 0]).status() == 400
+    expect gmail_days().int_at("items.0.bounces") == 0
+    expect send_feedback("a", "bounce", [1, 2, 3, 4]).json_at("outcomes")
+      == `["counted","counted","counted","counted"]`
+    expect allowance_at("gmail") == 100
+    expect send_feedback("a", "bounce", [5]).status() == 200 and allowance_at("gmail") == 50
+
+    expect split(ask("b", 60)) == (45, 15)
+    pass(day * 4)
+    expect allowance_at("gmail") == 50 and gmail_days().text_at("items.0.verdict") == "lowered"
+  })
+}
+
 test "a clean day raises the allowance three days after it ends" {
   with_acme(() => {
     expect ask("a", 1000).status() == 201

@@ -1,3 +1,4 @@
+import json
 import server/scenarios { day }
 import ./scenes {
   allowance_at, ask, is_refused, mailer, pass, probation, send_feedback, split, with_acme,
@@ -30,6 +31,27 @@ test "on probation a sender can fall but can't rise" {
     expect probation("lift").status() == 200
     pass(day)
     expect allowance_at("gmail") == 100 and allowance_at("yahoo") == 50
+  })
+}
+
+test "each spelling of a provider has its own allowance and its own falls, even on probation" {
+  with_acme(() => {
+    spellings = ["gmail", "gmail.com", "googlemail.com"]
+    expect probation("impose").status() == 200
+    reply = ask("a", 60, also: [("gmail.com", 60), ("googlemail.com", 60)])
+    parts = json.parse(reply.body)
+    for name in spellings {
+      expect parts.at("providers").at(name).at("permitted").int() == 50
+    }
+
+    expect mailer().get("/senders/acme/providers").int_at("items.size") == 3
+
+    expect send_feedback("a", "complaint", [1, 2], "gmail.com").status() == 200
+    history = mailer().get("/senders/acme/history")
+    expect history.text_at("items.0.provider") == "gmail.com"
+    expect history.int_at("items.0.from") == 100 and history.int_at("items.0.to") == 50
+    expect probation("lift").status() == 200
+    expect spellings.map(name => allowance_at(name)) == [100, 50, 100]
   })
 }
 

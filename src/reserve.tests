@@ -69,6 +69,36 @@ test "a larger reserve takes back nothing that was permitted" {
   })
 }
 
+test "a fall can leave no room for urgent mail that day, whatever the reserve" {
+  with_reserve(20, () => {
+    expect split(ask("news", 80)) == (80, 0)
+    expect scenes.send_feedback("news", "complaint", [1, 2]).status() == 200
+    expect standing() == `{"provider":"gmail","rung":0,"allowance":50,"sent_today":80,"reserve":10}`
+    reset = ask("reset", 1, is_urgent: true)
+    expect reset.status() == 201 and split(reset) == (0, 1)
+    expect schedule(reset) == ["1 on 2027-03-02"]
+  })
+}
+
+test "with a reserve of 50 percent, one small batch costs the day its rise" {
+  with_reserve(50, () => {
+    has_small_batch = each(true, false)
+    if has_small_batch {
+      expect split(ask("a", 1)) == (1, 0) and split(ask("b", 49)) == (49, 0)
+    } else {
+      expect split(ask("a", 50)) == (50, 0)
+    }
+
+    pass(day * 4)
+    days = scenes.gmail_days()
+    expect (
+      days.int_at("items.0.sampled"),
+      days.text_at("items.0.verdict"),
+      scenes.allowance_at("gmail"),
+    ) == if has_small_batch { (49, "held", 100) } else { (50, "raised", 250) }
+  })
+}
+
 test "on probation the reserve is a share of 50, rounded down" {
   with_reserve(25, () => {
     expect scenes.probation("impose").status() == 200

@@ -34,6 +34,23 @@ test "the list of senders shows who is on probation" {
   })
 }
 
+test "the list of senders has 50 to a page, or up to 200" {
+  scenes.with_acme(() => {
+    for i in 0..50 { expect scenes.register("s{i.zero_pad(2)}").status() == 201 }
+    first = reviewer().get("/senders")
+    expect first.int_at("items.size") == 50
+    expect first.text_at("items.0.name") == "acme" and first.text_at("items.49.name") == "s48"
+
+    last = reviewer().get("/senders?from={first.text_at("next")}")
+    expect last.int_at("items.size") == 1 and last.text_at("items.0.name") == "s49"
+    expect last.json_at("next") == "null"
+    expect reviewer().get("/senders?limit=200").int_at("items.size") == 51
+    for limit in [0, 201] {
+      expect reviewer().get("/senders?limit={limit}").status() == 400
+    }
+  })
+}
+
 test "the history explains each change of allowance, with the latest first" {
   scenes.with_acme(() => {
     expect scenes.ask("a", 100).status() == 201
