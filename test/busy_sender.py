@@ -1,36 +1,67 @@
 #!/usr/bin/env python3
-"""Checks that an urgent ask is answered within a second, behind another sender's burst of calls."""
-import http.client
-import json
-import os
+"""Checks that an urgent ask is answered at once, behind another sender's burst of calls.
+
+These are the costliest calls that there are: at high allowances, small batches make each one walk
+a whole queue. So this is the test that a sender's requests take turns. Its queues have to be
+seeded, and are all alike. full_queues.py has the mixed ones, and the other kinds of write.
+"""
+import dataclasses
 import pathlib
-import secrets
 import subprocess
-import threading
-import time
-from concurrent.futures import ThreadPoolExecutor
 
-TOKEN = secrets.token_hex(16)
+from harness import MAX_WAITING_BATCHES, check_other_goes_on, post, register, running_server
+
 PROVIDERS = [f"p{number}" for number in range(20)]
+RUNG_OF_ALLOWANCE = {100: 1, 1_000: 4, 2_500: 5, 1_000_000: 13}
 
-# Each has a rung, the size of its batches, how many of them are urgent, and how many there are.
-SENDERS = {
-    "hundred": (1, 1, 0, 936),
-    "thousand": (4, 1, 0, 1_000),
-    "million": (13, 1_000, 0, 1_000),
-    "with-room": (5, 1, 968, 1_968),
-}
+# How many calls each burst has.
+RELEASES = 256
+ASKS = 64
+CALLS_WITH_ROOM = 32
+REPORTS = 256
 
 
-def post(path, status, body=None):
-    connection = http.client.HTTPConnection("127.0.0.1", int(os.environ["PORT"]), timeout=150)
-    headers = {"authorization": f"Bearer {TOKEN}", "content-type": "application/json"}
-    connection.request("POST", path, json.dumps(body) if body else None, headers)
-    response = connection.getresponse()
-    reply = json.load(response)
-    connection.close()
-    assert response.status == status, (path, response.status, reply)
-    return reply
+@dataclasses.dataclass
+class Sender:
+    """What's seeded at each provider. The batches are b0, b1 and so on, with the urgent ones first."""
+
+    name: str
+    allowance: int
+    batch_size: int
+    ordinary_batches: int
+    urgent_batches: int = 0
+
+    @property
+    def batches(self):
+        return self.urgent_batches + self.ordinary_batches
+
+
+# Its burst of asks fills its queues.
+HUNDRED = Sender("hundred", allowance=100, batch_size=1, ordinary_batches=MAX_WAITING_BATCHES - ASKS)
+
+# Their queues are full, with just a day's allowance.
+THOUSAND = Sender("thousand", allowance=1_000, batch_size=1, ordinary_batches=MAX_WAITING_BATCHES)
+MILLION = Sender("million", allowance=1_000_000, batch_size=1_000, ordinary_batches=MAX_WAITING_BATCHES)
+
+# Both kinds are full or nearly so, and today has room for all of them and for its burst.
+WITH_ROOM = Sender(
+    "with-room",
+    allowance=2_500,
+    batch_size=1,
+    ordinary_batches=MAX_WAITING_BATCHES,
+    urgent_batches=MAX_WAITING_BATCHES - CALLS_WITH_ROOM,
+)
+
+SENDERS = [HUNDRED, THOUSAND, MILLION, WITH_ROOM]
+
+
+def seed():
+    source = pathlib.Path(__file__).resolve().parent / "seed" / "busy.stet"
+    subprocess.run(["stet", "build", source, "--dev", "-o", "seed"], check=True)
+    for sender in SENDERS:
+        rung = RUNG_OF_ALLOWANCE[sender.allowance]
+        numbers = [rung, sender.batch_size, sender.urgent_batches, sender.batches]
+        subprocess.run(["./seed", sender.name, *map(str, numbers)], check=True)
 
 
 def permitted(reply):
@@ -41,86 +72,65 @@ def permitted(reply):
 
 def ask(sender, batch, size, urgent=False):
     body = {"name": f"b{batch}", "messages": dict.fromkeys(PROVIDERS, size), "urgent": urgent}
-    return permitted(post(f"/senders/{sender}/batches", 201, body))
+    return permitted(post(f"/senders/{sender.name}/batches", 201, body))
 
 
 def release(sender, batch):
-    return permitted(post(f"/senders/{sender}/batches/b{batch}/release", 200))
+    return permitted(post(f"/senders/{sender.name}/batches/b{batch}/release", 200))
 
 
-def burst(name, call, batches):
-    """Makes all of these calls at once, while another sender asks for one message after another."""
-    start = threading.Barrier(len(batches))
-
-    def call_at_start(batch):
-        start.wait()
-        return call(batch)
-
-    began = time.monotonic()
-    longest = 0
-    with ThreadPoolExecutor(len(batches)) as mailers:
-        calls = [mailers.submit(call_at_start, batch) for batch in batches]
-        while not all(each.done() for each in calls):
-            asked = time.monotonic()
-            reset = secrets.token_hex(8)
-            post("/senders/other/batches", 201, {"name": reset, "messages": {reset: 1}, "urgent": True})
-            longest = max(longest, time.monotonic() - asked)
-            time.sleep(0.02)
-
-    print(f"{name}: another sender waited {longest:.2f} s of {time.monotonic() - began:.2f} s")
-    assert longest < 1, "another sender was held up"
-    return [each.result() for each in calls]
+def burst(name, call, numbers):
+    return check_other_goes_on(name, call, numbers, other_is_urgent=True)
 
 
-def check_releases(sender, allowance):
-    assert ask(sender, "-first", allowance, urgent=True) == allowance
-    name = f"releases at an allowance of {allowance}"
-    assert set(burst(name, lambda batch: release(sender, batch), range(744, 1000))) == {0}
+def use_up_today(sender):
+    assert ask(sender, "-first", sender.allowance, urgent=True) == sender.allowance
 
 
-def check_asks():
-    assert ask("hundred", "-first", 100, urgent=True) == 100
-    assert set(burst("asks", lambda batch: ask("hundred", batch, 1), range(936, 1000))) == {0}
+def check_releases(sender):
+    use_up_today(sender)
+    last_batches = range(sender.batches - RELEASES, sender.batches)
+    name = f"releases at an allowance of {sender.allowance}"
+    assert set(burst(name, lambda batch: release(sender, batch), last_batches)) == {0}
 
 
-def check_longest_walks():
+def check_asks(sender):
+    use_up_today(sender)
+    new_batches = range(sender.batches, sender.batches + ASKS)
+    assert set(burst("asks", lambda batch: ask(sender, batch, 1), new_batches)) == {0}
+
+
+def check_longest_walks(sender):
     """With room for all that waits, each call has to count every batch that's ahead of it."""
     def ask_or_release(batch):
-        if batch < 1968:
-            return release("with-room", batch)
-        return ask("with-room", batch, 1, urgent=batch % 2 == 0)
+        if batch < sender.batches:
+            return release(sender, batch)
+        return ask(sender, batch, 1, urgent=batch % 2 == 0)
 
-    assert set(burst("asks and releases with room", ask_or_release, range(1952, 1984))) == {1}
+    half = CALLS_WITH_ROOM // 2
+    last_and_new = range(sender.batches - half, sender.batches + half)
+    assert set(burst("asks and releases with room", ask_or_release, last_and_new)) == {1}
 
 
-def check_feedback():
+def check_feedback(sender):
+    """Reports bounces of the mail that `use_up_today` has sent, with 1,000 in each request."""
     def report(number):
         events = [
             {"provider": provider, "message": number * 50 + message, "kind": "bounce"}
             for provider in PROVIDERS
             for message in range(1, 51)
         ]
-        return post("/senders/million/batches/b-first/feedback", 200, {"events": events})["outcomes"]
+        path = f"/senders/{sender.name}/batches/b-first/feedback"
+        return post(path, 200, {"events": events})["outcomes"]
 
-    assert burst("feedback", report, range(256)) == [["counted"] * 1000] * 256
+    assert burst("feedback", report, range(REPORTS)) == [["counted"] * 1000] * REPORTS
 
 
-seed = pathlib.Path(__file__).resolve().parent / "seed" / "busy.stet"
-subprocess.run(["stet", "build", seed, "--dev", "-o", "seed"], check=True)
-for name, numbers in SENDERS.items():
-    subprocess.run(["./seed", name, *map(str, numbers)], check=True)
-
-tokens = {"MAILER_TOKENS": f"mta:{TOKEN}", "REVIEWER_TOKENS": f"rita:{secrets.token_hex(16)}"}
-server = subprocess.Popen([os.environ["PROGRAM"]], env=os.environ | tokens, stdout=subprocess.PIPE)
-try:
-    assert server.stdout.readline(), "the server didn't start"
-    for each in ["other", *SENDERS]:
-        post("/senders", 201, {"name": each})
-
-    check_releases("thousand", allowance=1_000)
-    check_releases("million", allowance=1_000_000)
-    check_asks()
-    check_longest_walks()
-    check_feedback()
-finally:
-    server.kill()
+seed()
+with running_server():
+    register("other", *(sender.name for sender in SENDERS))
+    check_releases(THOUSAND)
+    check_releases(MILLION)
+    check_asks(HUNDRED)
+    check_longest_walks(WITH_ROOM)
+    check_feedback(MILLION)

@@ -1,72 +1,41 @@
 #!/usr/bin/env python3
-"""Fills one sender's queues at 20 providers, and checks that its writes don't hold up another's."""
+"""Fills one sender's queues at 20 providers, and checks that its writes don't hold up another's.
+
+The queues are made by real asks, and mix both kinds of mail with hundreds of last days. Every kind
+of write to a batch is then tried on them, including the retries, cancels and corrections that
+busy_sender.py leaves out. That script has the largest bursts and the high allowances.
+"""
 import datetime
-import http.client
-import json
-import os
-import secrets
-import subprocess
-import time
 from concurrent.futures import ThreadPoolExecutor
 
-TOKEN = secrets.token_hex(16)
+from harness import MAX_WAITING_BATCHES, check_other_goes_on, post, register, running_server
+
 TODAY = datetime.datetime.now(datetime.timezone.utc).date()
-SIZES = {f"p{number}": 1000 for number in range(20)}
+PROVIDERS = [f"p{number}" for number in range(20)]
+BATCHES = "/senders/busy/batches"
+
+# Each write is tried on these, which are at the back of the queues.
+LAST_BATCHES = range(MAX_WAITING_BATCHES - 24, MAX_WAITING_BATCHES)
 
 
-def post(path, status, body=None):
-    connection = http.client.HTTPConnection("127.0.0.1", int(os.environ["PORT"]), timeout=60)
-    headers = {"authorization": f"Bearer {TOKEN}", "content-type": "application/json"}
-    connection.request("POST", path, json.dumps(body) if body else None, headers)
-    response = connection.getresponse()
-    reply = json.load(response)
-    connection.close()
-    assert response.status == status, (path, response.status, reply)
-
-
-def ask(number, status=201, sizes=SIZES):
+def ask(number, status=201, size=1_000):
     """A third of the batches are urgent, and every other one has a last day of its own."""
     last_day = str(TODAY + datetime.timedelta(days=2 + number * 5)) if number % 2 else None
     terms = {"urgent": number % 3 == 0, "last_day": last_day}
-    post("/senders/busy/batches", status, {"name": f"b{number}", "messages": sizes} | terms)
+    post(BATCHES, status, {"name": f"b{number}", "messages": dict.fromkeys(PROVIDERS, size)} | terms)
 
 
-def check_others_go_on(write):
-    """Has 8 mailers make 24 of this write, while another sender asks for one batch after another."""
-    began = time.monotonic()
-    longest = 0
-    with ThreadPoolExecutor(8) as mailers:
-        writes = [mailers.submit(write, number) for number in range(976, 1000)]
-        while not all(each.done() for each in writes):
-            asked = time.monotonic()
-            name = secrets.token_hex(8)
-            post("/senders/other/batches", 201, {"name": name, "messages": {name: 1}})
-            longest = max(longest, time.monotonic() - asked)
-            time.sleep(0.02)
-
-    for each in writes:
-        each.result()
-
-    # Waiting behind the 8 mailers would take a third of the whole time, on a machine of any speed.
-    whole = time.monotonic() - began
-    print(f"another sender waited {longest:.2f} s of {whole:.2f} s")
-    assert longest < max(1, whole / 6), "another sender was held up"
+def check(name, write):
+    check_other_goes_on(name, write, LAST_BATCHES, other_is_urgent=False, mailers=8)
 
 
-tokens = {"MAILER_TOKENS": f"mta:{TOKEN}", "REVIEWER_TOKENS": f"rita:{secrets.token_hex(16)}"}
-server = subprocess.Popen([os.environ["PROGRAM"]], env=os.environ | tokens, stdout=subprocess.PIPE)
-try:
-    assert server.stdout.readline(), "the server didn't start"
-    for sender in ["busy", "other"]:
-        post("/senders", 201, {"name": sender})
-
+with running_server():
+    register("busy", "other")
     with ThreadPoolExecutor(4) as mailers:
-        list(mailers.map(ask, range(976)))
+        list(mailers.map(ask, range(LAST_BATCHES.start)))
 
-    check_others_go_on(ask)
-    check_others_go_on(lambda number: ask(number, status=200))
-    check_others_go_on(lambda number: post(f"/senders/busy/batches/b{number}/release", 200))
-    check_others_go_on(lambda number: post(f"/senders/busy/batches/b{number}/cancel", 200))
-    check_others_go_on(lambda number: ask(number, sizes=dict.fromkeys(SIZES, 999)))
-finally:
-    server.kill()
+    check("asks", ask)
+    check("retries", lambda number: ask(number, status=200))
+    check("releases", lambda number: post(f"{BATCHES}/b{number}/release", 200))
+    check("cancels", lambda number: post(f"{BATCHES}/b{number}/cancel", 200))
+    check("corrections", lambda number: ask(number, size=999))

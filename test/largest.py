@@ -1,38 +1,15 @@
 #!/usr/bin/env python3
 """Sends the built server its largest requests, fills a queue, and checks what survives a kill."""
-import http.client
-import json
-import os
-import secrets
-import subprocess
+from harness import get, post, register, running_server
 
-TOKEN = secrets.token_hex(16)
 SENDER = "s" * 64
 PROVIDERS = [f"p{number}".ljust(64, "x") for number in range(20)]
 BATCHES = f"/senders/{SENDER}/batches"
 
 
-def start():
-    tokens = {"MAILER_TOKENS": f"mta:{TOKEN}", "REVIEWER_TOKENS": f"rita:{secrets.token_hex(16)}"}
-    server = subprocess.Popen([os.environ["PROGRAM"]], env=os.environ | tokens, stdout=subprocess.PIPE)
-    assert server.stdout.readline(), "the server didn't start"
-    return server
-
-
-def call(method, path, status, body=None):
-    connection = http.client.HTTPConnection("127.0.0.1", int(os.environ["PORT"]), timeout=60)
-    headers = {"authorization": f"Bearer {TOKEN}", "content-type": "application/json"}
-    connection.request(method, path, json.dumps(body) if body else None, headers)
-    response = connection.getresponse()
-    reply = json.load(response)
-    connection.close()
-    assert response.status == status, (path, response.status, reply)
-    return reply
-
-
 def ask(name, providers, size, status=201, **terms):
     body = {"name": name, "messages": dict.fromkeys(providers, size)}
-    return call("POST", BATCHES, status, body | terms)
+    return post(BATCHES, status, body | terms)
 
 
 def complain():
@@ -41,12 +18,11 @@ def complain():
         for provider in PROVIDERS
         for message in range(1, 51)
     ]
-    return call("POST", f"{BATCHES}/widest/feedback", 200, {"events": events})["outcomes"]
+    return post(f"{BATCHES}/widest/feedback", 200, {"events": events})["outcomes"]
 
 
-server = start()
-try:
-    call("POST", "/senders", 201, {"name": SENDER})
+with running_server():
+    register(SENDER)
     ask("too-wide", PROVIDERS + ["another"], 1, status=400)
     widest = ask("widest", PROVIDERS, 10_000_000)["providers"]
     assert [(part["permitted"], part["deferred"]) for part in widest.values()] == [(100, 9_999_900)] * 20
@@ -59,20 +35,19 @@ try:
     assert last["providers"][PROVIDERS[0]]["schedule"][-1]["through"] > "7500"
     assert ask("one-more", PROVIDERS[:1], 1, status=409)["error"] == "queue_full"
 
-    server.kill()
-    server.wait()
-    server = start()
+# That server has been killed, and this one starts on its data.
+with running_server() as server:
     assert complain() == ["duplicate"] * 1000
-    queue = call("GET", f"/senders/{SENDER}/providers/{PROVIDERS[0]}/queue", 200)["batches"]
+    queue = get(f"/senders/{SENDER}/providers/{PROVIDERS[0]}/queue")["batches"]
     assert len(queue) == 1000 and sum(batch["messages"] for batch in queue) == 100_000_000
-    call("POST", f"{BATCHES}/last/release", 200)
-    call("POST", f"{BATCHES}/last/cancel", 200)
+    post(f"{BATCHES}/last/release", 200)
+    post(f"{BATCHES}/last/cancel", 200)
     ask("one-more", PROVIDERS[:1], 1)
 
     # Half of the lowest allowance doesn't get through a full queue by the last date there is.
-    call("POST", f"{BATCHES}/one-more/cancel", 200)
-    call("POST", f"/senders/{SENDER}/reserve", 200, {"percent": 50})
-    part = call("GET", f"{BATCHES}/batch-997", 200)["providers"][PROVIDERS[0]]
+    post(f"{BATCHES}/one-more/cancel", 200)
+    post(f"/senders/{SENDER}/reserve", 200, {"percent": 50})
+    part = get(f"{BATCHES}/batch-997")["providers"][PROVIDERS[0]]
     assert (part["schedule"], part["unscheduled"]) == ([], 90_000)
     urgent = ask("urgent", PROVIDERS, 180_100, urgent=True, last_day="9999-12-31")["providers"]
     assert all(part["schedule"][0]["per_day"] == 50 for part in urgent.values())
@@ -83,7 +58,7 @@ try:
         ask(f"urgent-{number}", PROVIDERS[:1], 100_000, urgent=True)
     ask("urgent-last", PROVIDERS, 19_900, urgent=True)
     assert ask("one-more-urgent", PROVIDERS[:1], 1, status=409, urgent=True)["error"] == "queue_full"
-    queue = call("GET", f"/senders/{SENDER}/providers/{PROVIDERS[0]}/queue", 200)["batches"]
+    queue = get(f"/senders/{SENDER}/providers/{PROVIDERS[0]}/queue")["batches"]
     assert [batch["urgent"] for batch in queue] == [True] * 1000 + [False] * 999
     assert sum(batch["messages"] for batch in queue[:1000]) == 100_000_000
 
@@ -98,16 +73,14 @@ try:
     # The widest ask is remembered once it's replaced, in whatever order its providers come.
     for size in [1_000, 999]:
         ask("twice", others, size, last_day="9999-12-31")
-        call("POST", f"{BATCHES}/twice/cancel", 200)
+        post(f"{BATCHES}/twice/cancel", 200)
     late = ask("twice", reversed(others), 1_000, status=409, last_day="9999-12-31")
     assert late["error"] == "batch_exists"
 
     # A batch that was permitted mail keeps its name and its feedback.
-    call("POST", f"{BATCHES}/widest/cancel", 200)
+    post(f"{BATCHES}/widest/cancel", 200)
     assert ask("widest", PROVIDERS, 1, status=409)["error"] == "batch_exists"
     assert complain() == ["duplicate"] * 1000
 
     server.terminate()
     assert server.wait(30) == 0, "the server didn't stop cleanly"
-finally:
-    server.kill()
