@@ -118,7 +118,7 @@ A batch's urgency and last day cover all of its providers, and never change.
 
 ## What's checked
 
-**Proved for every route and job.** These are the rules in src/state.stet, which are also checked on every change. A *part* is a batch's mail for one provider.
+**Proved for every route and job.** These are the rules in src/rules/, which are also checked on every change. A *part* is a batch's mail for one provider.
 - A part is removed or replaced only if it's canceled and was permitted nothing. Below, its replacement counts as a new batch.
 - A batch's permitted and deferred mail add up to the whole. Nothing changes the whole, or takes back what was permitted. A new release is dated today, and earlier ones keep their days.
 - A batch keeps its place, its urgency and its last day, and is permitted nothing after that day.

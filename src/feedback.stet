@@ -4,8 +4,11 @@ import time
 import ./judging
 import ./names { Name }
 import ./portion { Messages }
-import ./rules { fared_badly, has_fair_falls, has_paid, sets_days_aside, worth }
-import ./state { DayKey, Kind, Report, ReportKey, State, has_counted_reports, has_equal_totals }
+import ./rules {
+  fared_badly, has_counted_reports, has_equal_totals, has_fair_falls, has_paid, sets_days_aside,
+  worth,
+}
+import ./state { DayKey, Kind, Report, ReportKey, State }
 
 pub data Event is Json { provider: Name, message: Messages, kind: Kind }
 

@@ -1,5 +1,6 @@
 // Starts the server. Its settings are MAILER_TOKENS, REVIEWER_TOKENS, HOST, PORT, HOSTS and DATA.
-// NOTES.md lists the rules that must always hold, and state.stet enforces them.
+// NOTES.md lists the rules that must always hold. rules.stet enforces most of them on every change,
+// but several are only tested, and README.md says which.
 import cores
 import settings
 import system

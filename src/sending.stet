@@ -5,12 +5,12 @@ import ./ladder { Standing, Tally }
 import ./names { Name }
 import ./portion { Count, Messages, Portion }
 import ./queue_limits
-import ./rules { has_fair_falls }
-import ./schedule { Queued, Room }
-import ./state {
-  DayKey, Part, PartKey, State, Terms, awake_from, has_equal_totals, is_sent_in_time,
-  keeps_place_and_dates_calls, only_adds_releases, sample_of, spares_reserve, undated, urgent_of,
+import ./rules {
+  has_equal_totals, has_fair_falls, is_sent_in_time, keeps_place_and_dates_calls,
+  only_adds_releases, sample_of, spares_reserve, urgent_of,
 }
+import ./schedule { Queued, Room }
+import ./state { DayKey, Part, PartKey, State, Terms, awake_from, undated }
 
 // No standing has changed, and no tally except by more mail today within the allowance, of which
 // none that's ordinary is from the reserve.

@@ -1,7 +1,6 @@
 import ../dates { march }
 import ../feedback
 import ../sending
-import ../state { Kind }
 
 fn State.move_to(edit self, rung: ladder.Rung, verdict: ladder.Verdict, since: time.Day = 5) {
   @standings.put(("acme", "gmail"), Standing { rung, since: march(since), moved_by: sent_on })
