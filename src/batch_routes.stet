@@ -9,7 +9,8 @@ import ./access { Mailer, Viewer }
 import ./bodies
 import ./names { Name }
 import ./portion { Messages, Portion, Release }
-import ./schedule { Room, Run }
+import ./queue/queue
+import ./queue/schedule { Room, Run }
 import ./sending
 import ./state { database, Ask, Part, Replaced, State, Terms }
 import ./turns
@@ -102,7 +103,7 @@ fn write_in_turn(
 ) -> Response {
   today = time.date(Clock.now())
   waiting = database.read(request, state => {
-    providers.sum(provider => sending.queue_length(state, sender, provider, today))
+    providers.sum(provider => queue.length(state, sender, provider, today))
   })
 
   turns.change(sender, reads: waiting, writes: providers.size, () => {
@@ -146,8 +147,8 @@ fn describe(state: State, sender: Str, batch: Str, today: Date) -> BatchReply {
   terms = error.found(parts.values().first()).terms
   var providers = Map<Text, PartReply>()
   for provider, part in parts {
-    room = sending.room(state, sender, provider, part, today)
-    providers[provider] = describe_part(part, state.is_dormant(part, today), room, today)
+    room = queue.room_for_schedule(state, sender, provider, part, today)
+    providers[provider] = describe_part(part, queue.is_dormant(state, part, today), room, today)
   }
 
   BatchReply { name: batch, urgent: terms.is_urgent, last_day: terms.last_day, providers }

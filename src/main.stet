@@ -18,19 +18,20 @@ import ./feedback_routes
 import ./judging
 import ./privacy
 import ./probation_routes
+import ./queue/queue
 import ./sender_routes
 import ./sending
 import ./standing_routes
 import ./state { database }
 
 // These two walk a whole queue, so they're kept out of changes, which every other writer waits for.
-claim before sending.queue inside saved_state.Database.read { true }
-claim before sending.room inside saved_state.Database.read { true }
+claim before queue.list inside saved_state.Database.read { true }
+claim before queue.room_for_schedule inside saved_state.Database.read { true }
 
 // Each of these can take thousands of rows, so only so much of a sender's may run at once.
 claim before sending.add_batch inside slots.run_when_free_by_size { true }
 claim before sending.release_batch inside slots.run_when_free_by_size { true }
-claim before sending.room inside slots.run_when_free_by_size { true }
+claim before queue.room_for_schedule inside slots.run_when_free_by_size { true }
 claim before feedback.record_all inside slots.run_when_free_by_size { true }
 
 fn add_routes(edit router: http.Router<Text>) {
@@ -59,7 +60,7 @@ pub fn main() {
   with slots.Slots = slots.SlotTable.new(), saved_state.Store = saved_state_disk.open(database) {
     database.change(rules.no_caller(), (state, tx) => {
       tx.allow_when_full()
-      state.begin_calls(time.date(tx.now))
+      queue.begin_calls(edit state, time.date(tx.now))
     })
 
     cores.each(config.core_count(port), _ => {

@@ -1,16 +1,16 @@
 // Takes batches in, and lets their mail go as the allowances permit.
 import error
 import time { Date }
-import ./ladder { Standing, Tally }
+import ./ladder { Standing }
 import ./names { Name }
-import ./portion { Count, Messages, Portion }
-import ./queue_limits
+import ./portion { Messages, Portion }
+import ./queue/limits
+import ./queue/queue
 import ./rules {
   has_equal_totals, has_fair_falls, is_sent_in_time, keeps_place_and_dates_calls,
   only_adds_releases, sample_of, spares_reserve, urgent_of,
 }
-import ./schedule { Queued, Room }
-import ./state { DayKey, Part, PartKey, State, Terms, awake_from, undated }
+import ./state { DayKey, Part, PartKey, State, Terms }
 
 // No standing has changed, and no tally except by more mail today within the allowance, of which
 // none that's ordinary is from the reserve.
@@ -126,7 +126,7 @@ pub fn add_batch(
     }
 
     release(edit state, sender, batch, provider, today)
-    queue_limits.check(state, (sender, batch, provider), today)
+    limits.check(state, (sender, batch, provider), today)
   }
 }
 
@@ -223,118 +223,9 @@ pub fn check_batch(state: State, sender: Str, batch: Str) {
   if state.parts.count_under((sender, batch)) == 0 { fail error.not_found() }
 }
 
-pub data Waiting { batch: Text, messages: Count, dormant: Bool, urgent: Bool }
-
-// The sender's batches that have mail waiting at a provider, with the next to go first.
-pub fn queue(state: State, sender: Str, provider: Str, today: Date) -> List<Waiting> {
-  rows = state.parts
-    .all_by(it => it.final_day)
-    .under((sender, provider))
-    .from((sender, provider, today))
-    .to_list()
-  rows.sorted_by(((_, part)) => (not part.terms.is_urgent, part.place[..])).map(((key, part)) => {
-    Waiting {
-      batch: key.1,
-      messages: part.waiting(today),
-      dormant: state.is_dormant(part, today),
-      urgent: part.terms.is_urgent,
-    }
-  })
-}
-
-// How many batches that queue has. It takes no walk.
-pub fn queue_length(state: State, sender: Str, provider: Str, today: Date) -> Size {
-  state.parts
-    .all_by(it => it.final_day)
-    .under((sender, provider))
-    .from((sender, provider, today))
-    .count()
-}
-
 // A batch's parts, by provider. It's empty if there's no such batch.
 pub fn parts_of(state: State, sender: Str, batch: Str) -> Map<Text, Part> {
   Map.of(state.parts.all().under((sender, batch)).to_list(), ((key, part)) => (key.2, part))
-}
-
-// What a batch's part finds at its provider today.
-pub fn room(state: State, sender: Str, provider: Str, part: Part, today: Date) -> Room {
-  // With no mail to schedule, the queue makes no difference.
-  enough = if part.waiting(today) == 0 { 0 } else { Int.max_value() }
-  room_up_to(state, sender, provider, part, today, _ => enough)
-}
-
-// The same, but it stops counting each kind of mail ahead once it has found `enough` for that
-// kind's room.
-fn room_up_to(
-  state: State,
-  sender: Str,
-  provider: Str,
-  part: Part,
-  today: Date,
-  enough: fn(Room) -> Int,
-) -> Room {
-  Tally { sent, urgent, .. } = state.tally(sender, provider, today)
-  whole = Room { allowance: state.allowance(sender, provider), sent, ahead: 0 }
-  urgent_room =
-    whole.behind(mail_ahead(state, sender, provider, is_urgent: true, part, today, enough(whole)))
-  if part.terms.is_urgent { return urgent_room }
-
-  rest = urgent_room.for_ordinary(state.reserve(sender, provider), urgent)
-  rest.behind(mail_ahead(state, sender, provider, is_urgent: false, part, today, enough(rest)))
-}
-
-// The mail of one kind that's ahead of a part, with the next to go first. Dormant and expired mail
-// is ahead of nobody. Its rows aren't even read, since there may be a great many.
-fn mail_ahead(
-  state: State,
-  sender: Str,
-  provider: Str,
-  is_urgent: Bool,
-  part: Part,
-  today: Date,
-  enough: Int,
-) -> List<Queued> {
-  var ahead = List<Queued>(), found = 0
-  for day in recent_days(state, sender, provider, is_urgent, today) {
-    var rows = state.parts.all_by(it => it.queue).under((sender, provider, is_urgent, day))
-    if is_urgent == part.terms.is_urgent {
-      rows = rows.before((sender, provider, is_urgent, day, part.place))
-    }
-
-    while found < enough and rows.next() is some(row) {
-      other = row.value()
-      waiting = other.waiting(today)
-      ahead.push(Queued { place: other.place, waiting, days: other.terms.days_left(today) })
-      found += waiting
-    }
-  }
-
-  ahead.sort_by(mail => mail.place[..])
-  ahead
-}
-
-// The days under which a queue may have mail of one kind that isn't dormant or expired.
-fn recent_days(
-  state: State,
-  sender: Str,
-  provider: Str,
-  is_urgent: Bool,
-  today: Date,
-) -> List<Date> {
-  // Most queues have no urgent mail, and one look costs less than one for each day.
-  any_rows = state.parts.all_by(it => it.queue).under((sender, provider, is_urgent))
-  if is_urgent and any_rows.limit(1).keys().is_empty() { return [] }
-
-  var days = awake_from(today).through(today), last = today
-  if state.is_recent(undated, today) { days.push(undated) }
-
-  // There are later days only if the clock was set back.
-  loop {
-    rows = state.parts.all_by(it => it.queue).under((sender, provider, is_urgent))
-    [part] = rows.after((sender, provider, is_urgent, last)).limit(1).values() else return days
-    last = part.queue_day()
-    days.push(last)
-  }
 }
 
 // Records a call, and permits as much of one part's waiting mail as may go today.
@@ -352,9 +243,7 @@ fn release(edit state: State, sender: Str, batch: Str, provider: Str, today: Dat
     state.parts.put((sender, batch, provider), part)
   }
 
-  // Once the mail ahead has filled today's room, the rest of the queue makes no difference.
-  found = room_up_to(state, sender, provider, part, today, it => it.permits(it.allowance))
-  messages = found.permits(part.waiting(today))
+  messages = queue.permits_today(state, sender, provider, part, today)
   if messages == 0 { return }
 
   var tally = state.tally(sender, provider, today)

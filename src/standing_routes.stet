@@ -6,7 +6,7 @@ import server/verbs { Verbs }
 import ./access { Viewer }
 import ./names { Name }
 import ./paging { Listing, Wanted }
-import ./sending { Waiting }
+import ./queue/queue { Waiting }
 import ./state { database, State }
 
 pub fn add_routes(edit router: http.Router<Text>) {
@@ -56,6 +56,6 @@ data QueueReply is Json { batches: List<Waiting> }
 fn show_queue(viewer: Viewer, request: Request, provider: Name) -> QueueReply {
   today = time.date(Clock.now())
   database.read(request, state => {
-    QueueReply { batches: sending.queue(state, viewer.sender, provider, today) }
+    QueueReply { batches: queue.list(state, viewer.sender, provider, today) }
   })
 }

@@ -6,6 +6,7 @@ import server/saved_state { Tx }
 import server/store
 import ./ladder { Allowance, DayCount, Standing, Tally }
 import ./portion { Count, Messages, Portion }
+import ./queue/queue { PartIndexes }
 import ./rules
 
 pub type Reason = Text
@@ -83,7 +84,7 @@ pub data Part {
 pub const undated = Date { year: 0, month: 1, day: 1 }
 
 // How many of its messages are waiting or expired. A canceled batch's are neither.
-fn Part.outstanding(self) -> Count {
+pub fn Part.outstanding(self) -> Count {
   if @is_canceled { 0 } else { @portion.deferred }
 }
 
@@ -104,12 +105,6 @@ pub fn Part.waiting(self, today: Date) -> Count {
 // is never too late, so a part that was permitted any mail has to stay.
 pub fn Part.is_replaceable(self) -> Bool { @is_canceled and @portion.permitted == 0 }
 
-// The day that the queue's index has it under. That's the day of its latest call, or an earlier one
-// if it will expire before it's dormant. Either way it's ahead of others just while this is recent.
-pub fn Part.queue_day(self) -> Date {
-  if @terms.last_day is some(day) { min(@called_on, awake_from(day)) } else { @called_on }
-}
-
 pub type PartKey = (Text, Text, Text)  // sender, batch and provider
 pub type DayKey = (Text, Text, Date)   // sender, provider and the day that the mail was sent
 
@@ -125,35 +120,6 @@ pub Kind is Json
 
 // A bounce or a complaint that has been counted.
 pub data Report { kind: Kind, counted_in: DayKey }
-
-pub data PartIndexes {
-  // By sender, provider, urgency, `queue_day` and place, so a walk can leave out ordinary, dormant
-  // or expired mail.
-  queue: store.Index<(Text, Text, Bool, Date, Text)>,
-
-  // A queue's totals, by sender, provider and, last, urgency. They include expired mail, since no
-  // row changes when it expires, so the next three total the mail by when it does.
-  backlog: store.Index<(Text, Text, Bool)>,
-  final_day: store.Index<(Text, Text, Date, Bool)>,
-  last_month: store.Index<(Text, Text, Int, Int, Bool)>,
-  last_year: store.Index<(Text, Text, Int, Bool)>,
-}
-
-pub PartIndexes is store.Indexes<PartKey, Part> {
-  fn add_keys(edit self, key: PartKey, part: Part) {
-    (sender, _, provider) = key
-    messages = part.outstanding()
-    if messages == 0 { return }
-    is_urgent = part.terms.is_urgent
-    @queue.add((sender, provider, is_urgent, part.queue_day(), part.place))
-    @backlog.add_amount((sender, provider, is_urgent), messages)
-    @final_day.add_amount((sender, provider, part.terms.final_day(), is_urgent), messages)
-    if part.terms.last_day is some(day) {
-      @last_month.add_amount((sender, provider, day.year, day.month, is_urgent), messages)
-      @last_year.add_amount((sender, provider, day.year, is_urgent), messages)
-    }
-  }
-}
 
 pub data TallyIndexes { to_judge: store.Due }
 
@@ -227,36 +193,6 @@ pub fn State.reserve(self, sender: Str, provider: Str) -> DayCount {
   claim result * 2 <= @allowance(sender, provider)
 
   @allowance(sender, provider) * (@senders.get(sender)?.reserve_percent else 0) / 100
-}
-
-// Only the first start counts, so that a restart wakes no batch.
-pub fn State.begin_calls(edit self, today: Date) {
-  if @calls_began is none { @calls_began = today }
-}
-
-// The earliest day on which a call still keeps a batch awake today.
-pub fn awake_from(today: Date) -> Date {
-  today.plus_days(-3) else panic("the clock is past the first days of the year 0")
-}
-
-// Whether a batch whose latest call was on `called_on` is still awake.
-pub fn State.is_recent(self, called_on: Date, today: Date) -> Bool {
-  if called_on != undated { return called_on >= awake_from(today) }
-  not (@calls_began is some(day) and day < awake_from(today))
-}
-
-pub fn State.is_dormant(self, part: Part, today: Date) -> Bool {
-  // Its mail waits, and the day of its latest call ended at least 72 hours before today began.
-  spec latest = if part.called_on == undated { @calls_began } else { some(part.called_on) }
-  spec is_forgotten =
-    latest is some(day) and today.start_of_day() - (day.start_of_day() + 24h) >= 72h
-  spec waits = part.portion.deferred > 0 and not part.is_canceled and not part.is_expired(today)
-  claim result == (waits and is_forgotten)
-
-  // A mailer that calls every day never finds its batch dormant.
-  claim if latest is some(day) and today.day_number() <= day.day_number() + 1 { not result }
-
-  part.waiting(today) > 0 and not @is_recent(part.called_on, today)
 }
 
 // A page's cursor shows an entry's id, so each sender's entries are numbered on their own. An id

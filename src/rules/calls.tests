@@ -1,4 +1,5 @@
 import ../dates { march }
+import ../queue/queue
 import ../state { undated }
 
 test "a batch keeps its place and terms, and a call is dated today" {
@@ -29,11 +30,11 @@ test "no batch is stored or permitted more without a call" {
 }
 
 test "calls begin on the day of the first start, for good" {
-  expect broken(state => state.begin_calls(sent_on)) == ""
-  expect broken(state => state.begin_calls(march(2))).contains("set once")
+  expect broken(state => queue.begin_calls(edit state, sent_on)) == ""
+  expect broken(state => queue.begin_calls(edit state, march(2))).contains("set once")
 
   before = State { calls_began: sent_on }
-  expect broken_by(before, 24h, state => state.begin_calls(march(2))) == ""
+  expect broken_by(before, 24h, state => queue.begin_calls(edit state, march(2))) == ""
   expect broken_by(before, 24h, state => { state.calls_began = each(none, some(march(2))) })
     .contains("set once")
 }

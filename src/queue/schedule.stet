@@ -1,9 +1,7 @@
-// How much mail may go today, and when the rest will. Urgent mail goes before ordinary mail, and
-// each kind in the order that it was asked for.
-import ./ladder { DayCount }
-
-// The most messages of one kind that a sender may have waiting at one provider.
-pub const max_waiting_messages = 100_000_000
+// How much mail may go today, and when the rest will. This is only arithmetic: queue.stet finds the
+// mail that's ahead.
+import ../ladder { DayCount }
+import ./limits { max_waiting_messages }
 
 pub type Backlog = Int where 0 <= it <= max_waiting_messages
 
@@ -18,6 +16,9 @@ pub data Room { allowance: PerDay, sent: DayCount, ahead: Size }
 // the start of today.
 fn Room.taken_slots(self) -> Int { min(@sent, @allowance) + @ahead }
 
+// How many more messages today has room for, once the mail ahead has had its turn.
+pub fn Room.left_today(self) -> DayCount { max(@allowance - @taken_slots(), 0) }
+
 // How many of `wanted` messages may go now.
 pub fn Room.permits(self, wanted: Backlog) -> DayCount {
   claim result <= wanted
@@ -28,7 +29,7 @@ pub fn Room.permits(self, wanted: Backlog) -> DayCount {
   // Nothing is held back while there's room for it.
   claim result == wanted or @sent + @ahead + result >= @allowance
 
-  min(wanted, max(@allowance - @taken_slots(), 0))
+  min(wanted, @left_today())
 }
 
 // `per_day` messages go on each of `days` days in a row, from `start` days after today.

@@ -1,9 +1,9 @@
-import ./dates { march }
-import ./ladder { Standing }
-import ./names { Name }
-import ./portion { Messages, Portion }
-import ./sending
-import ./state { Part, Terms }
+import ../dates { march }
+import ../ladder { Standing }
+import ../names { Name }
+import ../portion { Messages, Portion }
+import ../sending
+import ../state { Part, Terms }
 
 // These are on each side of the ends of months and years.
 const last_days: List<Text> = [

@@ -2,11 +2,14 @@
 import error
 import time { Date }
 import server/store
-import ./schedule { max_waiting_messages }
-import ./state { PartIndexes, PartKey, State }
+import ../state { PartKey, State }
+import ./queue { PartIndexes }
 
 // A batch's schedule takes a walk through its providers' queues, so their length is limited.
 const max_waiting_batches = 1_000
+
+// The most messages of one kind that a sender may have waiting at one provider.
+pub const max_waiting_messages = 100_000_000
 
 data Load { batches: Int = 0, messages: Int = 0 }
 

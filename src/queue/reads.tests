@@ -6,9 +6,9 @@ import time
 import server/rules
 import server/saved_state
 import server/saved_state_disk
-import ./portion { Count, Messages }
-import ./sending
-import ./state { database, ReservePercent, Sender, State, Terms }
+import ../portion { Count, Messages }
+import ../sending
+import ../state { database, ReservePercent, Sender, State, Terms }
 
 with Fs, Disk, FileInfo, FileControl = FakeDisk.new()
 
