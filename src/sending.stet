@@ -223,11 +223,6 @@ pub fn check_batch(state: State, sender: Str, batch: Str) {
   if state.parts.count_under((sender, batch)) == 0 { fail error.not_found() }
 }
 
-// A batch's parts, by provider. It's empty if there's no such batch.
-pub fn parts_of(state: State, sender: Str, batch: Str) -> Map<Text, Part> {
-  Map.of(state.parts.all().under((sender, batch)).to_list(), ((key, part)) => (key.2, part))
-}
-
 // Records a call, and permits as much of one part's waiting mail as may go today.
 fn release(edit state: State, sender: Str, batch: Str, provider: Str, today: Date) {
   claim state.parts.row((sender, batch, provider))?.called_on == some(today)

@@ -154,11 +154,20 @@ pub fn State.tally(self, sender: Str, provider: Str, day: Date) -> Tally {
 // The same as `tally`, for a claim, which can't read the disk.
 pub spec fn State.tally_at(self, key: DayKey) -> Tally { @tallies.row(key) else Tally {} }
 
+// A batch's parts, by provider. It's empty if there's no such batch.
+pub fn State.parts_of(self, sender: Str, batch: Str) -> Map<Text, Part> {
+  Map.of(@parts.all().under((sender, batch)).to_list(), ((key, part)) => (key.2, part))
+}
+
 // The ask that made the batch which now has this name, if there is one.
 pub fn State.ask_of(self, sender: Str, batch: Str) -> Ask? {
-  parts = @parts.all().under((sender, batch)).to_list()
-  (_, first) = try parts.first()
-  Ask { sizes: Map.of(parts, ((key, part)) => (key.2, part.portion.whole)), terms: first.terms }
+  var sizes = Map<Text, Messages>(), terms: Terms? = none
+  for provider, part in @parts_of(sender, batch) {
+    sizes[provider] = part.portion.whole
+    terms = part.terms
+  }
+
+  Ask { sizes, terms: try terms }
 }
 
 pub fn State.was_replaced(self, sender: Str, batch: Str, ask: Ask) -> Bool {

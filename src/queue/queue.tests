@@ -12,7 +12,7 @@ test "a batch that was saved with no call counts as called on the day that calls
   today = march(day)
   begin_calls(edit state, today)
   sending.add_batch(edit state, "acme", "b", Map.of_pairs([("gmail", 60)]), "b", today)
-  expect sending.parts_of(state, "acme", "b").get("gmail")?.portion.permitted
+  expect state.parts_of("acme", "b").get("gmail")?.portion.permitted
     == some(if is_dormant { 60 } else { 0 })
   expect list(state, "acme", "gmail", today)[0]
     == Waiting { batch: "a", messages: 1_000, dormant: is_dormant, urgent: false }
