@@ -1,18 +1,18 @@
 // The routes by which a mailer asks how much of a batch may go.
-import error
 import json { Json }
 import time { Date }
 import server/http { Body, Request, Response, Staff }
 import server/saved_state
 import server/verbs { Verbs }
 import ./access { Mailer, Viewer }
+import ./asks
 import ./batch_replies { BatchReply }
 import ./bodies
 import ./names { Name }
 import ./portion { Messages }
 import ./queue/queue
 import ./sending
-import ./state { database, Ask, Replaced, State, Terms }
+import ./state { database, Ask, State, Terms }
 import ./turns
 
 pub fn add_routes(edit router: http.Router<Text>) {
@@ -28,36 +28,28 @@ pub fn add_routes(edit router: http.Router<Text>) {
 type Sizes = Map<Name, Messages> where 1 <= it.size <= 20, "must have 1 to 20 providers"
 data NewBatch is Json { name: Name, messages: Sizes, urgent: Bool = false, last_day: Date? = none }
 
-// A batch that's asked for again uses no more of the allowance, so a mailer can always retry.
-fn create(mailer: Mailer, request: Request, sender: Name, new: NewBatch) -> Response {
-  terms = Terms { is_urgent: new.urgent, last_day: new.last_day }
-  ask = Ask { sizes: Map.of_pairs(new.messages.map((name, size) => (Text(name), size))), terms }
-  saved = write_in_turn(request, mailer, sender, ask.sizes.keys(), (state, tx) => {
-    _ = error.found(state.senders.get(sender))
-    known = state.ask_of(sender, new.name)
-    if known == some(ask) { return http.empty(200) }
-    if state.was_replaced(sender, new.name, ask) { fail ask_was_replaced() }
-
-    // If the new batch is refused, the change fails as a whole, and a canceled one stays.
-    sending.free_name(edit state, sender, new.name)
-    if known is some(earlier) {
-      state.replaced.insert((sender, new.name, earlier.key()), Replaced {})
-    }
-
-    today = time.date(tx.now)
-    if terms.final_day() < today { fail error.bad_request("That last day has passed.") }
-    sending.add_batch(edit state, sender, new.name, new.messages, tx.new_id(), today, terms)
-    http.empty(201)
-  })
-
-  http.json_of(saved.status, read_batch(request, sender, new.name, made_by: ask))
+fn NewBatch.ask(self) -> Ask {
+  Ask {
+    sizes: Map.of_pairs(@messages.map((name, size) => (Text(name), size))),
+    terms: Terms { is_urgent: @urgent, last_day: @last_day },
+  }
 }
 
-fn ask_was_replaced() -> error.Error {
-  error.conflict(
-    "A correction has replaced that ask. To ask for it again, use a new name.",
-    code: "batch_exists",
-  )
+fn create(mailer: Mailer, request: Request, sender: Name, new: NewBatch) -> Response {
+  ask = new.ask()
+  saved = write_in_turn(request, mailer, sender, ask.sizes.keys(), (state, tx) => {
+    match asks.accept(edit state, edit tx, sender, new.name, ask) {
+      :new_batch => http.empty(201)
+      :retry => http.empty(200)
+    }
+  })
+
+  reply = read_in_turn(request, sender, (state, today) => {
+    asks.check_still_current(state, sender, new.name, ask)
+    batch_replies.describe(state, sender, new.name, today)
+  })
+
+  http.json_of(saved.status, reply)
 }
 
 fn show(viewer: Viewer, request: Request, batch: Name) -> BatchReply {
@@ -111,14 +103,22 @@ fn write_in_turn(
   })
 }
 
-// A write reads its reply once it's saved, so that other writers don't wait for its schedules. A
-// correction may have the name by then, above all on a repeat, so an ask says which batch it means.
-fn read_batch(request: Request, sender: Str, batch: Str, made_by: Ask? = none) -> BatchReply {
+// A write reads its reply once it's saved, so that other writers don't wait for its schedules.
+fn read_in_turn<E: Copy>(
+  request: Request,
+  sender: Str,
+  read: fn(State, Date) -> BatchReply fails E,
+) -> BatchReply {
   turns.read(sender, () => {
     today = time.date(Clock.now())
-    database.read(request, state => {
-      if made_by is not none and state.ask_of(sender, batch) != made_by { fail ask_was_replaced() }
-      batch_replies.describe(state, sender, batch, today)
-    })
+    database.read(request, state => read(state, today))
   })
+}
+
+fn read_batch(request: Request, sender: Str, batch: Str) -> BatchReply {
+  read_in_turn(
+    request,
+    sender,
+    (state, today) => batch_replies.describe(state, sender, batch, today),
+  )
 }

@@ -1,4 +1,4 @@
-import ./dates { march }
+import ./samples { march }
 
 const clean = Tally { sent: 1000, sampled: 1000 }
 const at_1000 = Standing { rung: 4 }

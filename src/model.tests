@@ -2,7 +2,7 @@
 // total afresh, and calls none of the server's code. Days count from 0.
 import json { Json }
 import time { Date }
-import ./dates { march }
+import ./samples { march }
 
 const ladder: List<Int> = [
   50, 100, 250, 500, 1_000, 2_500, 5_000, 10_000, 25_000, 50_000, 100_000, 250_000, 500_000,

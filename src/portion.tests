@@ -1,4 +1,4 @@
-import ./dates { march }
+import ./samples { march }
 
 test "a message's number says which day it was sent" {
   var portion = Portion(200)

@@ -1,7 +1,7 @@
 // Helpers for the tests in rules/, which break each rule on purpose. The routes never do, so
 // nothing else would notice if a rule were weakened or removed.
-import ./dates { march }
 import ./portion { Portion }
+import ./samples { ask_for, march }
 import ./sending
 import ./state { Decision, Report, Sender }
 
@@ -13,7 +13,7 @@ const part_key: PartKey = ("acme", "a", "gmail")
 fn sample_state() -> State {
   var state = State {}
   state.senders.insert("acme", Sender { joined_at: Moment.epoch() })
-  sending.add_batch(edit state, "acme", "a", Map.of_pairs([("gmail", 60)]), "1", sent_on)
+  sending.add_batch(edit state, "acme", "a", ask_for(60), "1", sent_on)
   state
 }
 

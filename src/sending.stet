@@ -2,7 +2,6 @@
 import error
 import time { Date }
 import ./ladder { Standing }
-import ./names { Name }
 import ./portion { Messages, Portion }
 import ./queue/limits
 import ./queue/queue
@@ -10,7 +9,7 @@ import ./rules {
   has_equal_totals, has_fair_falls, is_sent_in_time, keeps_place_and_dates_calls,
   only_adds_releases, sample_of, spares_reserve, urgent_of,
 }
-import ./state { DayKey, Part, PartKey, State, Terms }
+import ./state { Ask, DayKey, Part, PartKey, State, Terms }
 
 // No standing has changed, and no tally except by more mail today within the allowance, of which
 // none that's ordinary is from the reserve.
@@ -79,19 +78,11 @@ spec fn is_in_line(stored: Part?, place: Str) -> Bool {
 }
 
 // Stores a new batch, and permits as much of it as may go today.
-pub fn add_batch(
-  edit state: State,
-  sender: Str,
-  batch: Str,
-  sizes: Map<Name, Messages>,
-  place: Str,
-  today: Date,
-  terms: Terms = Terms {},
-) {
+pub fn add_batch(edit state: State, sender: Str, batch: Str, ask: Ask, place: Str, today: Date) {
   // Each part has the whole and the terms that the mailer asked for, and the place that it's given.
   claim if succeeds {
-    every provider, size in sizes {
-      is_as_asked(state.parts.row((sender, batch, provider)), size, terms)
+    every provider, size in ask.sizes {
+      is_as_asked(state.parts.row((sender, batch, provider)), size, ask.terms)
         and is_in_line(state.parts.row((sender, batch, provider)), place)
     }
   }
@@ -102,10 +93,10 @@ pub fn add_batch(
   claim has_equal_totals(old state, state, today)
   claim has_fair_falls(old state, state)
 
-  for provider, size in sizes {
-    invariant every done, asked in sizes {
+  for provider, size in ask.sizes {
+    invariant every done, asked in ask.sizes {
       stored = state.parts.row((sender, batch, done))
-      _rest.has(done) or (is_as_asked(stored, asked, terms) and is_in_line(stored, place))
+      _rest.has(done) or (is_as_asked(stored, asked, ask.terms) and is_in_line(stored, place))
     }
 
     invariant has_only_sent(old state, state, today)
@@ -118,7 +109,7 @@ pub fn add_batch(
       place,
       portion: Portion(size),
       called_on: today,
-      terms,
+      terms: ask.terms,
     })
 
     if not state.standings.has((sender, provider)) {
@@ -168,54 +159,6 @@ pub fn cancel_batch(edit state: State, sender: Str, batch: Str) {
     }
 
     _ = state.parts.update(key, part => { part.is_canceled = true })
-  }
-}
-
-// Removes the batch that has this name, if any, so that a corrected one can have it. Fails with 409
-// unless it's canceled and was permitted nothing.
-pub fn free_name(edit state: State, sender: Str, batch: Str) {
-  claim succeeds == every provider: Text {
-    if (old state).parts.row((sender, batch, provider)) is some(part) {
-      part.is_canceled and part.portion.permitted == 0
-    }
-  }
-
-  // Nothing is left of it at any provider, and no other batch is touched.
-  claim if succeeds {
-    every key: PartKey {
-      state.parts.row(key)
-        == if key.0 == sender and key.1 == batch { none } else { (old state).parts.row(key) }
-    }
-  }
-
-  claim every today: Date { has_equal_totals(old state, state, today) }
-
-  keys = state.parts.keys_in(:under((sender, batch)))
-  for at, key in keys {
-    invariant every done in 0..at {
-      state.parts.row(keys[done]) is none
-        and (old state).parts.row(keys[done]) is some(was)
-        and was.is_replaceable()
-    }
-
-    invariant every other: PartKey {
-      state.parts.row(other) == (old state).parts.row(other)
-        or (state.parts.row(other) is none and other.0 == sender and other.1 == batch)
-    }
-
-    part = state.parts.get(key) else panic("this key was just listed")
-    if not part.is_canceled {
-      fail error.conflict("A different batch already has that name.", code: "batch_exists")
-    }
-
-    if not part.is_replaceable() {
-      fail error.conflict(
-        "The canceled batch keeps that name, to take feedback on the mail that it was permitted.",
-        code: "batch_exists",
-      )
-    }
-
-    state.parts.remove(key)
   }
 }
 

@@ -1,4 +1,4 @@
-import ./dates { march }
+import ./samples { march }
 
 test "an ask's key has all that was asked for, whatever the order of its providers" {
   sizes: Map<Text, Messages> =

@@ -1,7 +1,6 @@
-import ../dates { march }
 import ../ladder { Standing }
-import ../names { Name }
 import ../portion { Messages, Portion }
+import ../samples { ask_for, march }
 import ../sending
 import ../state { Part, Terms }
 
@@ -77,14 +76,20 @@ test "an ask is refused just when the waiting mail of its own kind leaves it no 
 ) {
   var state = State {}
   today = date("2027-03-31")
-  sending.add_batch(edit state, "acme", "used", Map.of_pairs([("gmail", 100)]), "used", today)
+  sending.add_batch(edit state, "acme", "used", ask_for(100), "used", today)
   state.add_mail(own, is_urgent)
   state.add_mail(other, not is_urgent)
 
   size: Messages = if is_large { 11 } else { 10 }
   is_refused = {
-    sizes: Map<Name, Messages> = Map.of_pairs([("gmail", size)])
-    sending.add_batch(edit state, "acme", "new", sizes, "new", today, Terms { is_urgent })
+    sending.add_batch(
+      edit state,
+      "acme",
+      "new",
+      ask_for(size, terms: Terms { is_urgent }),
+      "new",
+      today,
+    )
     false
   } catch error.Error { status: 409, .. } {
     true
@@ -102,13 +107,9 @@ test "a full queue doesn't refuse a batch that can all go now" {
   }
 
   state.standings.put(("acme", "gmail"), Standing { rung: 5 })
-  sending.add_batch(edit state, "acme", "a", Map.of_pairs([("gmail", 1_500)]), "a", today)
-  expect sending.add_batch(
-    edit state,
-    "acme",
-    "b",
-    Map.of_pairs([("gmail", 1)]),
-    "b",
-    today,
-  ) fails error.Error { status: 409, .. }
+  sending.add_batch(edit state, "acme", "a", ask_for(1_500), "a", today)
+  expect sending.add_batch(edit state, "acme", "b", ask_for(1), "b", today) fails error.Error {
+    status: 409,
+    ..,
+  }
 }

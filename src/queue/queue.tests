@@ -1,5 +1,5 @@
-import ../dates { march }
 import ../portion { Portion }
+import ../samples { ask_for, march }
 import ../sending
 
 test "a batch that was saved with no call counts as called on the day that calls began" {
@@ -11,7 +11,7 @@ test "a batch that was saved with no call counts as called on the day that calls
   (day, is_dormant) = each((10, false), (13, false), (14, true))
   today = march(day)
   begin_calls(edit state, today)
-  sending.add_batch(edit state, "acme", "b", Map.of_pairs([("gmail", 60)]), "b", today)
+  sending.add_batch(edit state, "acme", "b", ask_for(60), "b", today)
   expect state.parts_of("acme", "b").get("gmail")?.portion.permitted
     == some(if is_dormant { 60 } else { 0 })
   expect list(state, "acme", "gmail", today)[0]

@@ -7,8 +7,9 @@ import server/rules
 import server/saved_state
 import server/saved_state_disk
 import ../portion { Count, Messages }
+import ../samples { ask_for }
 import ../sending
-import ../state { database, ReservePercent, Sender, State, Terms }
+import ../state { database, Ask, ReservePercent, Sender, State, Terms }
 
 with Fs, Disk, FileInfo, FileControl = FakeDisk.new()
 
@@ -30,7 +31,7 @@ fn Acme.new(reserve_percent: ReservePercent = 0) -> Acme {
 // From now on, a read fails if it's of a batch that has "unreadable" in its name.
 fn Acme.break_reads(edit self) { @opened.fail_reads("unreadable") }
 
-type Change = ask(Messages, Terms) | release | cancel
+type Change = ask(Ask) | release | cancel
 
 // The batch's name is its place in the queue too.
 fn Acme.change(edit self, batch: Str, change: Change) -> Count {
@@ -38,15 +39,7 @@ fn Acme.change(edit self, batch: Str, change: Change) -> Count {
     database.change(rules.no_caller(), (state, tx) => {
       today = time.date(tx.now)
       match change {
-        :ask(size, terms) => sending.add_batch(
-          edit state,
-          "acme",
-          batch,
-          Map.of_pairs([("gmail", size)]),
-          batch,
-          today,
-          terms,
-        )
+        :ask(ask) => sending.add_batch(edit state, "acme", batch, ask, batch, today)
         :release => sending.release_batch(edit state, "acme", batch, today)
         :cancel => sending.cancel_batch(edit state, "acme", batch)
       }
@@ -57,7 +50,7 @@ fn Acme.change(edit self, batch: Str, change: Change) -> Count {
 }
 
 fn Acme.ask(edit self, batch: Str, size: Messages, terms: Terms = Terms {}) -> Count {
-  @change(batch, :ask(size, terms))
+  @change(batch, :ask(ask_for(size, terms: terms)))
 }
 
 fn Acme.release(edit self, batch: Str) -> Count { @change(batch, :release) }

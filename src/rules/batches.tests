@@ -1,5 +1,5 @@
-import ../dates { march }
 import ../portion { Portion }
+import ../samples { march }
 
 test "a batch can't be removed or rewritten" {
   expect broken(state => state.parts.remove(part_key)).contains("keeps its size")

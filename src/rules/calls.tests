@@ -1,5 +1,5 @@
-import ../dates { march }
 import ../queue/queue
+import ../samples { march }
 import ../state { undated }
 
 test "a batch keeps its place and terms, and a call is dated today" {

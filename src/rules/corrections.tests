@@ -1,6 +1,6 @@
-import ../dates { march }
 import ../portion { Portion }
-import ../state { Ask, Replaced, ReplacedKey }
+import ../samples { ask_for, march }
+import ../state { Replaced, ReplacedKey }
 
 // Adds a batch "b" that's canceled, and was permitted `sent` messages at gmail.
 fn with_canceled(sent: Count) -> State {
@@ -77,7 +77,7 @@ test "a canceled batch returns only as a whole, different ask that's further bac
 
 test "a correction remembers the ask that it replaces, for good, and isn't one that was replaced" {
   var before = with_canceled(0)
-  smaller = Ask { sizes: Map.of_pairs([("gmail", 50)]), terms: Terms {} }
+  smaller = ask_for(50)
   key: ReplacedKey = ("acme", "b", smaller.key())
   (remembers, is_a_return) = (each(false, true), each(false, true))
   if is_a_return { before.replaced.insert(key, Replaced {}) }

@@ -1,5 +1,5 @@
-import ../dates { march }
 import ../feedback
+import ../samples { ask_for, march }
 import ../sending
 
 fn State.move_to(edit self, rung: ladder.Rung, verdict: ladder.Verdict, since: time.Day = 5) {
@@ -111,7 +111,7 @@ test "a day is lowered when it reaches a threshold, and not before" {
     each((60, Kind.bounce, 5), (1001, :bounce, 51), (60, :complaint, 2), (1001, :complaint, 4))
   var before = State {}
   before.standings.put(("acme", "gmail"), Standing { rung: 5 })
-  sending.add_batch(edit before, "acme", "a", Map.of_pairs([("gmail", sent)]), "1", sent_on)
+  sending.add_batch(edit before, "acme", "a", ask_for(sent), "1", sent_on)
 
   (count, is_lowered) = (each(threshold - 1, threshold), each(false, true))
   rule = broken_by(before, 1h, state => {
@@ -159,7 +159,7 @@ test "a bad day lowers no other sender or provider" {
 
 test "a rung that one provider doesn't have to lose isn't taken at another" {
   var before = sample_state()
-  sending.add_batch(edit before, "acme", "b", Map.of_pairs([("yahoo", 60)]), "2", sent_on)
+  sending.add_batch(edit before, "acme", "b", ask_for(60, "yahoo"), "2", sent_on)
   before.standings.put(("acme", "gmail"), Standing { rung: 5 })
   before.standings.put(("acme", "yahoo"), Standing { rung: 0 })
   complaints =

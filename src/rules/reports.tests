@@ -1,4 +1,4 @@
-import ../dates { march }
+import ../samples { march }
 import ../state { Report, ReportKey }
 
 test "feedback is counted once, on the day it was sent" {
