@@ -25,6 +25,10 @@ pub fn check(before: State, after: State, edit tx: Tx) {
     calls_began: _,
   } = after
 
+  // A function that has such a line passes those of the functions that it calls on to its callers,
+  // and so in the end to each route. Without it they would have to hold of any change at all.
+  proved require true
+
   check_senders(before, after, edit tx)
   check_batches(before, after, edit tx)
   check_mail(before, after, edit tx)

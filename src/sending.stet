@@ -87,6 +87,12 @@ pub fn add_batch(edit state: State, sender: Str, batch: Str, ask: Ask, place: St
     }
   }
 
+  // Nothing is stored for a provider that wasn't asked for.
+  claim every provider: Text {
+    key = (sender, batch, provider)
+    ask.sizes.has(provider) or state.parts.row(key) == (old state).parts.row(key)
+  }
+
   claim has_only_sent(old state, state, today)
   claim has_dated_releases(old state, state, today)
   claim has_counted_batch(old state, state, sender, batch, today)

@@ -216,5 +216,8 @@ pub State is saved_state.Stored {
     if user.key_hash is not none { fail error.forbidden("A sender's key can only read.") }
   }
 
-  fn rules(before: State, after: State, edit tx: Tx) { rules.check(before, after, edit tx) }
+  fn rules(before: State, after: State, edit tx: Tx) {
+    proved require true  // `rules.check` says why.
+    rules.check(before, after, edit tx)
+  }
 }

@@ -133,6 +133,7 @@ fn recent_days(
   any_rows = state.parts.all_by(it => it.queue).under((sender, provider, is_urgent))
   if is_urgent and any_rows.limit(1).keys().is_empty() { return [] }
 
+  // Parts from before calls were recorded are all under one day, which may still be recent too.
   var days = awake_from(today).through(today), last = today
   days.push(undated)
   days.retain(day => is_recent(state, day, today))

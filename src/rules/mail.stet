@@ -2,13 +2,6 @@
 part of rules
 
 fn check_mail(before: State, after: State, edit tx: Tx) {
-  check_counts(before, after, edit tx)
-  check_totals(before, after, edit tx)
-}
-
-// ## The count, the sample and the allowance
-
-fn check_counts(before: State, after: State, edit tx: Tx) {
   today = time.date(tx.now)
 
   is_counted = after.parts.all_changes(
@@ -52,6 +45,8 @@ fn check_counts(before: State, after: State, edit tx: Tx) {
   )
   kept_within_allowance = tx.keeps_rule("a day's mail stays within the allowance", within_allowance)
   proved require kept_within_allowance
+
+  check_totals(before, after, edit tx)
 }
 
 // What a part adds to a day's sample. It's written apart from `Tally.add_sent` and
@@ -72,7 +67,7 @@ pub fn sample_of(part: Part?, day: Date) -> Int {
 fn check_totals(before: State, after: State, edit tx: Tx) {
   today = time.date(tx.now)
 
-  // `check_counts` starts from a batch, so it would miss a tally that grew without one.
+  // The rules above start from a batch, so they'd miss a tally that grew without one.
   has_no_other_mail = totals_match_parts(before, after, today)
   kept_has_no_other_mail =
     tx.keeps_rule("all of a day's mail and sample is from batches", has_no_other_mail)

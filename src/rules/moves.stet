@@ -1,8 +1,28 @@
 // The rules for a day's verdict, and for the falls and rises that it leads to.
 part of rules
 
+// ## Any move
+
 fn check_moves(before: State, after: State, edit tx: Tx) {
-  check_any_move(before, after, edit tx)
+  // `ladder.fall` passes over a day that's marked as lowered, and `ladder.rise` any that's marked.
+  verdicts_stand = after.tallies.all_changes(before.tallies, (_, old_tally, new_tally) => {
+    (was, verdict) = (old_tally?.verdict else :pending, new_tally?.verdict else :pending)
+    verdict == was or was == :pending or verdict == :lowered
+  })
+
+  kept_verdicts_stand =
+    tx.keeps_rule("a day's verdict can only be changed to lowered", verdicts_stand)
+  proved require kept_verdicts_stand
+
+  // With `earns_rise`, this lets the days that were sent on one rung earn only one rise.
+  days_are_set_aside = after.standings.all_changes(before.standings, ((sender, provider), _, _) => {
+    sets_days_aside(before.standing(sender, provider), after.standing(sender, provider), tx.now)
+  })
+
+  kept_days_are_set_aside =
+    tx.keeps_rule("a move sets the earlier days aside for good", days_are_set_aside)
+  proved require kept_days_are_set_aside
+
   check_falls(before, after, edit tx)
   check_rises(before, after, edit tx)
 
@@ -11,6 +31,15 @@ fn check_moves(before: State, after: State, edit tx: Tx) {
     "each ladder moves by what its own days are worth",
     each_ladder_matches_its_days(before, after),
   )
+}
+
+// A rise leaves just the days from today on able to earn another, and any other move just those
+// from tomorrow on. No day that was set aside comes back.
+pub fn sets_days_aside(was: Standing, standing: Standing, now: Moment) -> Bool {
+  if standing == was { return true }
+  since = standing.since else return false
+  earliest = if standing.rung > was.rung { time.date(now) } else { time.date(now + 24h) }
+  since == max(earliest, was.since else earliest)
 }
 
 // The rungs that a day has won or lost. So one that's lowered after it was raised costs two.
@@ -31,39 +60,6 @@ fn each_ladder_matches_its_days(before: State, after: State) -> Bool {
   moves.all(((sender, provider), rungs) => {
     after.standing(sender, provider).rung == max(before.standing(sender, provider).rung + rungs, 0)
   })
-}
-
-// ## Any move
-
-fn check_any_move(before: State, after: State, edit tx: Tx) {
-  // `ladder.fall` passes over a day that's marked as lowered, and `ladder.rise` any that's
-  // marked.
-  verdicts_stand = after.tallies.all_changes(before.tallies, (_, old_tally, new_tally) => {
-    (was, verdict) = (old_tally?.verdict else :pending, new_tally?.verdict else :pending)
-    verdict == was or was == :pending or verdict == :lowered
-  })
-
-  kept_verdicts_stand =
-    tx.keeps_rule("a day's verdict can only be changed to lowered", verdicts_stand)
-  proved require kept_verdicts_stand
-
-  // With `earns_rise`, this lets the days that were sent on one rung earn only one rise.
-  days_are_set_aside = after.standings.all_changes(before.standings, ((sender, provider), _, _) => {
-    sets_days_aside(before.standing(sender, provider), after.standing(sender, provider), tx.now)
-  })
-
-  kept_days_are_set_aside =
-    tx.keeps_rule("a move sets the earlier days aside for good", days_are_set_aside)
-  proved require kept_days_are_set_aside
-}
-
-// A rise leaves just the days from today on able to earn another, and any other move just those
-// from tomorrow on. No day that was set aside comes back.
-pub fn sets_days_aside(was: Standing, standing: Standing, now: Moment) -> Bool {
-  if standing == was { return true }
-  since = standing.since else return false
-  earliest = if standing.rung > was.rung { time.date(now) } else { time.date(now + 24h) }
-  since == max(earliest, was.since else earliest)
 }
 
 // ## Falls
