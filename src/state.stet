@@ -80,7 +80,8 @@ pub data Part {
   terms: Terms = Terms {},
 }
 
-// Stands for the day of a call that was made before calls were recorded.
+// Stands for the day of a call that was made before calls were recorded. `queue.is_recent` works
+// out which day it counts as.
 pub const undated = Date { year: 0, month: 1, day: 1 }
 
 // How many of its messages are waiting or expired. A canceled batch's are neither.

@@ -81,15 +81,9 @@ test "an ask is refused just when the waiting mail of its own kind leaves it no 
   state.add_mail(other, not is_urgent)
 
   size: Messages = if is_large { 11 } else { 10 }
+  ask = ask_for(size, terms: Terms { is_urgent })
   is_refused = {
-    sending.add_batch(
-      edit state,
-      "acme",
-      "new",
-      ask_for(size, terms: Terms { is_urgent }),
-      "new",
-      today,
-    )
+    sending.add_batch(edit state, "acme", "new", ask, "new", today)
     false
   } catch error.Error { status: 409, .. } {
     true
